@@ -1,0 +1,67 @@
+// A hall as its engineers describe it: its zones, their fans, and how air passes between them.
+import json { Json }
+import ./name { Name }
+
+// Quotas, which are far above what a real hall has.
+pub const max_zones = 500
+pub const max_fans_per_zone = 64
+pub const max_neighbours = 64
+pub const max_airflow = 100_000_000
+
+// In whole units.
+pub type Airflow = Int where 0 <= it <= max_airflow
+pub type Percent = Int where 0 <= it <= 100
+
+pub data Fan { name: Name, rated_max: Airflow }
+pub Fan is Json
+
+pub data Zone {
+  name: Name,
+  required: Airflow,
+  fans: List<Fan>,
+  // The couplings: how much of this zone's extra airflow reaches each neighbour.
+  reaches: Map<Text, Percent> = Map(),
+}
+  where fans.size <= max_fans_per_zone, "has too many fans",
+    reaches.size <= max_neighbours, "has too many neighbours",
+    required <= fans.sum(fan => fan.rated_max), "requires more than its fans are rated for"
+
+pub Zone is Json
+
+pub fn Zone.capacity(self) -> Int { @fans.sum(fan => fan.rated_max) }
+
+// What its fans can add to its own requirement.
+pub fn Zone.spare(self) -> Int { @capacity() - @required }
+
+pub fn Zone.coupling_to(self, neighbour: Str) -> Percent { @reaches.get(neighbour) else 0 }
+
+pub data Layout { zones: List<Zone> } where zones.size <= max_zones, "has too many zones"
+pub Layout is Json
+
+pub type Problem =
+  | repeated_zone(zone: Text)
+  | repeated_fan(zone: Text, fan: Text)
+  | reaches_itself(zone: Text)
+  | unknown_neighbour(zone: Text, neighbour: Text)
+
+// Returns the first name that's ambiguous, or that names no other zone.
+pub fn Layout.problem(self) -> Problem? {
+  var zone_names = Set<Text>()
+  for zone in @zones {
+    if not zone_names.add(zone.name) { return :repeated_zone(zone.name) }
+  }
+
+  for zone in @zones {
+    var fan_names = Set<Text>()
+    for fan in zone.fans {
+      if not fan_names.add(fan.name) { return :repeated_fan(zone.name, fan.name) }
+    }
+
+    for neighbour, _ in zone.reaches {
+      if neighbour == zone.name { return :reaches_itself(zone.name) }
+      if not zone_names.has(neighbour) { return :unknown_neighbour(zone.name, neighbour) }
+    }
+  }
+
+  none
+}
