@@ -1,0 +1,29 @@
+// Divides a zone's airflow among its fans.
+import ./layout { Zone }
+
+// Returns a setting for each fan, so that together they move the zone's requirement plus
+// `increase`. The two are shared out separately, so that no fan slows down when its zone is raised.
+pub fn for_zone(zone: Zone, increase: Int) -> List<Int> {
+  require 0 <= increase <= zone.spare()
+
+  ratings: List<Int> = zone.fans.map(fan => fan.rated_max)
+  normal = share(zone.required, ratings)
+  extra = share(increase, List.filled_by(ratings.size, at => ratings[at] - normal[at]))
+  List.filled_by(ratings.size, at => normal[at] + extra[at])
+}
+
+// Splits `total` into whole parts in proportion to `limits`, none of them over its limit. What a
+// part loses to rounding is left for those after it.
+fn share(total: Int, limits: [Int]) -> List<Int> {
+  require limits.all(limit => limit >= 0) and 0 <= total <= limits.sum()
+
+  var parts = List<Int>(), left = total, room = limits.sum()
+  for limit in limits {
+    part = if limit == 0 { 0 } else { left * limit / room }
+    parts.push(part)
+    left -= part
+    room -= limit
+  }
+
+  parts
+}
