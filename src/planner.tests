@@ -1,0 +1,126 @@
+import ./layout { Airflow, Fan, Percent }
+
+// A zone with one fan.
+fn zone(name: Str, required: Airflow, rated_max: Airflow, reaches: [(Text, Percent)] = []) -> Zone {
+  Zone { name, required, fans: [Fan { name: "f", rated_max }], reaches: Map.of_pairs(reaches) }
+}
+
+fn plan_for(zones: [Zone], failed: [Text]) -> List<ZonePlan> { plan(zones, Set.of(failed)) }
+
+fn airflows(plans: [ZonePlan]) -> List<Int> { plans.map(each_plan => each_plan.airflow) }
+
+test "with no failure, each zone moves just what it requires" {
+  expect airflows(plan_for([zone("a", 10, 50, [("b", 50)]), zone("b", 20, 50)], [])) == [10, 20]
+  expect plan_for([], ["a"]) == []
+}
+
+test "the best-coupled neighbour is raised first, and a zone that isn't one is left alone" {
+  plans = plan_for(
+    [
+      zone("dead", 100, 150, [("far", 90)]),
+      zone("weak", 50, 500, [("dead", 25)]),
+      zone("strong", 50, 150, [("dead", 80)]),
+      zone("far", 50, 500, [("weak", 90), ("dead", 0)]),
+    ],
+    ["dead"],
+  )
+
+  expect airflows(plans) == [0, 130, 150, 50]
+  expect plans[0].delivered == 100 and plans[0].shortfall == 0
+}
+
+test "a shortfall is exact, down to a fraction of a unit" {
+  plans = plan_for([zone("dead", 2, 2), zone("b", 10, 15, [("dead", 33)])], ["dead"])
+  expect plans[0].delivered == 1.65 and plans[0].shortfall == 0.35
+}
+
+test "an increase is rounded up to cover the loss" {
+  plans = plan_for([zone("dead", 10, 10), zone("b", 0, 99, [("dead", 30)])], ["dead"])
+  expect plans[1].increase == 34 and plans[0].delivered == 10.2 and plans[0].shortfall == 0
+}
+
+test "a dead neighbour gives nothing" {
+  plans = plan_for([zone("a", 10, 99, [("b", 90)]), zone("b", 20, 99, [("a", 90)])], ["a", "b"])
+  expect airflows(plans) == [0, 0] and plans[0].shortfall == 10 and plans[1].shortfall == 20
+}
+
+test "one increase reaches two failed zones, and the plan says if that's over 100%" {
+  to_c: Percent = each(40, 41)
+  zones = [zone("a", 30, 30), zone("b", 0, 500, [("a", 60), ("c", to_c)]), zone("c", 4, 4)]
+  failed = Set.of<Text>(["a", "c"])
+  plans = plan(zones, failed)
+  expect airflows(plans) == [0, 50, 0] and plans[2].delivered.units == 50 * to_c
+  expect overcounts(zones, failed, plans) == (to_c == 41)
+  expect not overcounts(zones, Set.of<Text>(["a"]), plan_for(zones, ["a"]))
+}
+
+// ## Any hall of four zones, against the spec's own words
+
+type Small = Int where 0 <= it <= 12
+type Sketch { required: Small, spare: Small, is_failed: Bool, percents: [Percent; 4] }
+
+fn plan_sketches(sketches: [Sketch; 4]) -> List<ZonePlan> {
+  var zones = List<Zone>(), failed = List<Text>()
+  for at, sketch in sketches {
+    reaches =
+      List.filled_by(4, to => ("z{to}", sketch.percents[to])).filter(pair => pair.0 != "z{at}")
+    zones.push(zone("z{at}", sketch.required, sketch.required + sketch.spare, reaches))
+    if sketch.is_failed { failed.push("z{at}") }
+  }
+
+  plan_for(zones, failed)
+}
+
+// In hundredths.
+fn model_delivered(sketches: [Sketch; 4], increases: [Int], to: Int) -> Int {
+  List.filled_by(4, from => increases[from] * sketches[from].percents[to]).sum()
+}
+
+fn model_shortfalls(sketches: [Sketch; 4], increases: [Int]) -> List<Int> {
+  List.filled_by(4, to => {
+    missing = 100 * sketches[to].required - model_delivered(sketches, increases, to)
+    if sketches[to].is_failed and missing > 0 { missing } else { 0 }
+  })
+}
+
+test "each shortfall is the least possible, and no zone is raised further than that takes" (
+  sketches: [Sketch; 4],
+) {
+  plans = plan_sketches(sketches)
+  increases = plans.map(each_plan => each_plan.increase)
+  flat_out: List<Int> = sketches.map(sketch => if sketch.is_failed { 0 } else { sketch.spare })
+  least = model_shortfalls(sketches, flat_out)
+  expect plans.map(each_plan => each_plan.shortfall.units) == least
+
+  for at, sketch in sketches {
+    expect 0 <= increases[at] <= flat_out[at]
+    if sketch.is_failed {
+      expect plans[at].delivered.units == model_delivered(sketches, increases, at)
+    } else {
+      expect plans[at].fans[0].setting == sketch.required + increases[at]
+    }
+
+    if increases[at] > 0 {
+      var lower = copy increases
+      lower[at] -= 1
+      expect model_shortfalls(sketches, lower) != least
+    }
+  }
+}
+
+test "one failure is covered with the least extra airflow in all" (drawn: [Sketch; 4]) {
+  var sketches = drawn
+  for at in 0..4 { sketches[at].is_failed = at == 0 }
+  plans = plan_sketches(sketches)
+  total = plans.sum(each_plan => each_plan.increase)
+
+  for b in 0..=sketches[1].spare {
+    for c in 0..=sketches[2].spare {
+      for d in 0..=sketches[3].spare {
+        if b + c + d < total {
+          expect model_shortfalls(sketches, [0, b, c, d])[0] > plans[0].shortfall.units
+        }
+      }
+    }
+  }
+}
