@@ -1,9 +1,11 @@
 // Who is calling, and which rows they may reach. A statement takes each table from one of these
 // functions, so a handler can't forget whose rows they are.
 
+import error
 import json { Json }
 import sql { Row }
 import server/auth
+import server/db { Tx }
 import server/http
 import server/members_sql
 import server/tables
@@ -19,6 +21,22 @@ pub Role is Json
 // An engineer or an admin.
 pub type Engineer = verbs.HasRole<Text, 1>
 
+pub type Admin = http.Staff<Text>
+
+// Someone who may read one hall, or all of them.
+pub check Viewer { scope: Scope }
+type Scope = every_hall | one_hall(Text)
+
+pub Viewer is verbs.Caller<Text> {
+  checks = ["hall"]
+  fn admit(take by: http.SignedIn<Text>, _given: (), edit tx: Tx) -> Viewer {
+    if by.role >= Int(Role.engineer) { return Viewer { scope: :every_hall } }
+    hall = tx.one<Text>("select hall from {HallStaff.rows()} where member_id = {by.id}")
+      else fail error.forbidden()
+    Viewer { scope: :one_hall(hall) }
+  }
+}
+
 pub fn sign_in(request: http.SignInRequest) -> auth.SignIn<Text> {
   members_sql.identify_caller(request, database.accounts)
 }
@@ -28,4 +46,20 @@ pub fn sign_in(request: http.SignInRequest) -> auth.SignIn<Text> {
 pub type Halls {}
 Halls is tables.Shared { name = "hall" }
 
+pub type HallStaff {}
+HallStaff is tables.Shared { name = "hall_staff" }
+
 pub fn all_halls(_engineer: Engineer) -> sql.Writable<Halls, sql.Everyone> { Halls.rows() }
+
+pub fn hall_staff(_admin: Admin) -> sql.Writable<HallStaff, sql.Everyone> { HallStaff.rows() }
+
+pub fn hall_exists(_admin: Admin, edit tx: Tx, name: Str) -> Bool {
+  tx.one<Text>("select name from {Halls.rows()} where name = {name}") is not none
+}
+
+pub fn Viewer.halls(self) -> sql.Rows<Halls> {
+  match @scope {
+    :every_hall => Halls.rows().read_only()
+    :one_hall(hall) => Halls.rows().where("name = {hall}").read_only()
+  }
+}

@@ -18,5 +18,13 @@ pub Migrations is db.Schema {
     members_sql.create_table,
     session_sql.create_table,
     db.step("create_hall", "create table hall (name text primary key)"),
+    db.step(
+      "create_hall_staff",
+      """
+        create table hall_staff (
+          member_id text primary key references st_member on delete cascade,
+          hall text not null references hall)
+        """,
+    ),
   ]
 }

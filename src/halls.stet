@@ -1,13 +1,24 @@
-// Engineers add halls.
+// The building's halls, which engineers add.
 import error
 import json { Json }
-import server/db { Tx }
+import sql { Row }
+import server/db { Page, Tx }
 import server/http
+import server/owned
 import server/verbs { Verbs }
-import ./access { Engineer }
+import ./access { Engineer, Viewer }
 import ./name { Name }
 
-pub fn add_routes(edit router: http.Router<Text>) { router.change("POST /halls", add_hall) }
+pub fn add_routes(edit router: http.Router<Text>) {
+  router.change("POST /halls", add_hall)
+  router.query("GET /halls", list_halls)
+}
+
+data Hall is Json, Row { name: Text }
+
+fn list_halls(viewer: Viewer, edit tx: Tx, paging: owned.Wanted<100>) -> Page<Hall> {
+  tx.page<Hall>(viewer.halls(), "name", paging.page())
+}
 
 data NewHall is Json { name: Name }
 

@@ -45,3 +45,66 @@ test "adding a hall takes a login, and a valid name that's free" {
     expect add_hall(admin, "east/west").status() == 400
   })
 }
+
+// ## Accounts
+
+fn add_account(admin: TestClient, name: Str, role: Str, hall: Str? = none) -> Reply {
+  var body = json.object().put("name", name).put("password", password_of(name)).put("role", role)
+  if hall is some(own) { body = body.put("hall", own) }
+  admin.post("/accounts", body.finish())
+}
+
+fn new_engineer(admin: TestClient, name: Str) -> TestClient {
+  expect add_account(admin, name, "engineer").status() == 201
+  log_in(name)
+}
+
+fn new_staff(admin: TestClient, name: Str, hall: Str) -> TestClient {
+  expect add_account(admin, name, "hall_staff", hall).status() == 201
+  log_in(name)
+}
+
+test "an engineer sees every hall, and staff only their own" {
+  with_server(() => {
+    admin = log_in("admin")
+    engineer = new_engineer(admin, "eve")
+    for hall in ["east", "west"] { expect add_hall(engineer, hall).status() == 201 }
+    staff = new_staff(admin, "wes", "west")
+
+    expect engineer.get("/halls").int_at("items.size") == 2
+    expect staff.get("/halls").json_at("items") == `[{"name":"west"}]`
+    expect add_hall(staff, "north").status() == 403
+    expect add_account(engineer, "mal", "engineer").status() == 403
+  })
+}
+
+test "an account needs a free name, and a hall just if it's for hall staff" {
+  with_server(() => {
+    admin = log_in("admin")
+    _ = add_hall(admin, "east")
+    expect add_account(admin, "ann", "hall_staff").status() == 400
+    expect add_account(admin, "ann", "hall_staff", "nowhere").status() == 400
+    expect add_account(admin, "ann", "engineer", "east").status() == 400
+    expect add_account(admin, "ann", "admin").status() == 400
+    expect add_account(admin, "ann", "hall_staff", "east").status() == 201
+    expect add_account(admin, "ann", "engineer").status() == 409
+    expect admin.get("/accounts").text_at("items.1.hall") == "east"
+  })
+}
+
+test "a session ends at a logout, a new password or the account's removal" {
+  with_server(() => {
+    admin = log_in("admin")
+    first = new_engineer(admin, "eve")
+    expect first.post("/logout", "").status() == 204 and first.get("/halls").status() == 401
+
+    second = log_in("eve")
+    change =
+      json.object().put("old_password", password_of("eve")).put("new_password", "only eve knows")
+    third = as_user("eve").with_login(second.post("/password", change.finish()))
+    expect second.get("/halls").status() == 401 and third.get("/halls").status() == 200
+
+    expect admin.delete("/accounts/{admin.get("/accounts").text_at("items.1.id")}").status() == 204
+    expect third.get("/halls").status() == 401
+  })
+}
