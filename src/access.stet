@@ -49,6 +49,15 @@ Halls is tables.Shared { name = "hall" }
 pub type HallStaff {}
 HallStaff is tables.Shared { name = "hall_staff" }
 
+pub type Zones {}
+Zones is tables.Shared { name = "zone" }
+
+pub type Fans {}
+Fans is tables.Shared { name = "fan" }
+
+pub type Couplings {}
+Couplings is tables.Shared { name = "coupling" }
+
 pub fn all_halls(_engineer: Engineer) -> sql.Writable<Halls, sql.Everyone> { Halls.rows() }
 
 pub fn hall_staff(_admin: Admin) -> sql.Writable<HallStaff, sql.Everyone> { HallStaff.rows() }
@@ -62,4 +71,48 @@ pub fn Viewer.halls(self) -> sql.Rows<Halls> {
     :every_hall => Halls.rows().read_only()
     :one_hall(hall) => Halls.rows().where("name = {hall}").read_only()
   }
+}
+
+// ## Reading one hall
+
+// A hall that the caller may read.
+pub check Hall { pub readonly name: Text }
+
+// Another hall gets 404, as if it didn't exist.
+pub fn Viewer.hall(self, edit tx: Tx, name: Str) -> Hall {
+  Hall { name: error.found(tx.one<Text>("select name from {@halls()} where name = {name}")) }
+}
+
+pub fn Hall.zones(self) -> sql.Rows<Zones> { Zones.rows().where("hall = {@name}").read_only() }
+pub fn Hall.fans(self) -> sql.Rows<Fans> { Fans.rows().where("hall = {@name}").read_only() }
+
+pub fn Hall.couplings(self) -> sql.Rows<Couplings> {
+  Couplings.rows().where("hall = {@name}").read_only()
+}
+
+// ## Changing one hall
+// Transactions are read committed, and this lock is the only way to write a hall's rows. So its
+// changes take turns, and each sees all of those before it.
+
+pub check LockedHall { pub readonly hall: Hall }
+
+fn lock(edit tx: Tx, name: Str) -> LockedHall {
+  found = tx.one<Text>("select name from {Halls.rows()} where name = {name} for no key update")
+  LockedHall { hall: Hall { name: error.found(found) } }
+}
+
+pub fn lock_for_engineer(_engineer: Engineer, edit tx: Tx, name: Str) -> LockedHall {
+  lock(edit tx, name)
+}
+
+pub fn LockedHall.zones(self) -> sql.Writable<Zones, sql.Everyone> {
+  Zones.rows().restrict_to("hall = {@hall.name}")
+}
+
+pub fn LockedHall.fans(self) -> sql.Writable<Fans, sql.Everyone> {
+  Fans.rows().restrict_to("hall = {@hall.name}")
+}
+
+pub fn LockedHall.couplings(self) -> sql.Writable<Couplings, sql.Everyone> {
+  Couplings.rows().restrict_to("hall = {@hall.name}")
 }

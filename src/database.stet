@@ -26,5 +26,31 @@ pub Migrations is db.Schema {
           hall text not null references hall)
         """,
     ),
+    db.step(
+      "create_layout",
+      """
+        create table zone (
+          hall text not null references hall,
+          name text not null,
+          required bigint not null check (required >= 0),
+          primary key (hall, name));
+        create table fan (
+          hall text not null,
+          zone text not null,
+          name text not null,
+          rated_max bigint not null check (rated_max >= 0),
+          primary key (hall, zone, name),
+          foreign key (hall, zone) references zone);
+        create table coupling (
+          hall text not null,
+          zone text not null,
+          neighbour text not null check (neighbour <> zone),
+          percent bigint not null check (percent between 0 and 100),
+          primary key (hall, zone, neighbour),
+          foreign key (hall, zone) references zone,
+          foreign key (hall, neighbour) references zone);
+        create index coupling_by_neighbour on coupling (hall, neighbour)
+        """,
+    ),
   ]
 }

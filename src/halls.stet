@@ -1,4 +1,4 @@
-// The building's halls, which engineers add.
+// The building's halls and their layouts, which engineers keep.
 import error
 import json { Json }
 import sql { Row }
@@ -7,11 +7,19 @@ import server/http
 import server/owned
 import server/verbs { Verbs }
 import ./access { Engineer, Viewer }
+import ./layout { Layout, Problem }
+import ./layout_rows
 import ./name { Name }
 
 pub fn add_routes(edit router: http.Router<Text>) {
   router.change("POST /halls", add_hall)
   router.query("GET /halls", list_halls)
+
+  // The largest layout that the quotas allow is about 6 MB.
+  router.with(http.Options { max_body: 16 << 20, cpu: 5s }, group => {
+    group.change("PUT /halls/:hall/layout", replace_layout)
+    group.query("GET /halls/:hall/layout", show_layout)
+  })
 }
 
 data Hall is Json, Row { name: Text }
@@ -31,4 +39,26 @@ fn add_hall(engineer: Engineer, edit tx: Tx, new: NewHall) -> http.Response {
   }
 
   http.empty(201)
+}
+
+fn show_layout(viewer: Viewer, edit tx: Tx, hall: Name) -> Layout {
+  layout_rows.load(edit tx, viewer.hall(edit tx, hall))
+}
+
+fn replace_layout(engineer: Engineer, edit tx: Tx, hall: Name, new: Layout) {
+  if new.problem() is some(problem) { fail refusal(problem) }
+  locked = access.lock_for_engineer(engineer, edit tx, hall)
+  layout_rows.replace(edit tx, locked, new)
+}
+
+fn refusal(problem: Problem) -> error.Error {
+  (reason, field): (error.Sentence, Text) = match problem {
+    :repeated_zone(zone) => ("two zones have this name", "zones[{zone}].name")
+    :repeated_fan(zone, fan) =>
+      ("two of a zone's fans have this name", "zones[{zone}].fans[{fan}].name")
+    :reaches_itself(zone) => ("a zone can't be its own neighbour", "zones[{zone}].reaches")
+    :unknown_neighbour(zone) => ("a neighbour isn't in the layout", "zones[{zone}].reaches")
+  }
+
+  error.with_field(error.bad_request(reason), field)
 }

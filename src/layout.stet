@@ -38,28 +38,29 @@ pub fn Zone.coupling_to(self, neighbour: Str) -> Percent { @reaches.get(neighbou
 pub data Layout { zones: List<Zone> } where zones.size <= max_zones, "has too many zones"
 pub Layout is Json
 
+// Each holds the positions of the zone, and the fan, where it was found.
 pub type Problem =
-  | repeated_zone(zone: Text)
-  | repeated_fan(zone: Text, fan: Text)
-  | reaches_itself(zone: Text)
-  | unknown_neighbour(zone: Text, neighbour: Text)
+  | repeated_zone(zone: Int)
+  | repeated_fan(zone: Int, fan: Int)
+  | reaches_itself(zone: Int)
+  | unknown_neighbour(zone: Int)
 
 // Returns the first name that's ambiguous, or that names no other zone.
 pub fn Layout.problem(self) -> Problem? {
   var zone_names = Set<Text>()
-  for zone in @zones {
-    if not zone_names.add(zone.name) { return :repeated_zone(zone.name) }
+  for at, zone in @zones {
+    if not zone_names.add(zone.name) { return :repeated_zone(at) }
   }
 
-  for zone in @zones {
+  for at, zone in @zones {
     var fan_names = Set<Text>()
-    for fan in zone.fans {
-      if not fan_names.add(fan.name) { return :repeated_fan(zone.name, fan.name) }
+    for fan_at, fan in zone.fans {
+      if not fan_names.add(fan.name) { return :repeated_fan(at, fan_at) }
     }
 
     for neighbour, _ in zone.reaches {
-      if neighbour == zone.name { return :reaches_itself(zone.name) }
-      if not zone_names.has(neighbour) { return :unknown_neighbour(zone.name, neighbour) }
+      if neighbour == zone.name { return :reaches_itself(at) }
+      if not zone_names.has(neighbour) { return :unknown_neighbour(at) }
     }
   }
 

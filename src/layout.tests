@@ -23,10 +23,10 @@ test "a coupling is one whole percentage, in one direction" {
 }
 
 test "each name means one thing" {
-  expect layout_of("{zone("a")},{zone("a")}").problem() == :repeated_zone("a")
-  expect layout_of(zone("a", fans: "{fan},{fan}")).problem() == :repeated_fan("a", "f")
-  expect layout_of(zone("a", reaches: `"a":5`)).problem() == :reaches_itself("a")
-  expect layout_of(zone("a", reaches: `"b":5`)).problem() == :unknown_neighbour("a", "b")
+  expect layout_of("{zone("a")},{zone("a")}").problem() == :repeated_zone(1)
+  expect layout_of(zone("a", fans: "{fan},{fan}")).problem() == :repeated_fan(0, 1)
+  expect layout_of(zone("a", reaches: `"a":5`)).problem() == :reaches_itself(0)
+  expect layout_of(zone("a", reaches: `"b":5`)).problem() == :unknown_neighbour(0)
 }
 
 fn numbered(count: Size, item: fn(Int) -> Text) -> Text { List.filled_by(count, item).join(",") }

@@ -31,7 +31,9 @@ fn main() {
   // Check the settings first, since a migration can't be undone.
   http_config.validate(host)
 
-  var opened = db.open_from_settings(db.all_serializable())
+  // One event can fail many zones at once. Their reports queue for the hall's lock (access.stet),
+  // where serializable transactions would conflict and run again.
+  var opened = db.open_from_settings(db.all_read_committed())
   opened.migrate<database.Migrations>()
 
   with Db = opened {

@@ -108,3 +108,56 @@ test "a session ends at a logout, a new password or the account's removal" {
     expect third.get("/halls").status() == 401
   })
 }
+
+// ## Layouts
+
+// Three zones in a row. `a` can spare 80 units, `b` 50 and `c` 200.
+const row_of_three: Str = `
+  {"zones":[
+  {"name":"a","required":100,"fans":[{"name":"a1","rated_max":120},{"name":"a2","rated_max":60}],
+    "reaches":{"b":50}},
+  {"name":"b","required":90,"fans":[{"name":"b1","rated_max":140}],"reaches":{"a":45,"c":45}},
+  {"name":"c","required":20,"fans":[{"name":"c1","rated_max":220}],"reaches":{"b":30}}]}
+  `
+
+fn compact(text: Str) -> Text { text.replace("\n", "").replace(" ", "") }
+
+fn set_up_hall(engineer: TestClient, hall: Str) {
+  expect add_hall(engineer, hall).status() == 201
+  expect engineer.put("/halls/{hall}/layout", row_of_three).status() == 204
+}
+
+test "an engineer replaces a hall's layout, and only its own staff read it" {
+  with_server(() => {
+    admin = log_in("admin")
+    for hall in ["east", "west"] { set_up_hall(admin, hall) }
+    staff = new_staff(admin, "wes", "west")
+    expect admin.put("/halls/east/layout", `{"zones":[]}`).status() == 204
+    expect admin.get("/halls/east/layout").body == `{"zones":[]}`
+    expect admin.put("/halls/north/layout", row_of_three).status() == 404
+
+    expect staff.get("/halls/west/layout").body == compact(row_of_three)
+    expect staff.get("/halls/east/layout").status() == 404
+    expect staff.put("/halls/west/layout", row_of_three).status() == 403
+  })
+}
+
+test "a bad layout is refused, with the place of its fault, and changes nothing" {
+  with_server(() => {
+    admin = log_in("admin")
+    set_up_hall(admin, "east")
+    for (good, bad, field) in [
+      (`"required":90`, `"required":141`, "zones[1]"),
+      (`"rated_max":60`, `"rated_max":60.5`, "zones[0].fans[1].rated_max"),
+      (`"name":"c"`, `"name":"a"`, "zones[2].name"),
+      (`"name":"a2"`, `"name":"a1"`, "zones[0].fans[1].name"),
+      (`"b":50`, `"a":50`, "zones[0].reaches"),
+      (`"b":30`, `"d":30`, "zones[2].reaches"),
+    ] {
+      reply = admin.put("/halls/east/layout", row_of_three.replace(good, bad))
+      expect reply.status() == 400 and reply.text_at("field") == field
+    }
+
+    expect admin.get("/halls/east/layout").body == compact(row_of_three)
+  })
+}
