@@ -58,6 +58,15 @@ Fans is tables.Shared { name = "fan" }
 pub type Couplings {}
 Couplings is tables.Shared { name = "coupling" }
 
+pub type Plans {}
+Plans is tables.Shared { name = "plan" }
+
+pub type PlanZones {}
+PlanZones is tables.Shared { name = "plan_zone" }
+
+pub type PlanFans {}
+PlanFans is tables.Shared { name = "plan_fan" }
+
 pub fn all_halls(_engineer: Engineer) -> sql.Writable<Halls, sql.Everyone> { Halls.rows() }
 
 pub fn hall_staff(_admin: Admin) -> sql.Writable<HallStaff, sql.Everyone> { HallStaff.rows() }
@@ -70,6 +79,17 @@ pub fn Viewer.halls(self) -> sql.Rows<Halls> {
   match @scope {
     :every_hall => Halls.rows().read_only()
     :one_hall(hall) => Halls.rows().where("name = {hall}").read_only()
+  }
+}
+
+pub fn Viewer.plans(self) -> sql.Rows<Plans> { @narrow(Plans.rows()) }
+pub fn Viewer.plan_zones(self) -> sql.Rows<PlanZones> { @narrow(PlanZones.rows()) }
+pub fn Viewer.plan_fans(self) -> sql.Rows<PlanFans> { @narrow(PlanFans.rows()) }
+
+fn Viewer.narrow<T: sql.Named>(self, take rows: sql.Writable<T, sql.Everyone>) -> sql.Rows<T> {
+  match @scope {
+    :every_hall => rows.read_only()
+    :one_hall(hall) => rows.where("hall = {hall}").read_only()
   }
 }
 
@@ -115,4 +135,20 @@ pub fn LockedHall.fans(self) -> sql.Writable<Fans, sql.Everyone> {
 
 pub fn LockedHall.couplings(self) -> sql.Writable<Couplings, sql.Everyone> {
   Couplings.rows().restrict_to("hall = {@hall.name}")
+}
+
+pub fn LockedHall.row(self) -> sql.Writable<Halls, sql.Everyone> {
+  Halls.rows().restrict_to("name = {@hall.name}")
+}
+
+pub fn LockedHall.plans(self) -> sql.Writable<Plans, sql.Everyone> {
+  Plans.rows().restrict_to("hall = {@hall.name}")
+}
+
+pub fn LockedHall.plan_zones(self) -> sql.Writable<PlanZones, sql.Everyone> {
+  PlanZones.rows().restrict_to("hall = {@hall.name}")
+}
+
+pub fn LockedHall.plan_fans(self) -> sql.Writable<PlanFans, sql.Everyone> {
+  PlanFans.rows().restrict_to("hall = {@hall.name}")
 }

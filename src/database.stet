@@ -1,5 +1,6 @@
 // The tables, and how accounts are kept.
 import server/db
+import server/db_rules
 import server/idempotency_sql
 import server/members
 import server/members_sql
@@ -51,6 +52,56 @@ pub Migrations is db.Schema {
           foreign key (hall, neighbour) references zone);
         create index coupling_by_neighbour on coupling (hall, neighbour)
         """,
+    ),
+    // A hall's revision counts the changes that call for a new plan, and a plan has the revision
+    // that it was built from. A plan copies what it needs of the layout, and never changes.
+    db.step(
+      "create_plan",
+      """
+        alter table hall
+          add column revision bigint not null default 0,
+          add column planned_revision bigint not null default 0;
+        create table plan (
+          hall text not null references hall,
+          revision bigint not null,
+          created_at timestamptz not null default now(),
+          failed_zones bigint not null,
+          headroom bigint not null,
+          shortfall numeric(18, 2) not null,
+          overcounts boolean not null,
+          primary key (hall, revision));
+        create table plan_zone (
+          hall text not null,
+          revision bigint not null,
+          name text not null,
+          required bigint not null,
+          is_failed boolean not null,
+          airflow bigint not null,
+          increase bigint not null,
+          headroom bigint not null,
+          delivered numeric(18, 2) not null,
+          shortfall numeric(18, 2) not null,
+          primary key (hall, revision, name),
+          foreign key (hall, revision) references plan,
+          constraint survivor_is_supplied check (is_failed or airflow >= required),
+          constraint shortfall_is_exact check (
+            shortfall = case when is_failed then greatest(required - delivered, 0) else 0 end));
+        create table plan_fan (
+          hall text not null,
+          revision bigint not null,
+          zone text not null,
+          name text not null,
+          rated_max bigint not null,
+          setting bigint not null,
+          primary key (hall, revision, zone, name),
+          foreign key (hall, revision, zone) references plan_zone,
+          constraint within_rating check (setting between 0 and rated_max))
+        """,
+    ),
+    db_rules.on_update(
+      "plan_never_goes_back",
+      "hall",
+      "new.planned_revision >= old.planned_revision",
     ),
   ]
 }

@@ -10,6 +10,7 @@ import ./access { Engineer, Viewer }
 import ./layout { Layout, Problem }
 import ./layout_rows
 import ./name { Name }
+import ./publishing { Revision }
 
 pub fn add_routes(edit router: http.Router<Text>) {
   router.change("POST /halls", add_hall)
@@ -22,7 +23,7 @@ pub fn add_routes(edit router: http.Router<Text>) {
   })
 }
 
-data Hall is Json, Row { name: Text }
+data Hall is Json, Row { name: Text, revision: Int, planned_revision: Int }
 
 fn list_halls(viewer: Viewer, edit tx: Tx, paging: owned.Wanted<100>) -> Page<Hall> {
   tx.page<Hall>(viewer.halls(), "name", paging.page())
@@ -45,10 +46,15 @@ fn show_layout(viewer: Viewer, edit tx: Tx, hall: Name) -> Layout {
   layout_rows.load(edit tx, viewer.hall(edit tx, hall))
 }
 
-fn replace_layout(engineer: Engineer, edit tx: Tx, hall: Name, new: Layout) {
+// The new plan is published in the same transaction. Otherwise the old one could briefly set a fan
+// above a rating that has just been lowered.
+fn replace_layout(engineer: Engineer, edit tx: Tx, hall: Name, new: Layout) -> Revision {
   if new.problem() is some(problem) { fail refusal(problem) }
   locked = access.lock_for_engineer(engineer, edit tx, hall)
   layout_rows.replace(edit tx, locked, new)
+  revision = publishing.next_revision(edit tx, locked)
+  publishing.bring_up_to_date(edit tx, locked)
+  revision
 }
 
 fn refusal(problem: Problem) -> error.Error {

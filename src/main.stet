@@ -14,10 +14,12 @@ import ./access { Role }
 import ./accounts
 import ./database
 import ./halls
+import ./plans
 
 fn add_routes(edit router: http.Router<Text>) {
   accounts.add_routes(edit router)
   halls.add_routes(edit router)
+  plans.add_routes(edit router)
   router.health("/healthz", () => true)
 }
 

@@ -1,6 +1,7 @@
 // These tests run the real server beside an empty database, on a simulated network and clock.
 import json
 import keys { FakeKeys }
+import sql
 import server/db { Schema }
 import server/scenarios { Reply, TestClient, anonymous, as_user }
 import server/test_db
@@ -72,7 +73,8 @@ test "an engineer sees every hall, and staff only their own" {
     staff = new_staff(admin, "wes", "west")
 
     expect engineer.get("/halls").int_at("items.size") == 2
-    expect staff.get("/halls").json_at("items") == `[{"name":"west"}]`
+    expect staff.get("/halls").json_at("items")
+      == `[{"name":"west","revision":0,"planned_revision":0}]`
     expect add_hall(staff, "north").status() == 403
     expect add_account(engineer, "mal", "engineer").status() == 403
   })
@@ -124,7 +126,7 @@ fn compact(text: Str) -> Text { text.replace("\n", "").replace(" ", "") }
 
 fn set_up_hall(engineer: TestClient, hall: Str) {
   expect add_hall(engineer, hall).status() == 201
-  expect engineer.put("/halls/{hall}/layout", row_of_three).status() == 204
+  expect engineer.put("/halls/{hall}/layout", row_of_three).status() == 200
 }
 
 test "an engineer replaces a hall's layout, and only its own staff read it" {
@@ -132,7 +134,7 @@ test "an engineer replaces a hall's layout, and only its own staff read it" {
     admin = log_in("admin")
     for hall in ["east", "west"] { set_up_hall(admin, hall) }
     staff = new_staff(admin, "wes", "west")
-    expect admin.put("/halls/east/layout", `{"zones":[]}`).status() == 204
+    expect admin.put("/halls/east/layout", `{"zones":[]}`).status() == 200
     expect admin.get("/halls/east/layout").body == `{"zones":[]}`
     expect admin.put("/halls/north/layout", row_of_three).status() == 404
 
@@ -159,5 +161,64 @@ test "a bad layout is refused, with the place of its fault, and changes nothing"
     }
 
     expect admin.get("/halls/east/layout").body == compact(row_of_three)
+  })
+}
+
+// ## Plans
+
+// The settings of a1, a2, b1 and c1.
+fn settings_in(plan: Reply) -> List<Int> {
+  fans: List<Text> = ["0.fans.0", "0.fans.1", "1.fans.0", "2.fans.0"]
+  fans.map(fan => plan.int_at("zones.{fan}.setting"))
+}
+
+test "a layout is planned at once, and earlier plans stay as they were" {
+  with_server(() => {
+    admin = log_in("admin")
+    set_up_hall(admin, "east")
+    expect settings_in(admin.get("/halls/east/plan")) == [66, 34, 90, 20]
+
+    derated = row_of_three.replace(`"rated_max":120`, `"rated_max":40`)
+    expect admin.put("/halls/east/layout", derated).int_at("revision") == 2
+    current = admin.get("/halls/east/plan")
+    expect settings_in(current) == [40, 60, 90, 20] and current.int_at("headroom") == 250
+    expect current.json_at("is_current") == "true" and current.json_at("is_stale") == "false"
+
+    first = admin.get("/halls/east/plans/1")
+    expect settings_in(first) == [66, 34, 90, 20] and first.json_at("is_current") == "false"
+    expect admin.get("/halls/east/plans/3").status() == 404
+  })
+}
+
+test "staff read only their own hall's plans" {
+  with_server(() => {
+    admin = log_in("admin")
+    for hall in ["east", "west"] { set_up_hall(admin, hall) }
+    staff = new_staff(admin, "wes", "west")
+    for path in ["plan", "plans/1"] {
+      expect staff.get("/halls/west/{path}").status() == 200
+      expect staff.get("/halls/east/{path}").status() == 404
+    }
+  })
+}
+
+fn is_refused(statement: sql.Statement) -> Bool {
+  with db.Pool = db.new_pool(), db.Db = test_db.of_scene() {
+    _ = db.execute(statement) catch _ { return true }
+  }
+
+  false
+}
+
+test "the database itself refuses a plan that breaks a rule" {
+  with_server(() => {
+    set_up_hall(log_in("admin"), "east")
+    expect not is_refused("update plan_fan set setting = rated_max where true")
+    expect is_refused("update plan_fan set setting = rated_max + 1 where true")
+    expect is_refused("update plan_zone set airflow = required - 1 where true")
+    expect is_refused(
+      "update plan_zone set is_failed = true, delivered = required - 0.01 where true"
+    )
+    expect is_refused("update hall set planned_revision = 0 where true")
   })
 }

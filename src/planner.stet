@@ -3,6 +3,7 @@
 // An increase times a percentage is a whole number of hundredths of a unit. So the sums here are in
 // hundredths, and nothing is ever rounded.
 import json { Json }
+import sql { Row }
 import ./fan_settings
 import ./layout { Zone }
 
@@ -11,12 +12,13 @@ pub type CoupledAirflow = Decimal(2)
 
 pub data FanPlan { name: Text, rated_max: Int, setting: Int }
 pub FanPlan is Json
+pub FanPlan is Row
 
 pub data ZonePlan {
   name: Text,
   required: Int,
   is_failed: Bool,
-  fans: List<FanPlan>,
+  fans: List<FanPlan> = [],
   airflow: Int,               // what its own fans move
   increase: Int,              // the part of that which is above its requirement
   headroom: Int,              // how much more its fans could move
@@ -25,6 +27,7 @@ pub data ZonePlan {
 }
 
 pub ZonePlan is Json
+pub ZonePlan is Row { skip fans }
 
 // Returns a plan for each of `zones`, in order, given the names of those whose fans are dead.
 pub fn plan(zones: [Zone], failed: Set<Text>) -> List<ZonePlan> {

@@ -1,0 +1,73 @@
+// Shows a published plan in full.
+import error
+import format
+import json { Json }
+import sql { Row }
+import server/db { Tx }
+import server/http
+import server/verbs { Verbs }
+import ./access { Viewer }
+import ./name { Name }
+import ./planner { CoupledAirflow, FanPlan, ZonePlan }
+
+pub fn add_routes(edit router: http.Router<Text>) {
+  router.with(http.Options { cpu: 5s }, group => {
+    group.query("GET /halls/:hall/plan", show_current)
+    group.query("GET /halls/:hall/plans/:revision", show_revision)
+  })
+}
+
+pub data Summary {
+  hall: Text,
+  revision: Int,
+  created_at: Moment,
+  is_current: Bool,  // It's the hall's latest.
+  is_stale: Bool,    // The hall has changed since it was built.
+  failed_zones: Int,
+  headroom: Int,
+  shortfall: CoupledAirflow,
+  overcounts: Bool,
+}
+
+pub Summary is Json
+pub Summary is Row
+
+pub fn summaries(viewer: Viewer) -> sql.Rows<Summary> {
+  """
+    select plan.*,
+      plan.revision = hall.planned_revision as is_current,
+      plan.revision < hall.revision as is_stale
+    from {viewer.plans()} join {viewer.halls()} on hall.name = plan.hall
+    """
+}
+
+data Plan is Json { summary: format.Flat<Summary>, zones: List<ZonePlan> }
+
+fn show_current(viewer: Viewer, edit tx: Tx, hall: Name) -> Plan {
+  revision = tx.one<Int>("select planned_revision from {viewer.halls()} where name = {hall}")
+  show_revision(viewer, edit tx, hall, error.found(revision))
+}
+
+data FanRow is Row { zone: Text, plan: FanPlan }
+
+fn show_revision(viewer: Viewer, edit tx: Tx, hall: Name, revision: Int) -> Plan {
+  summary = error.found(
+    tx.one<Summary>(
+      "select * from {summaries(viewer)} where hall = {hall} and revision = {revision}"
+    )
+  )
+
+  var fans = Map<Text, List<FanPlan>>()
+  for fan in tx.all<FanRow>("""
+    select * from {viewer.plan_fans()} where hall = {hall} and revision = {revision} order by zone, name
+    """) {
+    fans.get_or_insert(fan.zone, []).push(fan.plan)
+  }
+
+  var zones = tx.all<ZonePlan>("""
+    select * from {viewer.plan_zones()} where hall = {hall} and revision = {revision} order by name
+    """)
+  for edit zone in zones { zone.fans = fans.swap_remove(zone.name) else [] }
+
+  Plan { summary: format.Flat(summary), zones }
+}
