@@ -4,6 +4,7 @@
 import error
 import json { Json }
 import sql { Row }
+import server/api_keys_sql
 import server/auth
 import server/db { Tx }
 import server/http
@@ -30,15 +31,25 @@ type Scope = every_hall | one_hall(Text)
 pub Viewer is verbs.Caller<Text> {
   checks = ["hall"]
   fn admit(take by: http.SignedIn<Text>, _given: (), edit tx: Tx) -> Viewer {
-    if by.role >= Int(Role.engineer) { return Viewer { scope: :every_hall } }
+    if by.role >= Int(Role.engineer) or is_controller(by) { return Viewer { scope: :every_hall } }
     hall = tx.one<Text>("select hall from {HallStaff.rows()} where member_id = {by.id}")
       else fail error.forbidden()
     Viewer { scope: :one_hall(hall) }
   }
 }
 
+// Every API key is the building controller's. The library refuses one on any route that doesn't
+// list its kind, which is "device".
+fn is_controller(caller: http.SignedIn<Text>) -> Bool {
+  api_keys_sql.caller_key_id(caller) is not none
+}
+
+pub const people_and_controller = http.Options { caller_kinds: ["_", "device"] }
+
 pub fn sign_in(request: http.SignInRequest) -> auth.SignIn<Text> {
-  members_sql.identify_caller(request, database.accounts)
+  person = members_sql.identify_caller(request, database.accounts)
+  if person is not :unknown { return person }
+  api_keys_sql.by_api_key(request.bearer(), members_sql.account_of)
 }
 
 // ## Tables

@@ -1,4 +1,5 @@
 // The tables, and how accounts are kept.
+import server/api_keys_sql
 import server/db
 import server/db_rules
 import server/idempotency_sql
@@ -103,5 +104,6 @@ pub Migrations is db.Schema {
       "hall",
       "new.planned_revision >= old.planned_revision",
     ),
+    api_keys_sql.create_table,
   ]
 }

@@ -12,12 +12,14 @@ import server/session { Sessions }
 import server/session_sql
 import ./access { Role }
 import ./accounts
+import ./controller_keys
 import ./database
 import ./halls
 import ./plans
 
 fn add_routes(edit router: http.Router<Text>) {
   accounts.add_routes(edit router)
+  controller_keys.add_routes(edit router)
   halls.add_routes(edit router)
   plans.add_routes(edit router)
   router.health("/healthz", () => true)

@@ -222,3 +222,58 @@ test "the database itself refuses a plan that breaks a rule" {
     expect is_refused("update hall set planned_revision = 0 where true")
   })
 }
+
+// ## The building controller
+
+fn add_key(client: TestClient, password: Str) -> Reply {
+  client.post(
+    "/controller-keys",
+    json.object().put("label", "bms").put("password", password).finish(),
+  )
+}
+
+fn with_key(key: Str) -> TestClient {
+  as_user("controller").with_header("authorization", "Bearer {key}")
+}
+
+fn new_controller(admin: TestClient) -> TestClient {
+  with_key(add_key(admin, password_of(admin.name)).text_at("key"))
+}
+
+test "an admin gives their password to make a key, which works until it's revoked" {
+  with_server(() => {
+    admin = log_in("admin")
+    set_up_hall(admin, "east")
+    expect add_key(new_engineer(admin, "eve"), password_of("eve")).status() == 403
+    expect add_key(admin, "a wrong guess").status() == 403
+
+    (first, second) = (new_controller(admin), new_controller(admin))
+    expect first.get("/halls/east/plan").status() == 200
+    expect with_key("key_never_issued").get("/halls/east/plan").status() == 401
+
+    listed = admin.get("/controller-keys")
+    expect listed.int_at("size") == 2
+    expect admin.delete("/controller-keys/{listed.text_at("0.id")}").status() == 204
+    expect admin.delete("/controller-keys/{listed.text_at("0.id")}").status() == 404
+    expect first.get("/halls/east/plan").status() == 401
+    expect second.get("/halls/east/plan").status() == 200
+  })
+}
+
+test "the controller's key opens none of the routes that are for people" {
+  with_server(() => {
+    admin = log_in("admin")
+    set_up_hall(admin, "east")
+    controller = new_controller(admin)
+    for path in [
+      "/halls", "/halls/east/layout", "/halls/east/plans/1", "/accounts", "/controller-keys",
+    ] {
+      expect controller.get(path).status() == 401
+    }
+
+    expect add_hall(controller, "west").status() == 401
+    expect controller.put("/halls/east/layout", row_of_three).status() == 401
+    expect add_account(controller, "mal", "engineer").status() == 401
+    expect add_key(controller, password_of("admin")).status() == 401
+  })
+}

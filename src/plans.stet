@@ -12,7 +12,10 @@ import ./planner { CoupledAirflow, FanPlan, ZonePlan }
 
 pub fn add_routes(edit router: http.Router<Text>) {
   router.with(http.Options { cpu: 5s }, group => {
-    group.query("GET /halls/:hall/plan", show_current)
+    group.with(
+      access.people_and_controller,
+      open => open.query("GET /halls/:hall/plan", show_current),
+    )
     group.query("GET /halls/:hall/plans/:revision", show_revision)
   })
 }
