@@ -44,6 +44,17 @@ fn is_controller(caller: http.SignedIn<Text>) -> Bool {
   api_keys_sql.caller_key_id(caller) is not none
 }
 
+pub check Controller { by: http.SignedIn<Text> }
+
+pub Controller is verbs.Caller<Text> {
+  checks = ["controller"]
+  fn admit(take by: http.SignedIn<Text>, _given: (), edit _tx: Tx) -> Controller {
+    if not is_controller(by) { fail error.forbidden() }
+    Controller { by }
+  }
+}
+
+pub const controller_only = http.Options { caller_kinds: ["device"] }
 pub const people_and_controller = http.Options { caller_kinds: ["_", "device"] }
 
 pub fn sign_in(request: http.SignInRequest) -> auth.SignIn<Text> {
@@ -68,6 +79,9 @@ Fans is tables.Shared { name = "fan" }
 
 pub type Couplings {}
 Couplings is tables.Shared { name = "coupling" }
+
+pub type Failures {}
+Failures is tables.Shared { name = "failure" }
 
 pub type Plans {}
 Plans is tables.Shared { name = "plan" }
@@ -134,6 +148,19 @@ fn lock(edit tx: Tx, name: Str) -> LockedHall {
 
 pub fn lock_for_engineer(_engineer: Engineer, edit tx: Tx, name: Str) -> LockedHall {
   lock(edit tx, name)
+}
+
+pub fn lock_for_controller(controller: Controller, edit tx: Tx, name: Str) -> LockedHall {
+  // This holds the key too, so that nothing is saved with it once it's been revoked.
+  _ = api_keys_sql.lock_device(edit tx, controller.by)
+  lock(edit tx, name)
+}
+
+// This has no caller to check, so package.stet lets only reports.stet use it.
+pub fn lock_for_job(edit tx: Tx, name: Str) -> LockedHall { lock(edit tx, name) }
+
+pub fn LockedHall.failures(self) -> sql.Writable<Failures, sql.Everyone> {
+  Failures.rows().restrict_to("hall = {@hall.name}")
 }
 
 pub fn LockedHall.zones(self) -> sql.Writable<Zones, sql.Everyone> {

@@ -3,6 +3,7 @@ import server/api_keys_sql
 import server/db
 import server/db_rules
 import server/idempotency_sql
+import server/jobs_sql
 import server/members
 import server/members_sql
 import server/session_sql
@@ -105,5 +106,16 @@ pub Migrations is db.Schema {
       "new.planned_revision >= old.planned_revision",
     ),
     api_keys_sql.create_table,
+    jobs_sql.create_calls_table,
+    // It has no key to zone, so that only a repair ends a failure, and a new layout never does.
+    db.step(
+      "create_failure",
+      """
+        create table failure (
+          hall text not null references hall,
+          zone text not null,
+          primary key (hall, zone))
+        """,
+    ),
   ]
 }

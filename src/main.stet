@@ -16,12 +16,14 @@ import ./controller_keys
 import ./database
 import ./halls
 import ./plans
+import ./reports
 
 fn add_routes(edit router: http.Router<Text>) {
   accounts.add_routes(edit router)
   controller_keys.add_routes(edit router)
   halls.add_routes(edit router)
   plans.add_routes(edit router)
+  reports.add_routes(edit router)
   router.health("/healthz", () => true)
 }
 

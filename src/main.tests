@@ -2,8 +2,11 @@
 import json
 import keys { FakeKeys }
 import sql
+import tasks
 import server/db { Schema }
-import server/scenarios { Reply, TestClient, anonymous, as_user }
+import server/scenarios {
+  Reply, TestClient, anonymous, as_user, becomes_true, kill, set_peer, start, wait,
+}
 import server/test_db
 
 with scenarios
@@ -275,5 +278,140 @@ test "the controller's key opens none of the routes that are for people" {
     expect controller.put("/halls/east/layout", row_of_three).status() == 401
     expect add_account(controller, "mal", "engineer").status() == 401
     expect add_key(controller, password_of("admin")).status() == 401
+  })
+}
+
+// ## Failures and repairs
+
+fn report(controller: TestClient, zone: Str, event: Str, hall: Str = "east") -> Reply {
+  controller.post("/halls/{hall}/zones/{zone}/{event}", "")
+}
+
+// Waits for the plan that has every change so far.
+fn settled_plan(client: TestClient, hall: Str = "east") -> Reply {
+  expect becomes_true(2m, () => client.get("/halls/{hall}/plan").contains(`"is_stale":false`))
+  client.get("/halls/{hall}/plan")
+}
+
+// The scene gets an admin and the controller, and the hall "east" is a row of three.
+fn with_hall(scene: fn(TestClient, TestClient)) {
+  with_server(() => {
+    admin = log_in("admin")
+    set_up_hall(admin, "east")
+    scene(admin, new_controller(admin))
+  })
+}
+
+test "a failure raises the neighbours, and its repair lowers them again" {
+  with_hall((admin, controller) => {
+    set_up_hall(admin, "west")
+    reply = report(controller, "b", "failure")
+    expect reply.status() == 202 and reply.int_at("revision") == 2
+
+    // 80 more from a at 50%, and 167 more from c at 30%.
+    plan = settled_plan(controller)
+    expect plan.int_at("revision") == 2 and settings_in(plan) == [120, 60, 0, 187]
+    expect plan.json_at("zones.1.delivered") == "90.10" and plan.json_at("shortfall") == "0.00"
+    expect settings_in(settled_plan(controller, "west")) == [66, 34, 90, 20]
+
+    expect report(controller, "b", "repair").int_at("revision") == 3
+    expect settings_in(settled_plan(controller)) == [66, 34, 90, 20]
+  })
+}
+
+test "a plan reports the exact shortfall" {
+  with_hall((_, controller) => {
+    _ = report(controller, "a", "failure")
+    plan = settled_plan(controller)
+    expect settings_in(plan) == [0, 0, 140, 20] and plan.int_at("failed_zones") == 1
+    expect plan.json_at("zones.0.delivered") == "22.50"
+      and plan.json_at("zones.0.shortfall") == "77.50"
+
+    _ = report(controller, "b", "failure")
+    expect settled_plan(controller).json_at("shortfall") == "130.00"
+  })
+}
+
+test "a plan says when it counts more air than a zone adds" {
+  with_hall((admin, controller) => {
+    _ = admin.put("/halls/east/layout", row_of_three.replace(`"c":45`, `"c":56`))
+    _ = report(controller, "a", "failure")
+    expect settled_plan(controller).json_at("overcounts") == "false"
+    _ = report(controller, "c", "failure")
+    expect settled_plan(controller).json_at("overcounts") == "true"
+  })
+}
+
+test "only the controller reports, on a zone that exists, and a repeat changes nothing" {
+  with_hall((admin, controller) => {
+    for event in ["failure", "repair"] {
+      expect report(admin, "b", event).status() == 401
+      expect report(anonymous(), "b", event).status() == 401
+      expect report(controller, "d", event).status() == 404
+      expect report(controller, "b", event, hall: "north").status() == 404
+    }
+
+    expect report(controller, "b", "repair").int_at("revision") == 1
+    for _ in 0..2 {
+      expect report(controller, "b", "failure").int_at("revision") == 2
+    }
+
+    _ = admin.delete("/controller-keys/{admin.get("/controller-keys").text_at("0.id")}")
+    expect report(controller, "b", "repair").status() == 401
+  })
+}
+
+test "a late retry of a failure doesn't undo its repair" {
+  with_hall((_, controller) => {
+    retrying = controller.with_header("idempotency-key", "event 1")
+    _ = report(retrying, "b", "failure")
+    _ = report(controller, "b", "repair")
+    expect report(retrying, "b", "failure").int_at("revision") == 2
+    expect settled_plan(controller).int_at("failed_zones") == 0
+  })
+}
+
+test "only a repair ends a failure, whatever happens to the layout" {
+  with_hall((admin, controller) => {
+    for zone in ["a", "b"] { _ = report(controller, zone, "failure") }
+    _ = admin.put("/halls/east/layout", `{"zones":[]}`)
+    expect report(controller, "a", "repair").status() == 202
+    _ = admin.put("/halls/east/layout", row_of_three)
+    expect settings_in(admin.get("/halls/east/plan")) == [120, 60, 0, 187]
+  })
+}
+
+test "reports and a new layout that arrive together all reach the plan" {
+  with_hall((admin, controller) => {
+    derated = row_of_three.replace(`"rated_max":140`, `"rated_max":100`)
+    _ = report(controller, "b", "failure")
+    replies = simulate(only: [], () => {
+      tasks.map_index(4, at => match at {
+        0 => report(controller, "a", "failure")
+        1 => report(controller, "b", "repair")
+        2 => report(controller, "c", "failure")
+        else => admin.put("/halls/east/layout", derated)
+      })
+    })
+
+    expect replies.map(reply => reply.int_at("revision")).sorted() == [3, 4, 5, 6]
+    plan = settled_plan(controller)
+    expect plan.int_at("revision") == 6 and settings_in(plan) == [0, 0, 100, 0]
+    expect plan.json_at("shortfall") == "111.00"
+  })
+}
+
+test "whatever fails, an acknowledged report reaches the plan" {
+  set_time_limit(5m)
+  with_hall((_, controller) => {
+    reply = simulate(() => {
+      sent = report(controller, "b", "failure")
+      wait(1s)  // The job runs in this time.
+      sent
+    })
+
+    if reply.end is not :status(202) { expect report(controller, "b", "failure").status() == 202 }
+    plan = settled_plan(controller)
+    expect plan.int_at("revision") == 2 and settings_in(plan) == [120, 60, 0, 187]
   })
 }

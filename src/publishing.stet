@@ -1,4 +1,4 @@
-// Builds a hall's plan from its stored layout, and publishes it.
+// Builds a hall's plan from its stored layout and failures, and publishes it.
 import json { Json }
 import sql { Row }
 import server/db { Tx }
@@ -11,6 +11,10 @@ import ./planner { CoupledAirflow, FanPlan, ZonePlan }
 pub data Revision { revision: Int }
 pub Revision is Json
 pub Revision is Row
+
+pub fn latest_revision(edit tx: Tx, locked: LockedHall) -> Revision {
+  row.required(tx.one<Revision>("select revision from {locked.row()}"))
+}
 
 // Records a change that calls for a new plan.
 pub fn next_revision(edit tx: Tx, locked: LockedHall) -> Revision {
@@ -27,7 +31,7 @@ pub fn bring_up_to_date(edit tx: Tx, locked: LockedHall) {
     tx.one<Int>("select revision from {locked.row()} where revision > planned_revision") else return
 
   zones = layout_rows.load(edit tx, locked.hall).zones
-  failed = Set<Text>()
+  failed = Set.of(tx.all<Text>("select zone from {locked.failures()}"))
   plans = planner.plan(zones, failed)
   tx.insert(locked.plans(), PlanRow {
     hall: locked.hall.name,
