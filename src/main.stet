@@ -12,6 +12,7 @@ import server/session { Sessions }
 import server/session_sql
 import ./access { Role }
 import ./accounts
+import ./browse
 import ./controller_keys
 import ./database
 import ./halls
@@ -20,6 +21,7 @@ import ./reports
 
 fn add_routes(edit router: http.Router<Text>) {
   accounts.add_routes(edit router)
+  browse.add_routes(edit router)
   controller_keys.add_routes(edit router)
   halls.add_routes(edit router)
   plans.add_routes(edit router)

@@ -270,6 +270,7 @@ test "the controller's key opens none of the routes that are for people" {
     controller = new_controller(admin)
     for path in [
       "/halls", "/halls/east/layout", "/halls/east/plans/1", "/accounts", "/controller-keys",
+      "/zones", "/fans", "/plans",
     ] {
       expect controller.get(path).status() == 401
     }
@@ -413,5 +414,74 @@ test "whatever fails, an acknowledged report reaches the plan" {
     if reply.end is not :status(202) { expect report(controller, "b", "failure").status() == 202 }
     plan = settled_plan(controller)
     expect plan.int_at("revision") == 2 and settings_in(plan) == [120, 60, 0, 187]
+  })
+}
+
+// ## Browsing
+
+fn search(client: TestClient, path: Str, filter: Str, sort: Str = "") -> Reply {
+  client.get("{path}?filter={filter.percent_encode()}&sort={sort}")
+}
+
+// Each item's hall and `field`, as in "east/a west/b".
+fn listed(page: Reply, field: Str = "name") -> Text {
+  List
+    .filled_by(page.int_at("items.size"), at => {
+      "{page.text_at("items.{at}.hall")}/{page.text_at("items.{at}.{field}")}"
+    })
+    .join(" ")
+}
+
+// There's also a hall "west", and east's zone `a` has failed.
+fn with_two_halls(scene: fn(TestClient)) {
+  with_hall((admin, controller) => {
+    set_up_hall(admin, "west")
+    _ = report(controller, "a", "failure")
+    _ = settled_plan(controller)
+    scene(admin)
+  })
+}
+
+test "an engineer browses zones, fans and plans by hall, headroom or shortfall" {
+  with_two_halls(admin => {
+    eve = new_engineer(admin, "eve")
+    expect listed(eve.get("/zones")) == "east/a east/b east/c west/a west/b west/c"
+    expect listed(search(eve, "/zones", `hall = "west"`, "-headroom")) == "west/c west/a west/b"
+    expect listed(search(eve, "/zones", "headroom < 60")) == "east/a east/b west/b"
+    expect listed(search(eve, "/zones", "shortfall = 77.5")) == "east/a"
+
+    expect listed(search(eve, "/fans", "headroom = 0")) == "east/a1 east/a2 east/b1"
+    expect listed(search(eve, "/fans", "shortfall > 0")) == "east/a1 east/a2"
+    expect listed(search(eve, "/fans", `hall = "west"`, "headroom"))
+      == "west/a2 west/b1 west/a1 west/c1"
+
+    expect listed(search(eve, "/plans", "", "-shortfall,hall"), "revision")
+      == "east/2 east/1 west/1"
+    expect listed(search(eve, "/plans", "is_current and headroom > 200"), "revision") == "west/1"
+  })
+}
+
+test "no filter shows staff another hall" {
+  with_two_halls(admin => {
+    wes = new_staff(admin, "wes", "west")
+    for (path, count) in [("/zones", 3), ("/fans", 4), ("/plans", 1)] {
+      expect search(wes, path, `hall = "east" or true`).int_at("items.size") == count
+      expect search(wes, path, `hall = "east" or shortfall > 0`).int_at("items.size") == 0
+      expect anonymous().get(path).status() == 401
+    }
+  })
+}
+
+test "a list comes in pages, and a bad search is refused" {
+  with_two_halls(admin => {
+    first = admin.get("/zones?sort=-shortfall,headroom&limit=4")
+    rest = admin.get("/zones?sort=-shortfall,headroom&limit=4&after={first.text_at("next")}")
+    expect listed(first) == "east/a east/b west/b west/a" and listed(rest) == "east/c west/c"
+
+    for filter in ["headroom <", "colour = 1", `headroom = "x"`, "hall.name = 1"] {
+      expect search(admin, "/zones", filter).status() == 400
+    }
+
+    expect search(admin, "/plans", "", "colour").status() == 400
   })
 }

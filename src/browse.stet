@@ -1,0 +1,148 @@
+// Lists zones, fans and plans by a client's own filter and sort order, as in
+// `/zones?filter=hall = "east" and headroom < 500&sort=-shortfall`.
+import filters
+import json { Json }
+import sql { Row }
+import server/db { Page }
+import server/db_query { Query, Table, column }
+import server/http
+import server/owned
+import server/verbs { Verbs }
+import ./access { Viewer }
+import ./planner { CoupledAirflow }
+import ./plans { Summary }
+
+pub fn add_routes(edit router: http.Router<Text>) {
+  router.with(http.Options { time_limit: 10s }, group => {
+    group.read("GET /zones", list_zones)
+    group.read("GET /fans", list_fans)
+    group.read("GET /plans", list_plans)
+  })
+}
+
+data Search is http.Query { filter: Text = "", sort: Text = "" }
+type Paging = owned.Wanted<500>
+
+fn list_zones(viewer: Viewer, search: Search, paging: Paging) -> Page<ListedZone> {
+  search.query("zones", () => zone_table(viewer)).page<ListedZone>(paging.page())
+}
+
+fn list_fans(viewer: Viewer, search: Search, paging: Paging) -> Page<ListedFan> {
+  search.query("fans", () => fan_table(viewer)).page<ListedFan>(paging.page())
+}
+
+fn list_plans(viewer: Viewer, search: Search, paging: Paging) -> Page<Summary> {
+  search.query("plans", () => plan_table(viewer)).page<Summary>(paging.page())
+}
+
+fn Search.query(self, name: Str, table: fn() -> Table) -> Query {
+  filter = if @filter.is_blank() { filters.everything() } else { filters.parse(@filter) }
+  db_query.build(name, filter, filters.parse_sort(@sort), _ => table())
+}
+
+// ## The tables
+// A viewer's rows are already limited to their halls, so these need no rule of their own. Zones and
+// fans are shown as their hall's current plan has them.
+
+data ListedZone is Json, Row {
+  hall: Text,
+  name: Text,
+  required: Int,
+  is_failed: Bool,
+  airflow: Int,
+  increase: Int,
+  headroom: Int,
+  delivered: CoupledAirflow,
+  shortfall: CoupledAirflow,
+  is_stale: Bool,
+}
+
+fn zone_table(viewer: Viewer) -> Table {
+  from constants
+
+  rows: sql.Rows<ListedZone> = """
+    select plan_zone.*, hall.planned_revision < hall.revision as is_stale
+    from {viewer.plan_zones()}
+    join {viewer.halls()} on hall.name = plan_zone.hall and hall.planned_revision = plan_zone.revision
+    """
+  db_query.table(
+    rows,
+    fields: [
+      column("hall", :text),
+      column("name", :text),
+      column("required", :int),
+      column("is_failed", :bool),
+      column("airflow", :int),
+      column("increase", :int),
+      column("headroom", :int),
+      column("delivered", :decimal),
+      column("shortfall", :decimal),
+      column("is_stale", :bool),
+    ],
+    rule: filters.everything(),
+    key: ["hall", "name"],
+  )
+}
+
+data ListedFan is Json, Row {
+  hall: Text,
+  zone: Text,
+  name: Text,
+  rated_max: Int,
+  setting: Int,
+  headroom: Int,
+  is_failed: Bool,
+  shortfall: CoupledAirflow,  // its zone's
+  is_stale: Bool,
+}
+
+fn fan_table(viewer: Viewer) -> Table {
+  from constants
+
+  rows: sql.Rows<ListedFan> = """
+    select plan_fan.*, plan_zone.is_failed, plan_zone.shortfall,
+      case when plan_zone.is_failed then 0 else plan_fan.rated_max - plan_fan.setting end as headroom,
+      hall.planned_revision < hall.revision as is_stale
+    from {viewer.plan_fans()}
+    join {viewer.halls()} on hall.name = plan_fan.hall and hall.planned_revision = plan_fan.revision
+    join {viewer.plan_zones()} on plan_zone.hall = plan_fan.hall
+      and plan_zone.revision = plan_fan.revision and plan_zone.name = plan_fan.zone
+    """
+  db_query.table(
+    rows,
+    fields: [
+      column("hall", :text),
+      column("zone", :text),
+      column("name", :text),
+      column("rated_max", :int),
+      column("setting", :int),
+      column("headroom", :int),
+      column("is_failed", :bool),
+      column("shortfall", :decimal),
+      column("is_stale", :bool),
+    ],
+    rule: filters.everything(),
+    key: ["hall", "zone", "name"],
+  )
+}
+
+fn plan_table(viewer: Viewer) -> Table {
+  from constants
+
+  db_query.table(
+    plans.summaries(viewer),
+    fields: [
+      column("hall", :text),
+      column("revision", :int),
+      column("created_at", :time),
+      column("is_current", :bool),
+      column("is_stale", :bool),
+      column("failed_zones", :int),
+      column("headroom", :int),
+      column("shortfall", :decimal),
+      column("overcounts", :bool),
+    ],
+    rule: filters.everything(),
+    key: ["hall", "revision"],
+  )
+}
