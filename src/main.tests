@@ -3,7 +3,9 @@ import json
 import keys { FakeKeys }
 import sql
 import tasks
+import server/access_test { Customer }
 import server/db { Schema }
+import server/request_search
 import server/scenarios {
   Reply, TestClient, anonymous, as_user, becomes_true, kill, set_peer, start, wait,
 }
@@ -484,4 +486,46 @@ test "a list comes in pages, and a bad search is refused" {
 
     expect search(admin, "/plans", "", "colour").status() == 400
   })
+}
+
+// ## Every route
+
+// A hall with its staff, a shortfall and more than one page of everything.
+fn set_up_customer(name: Str) -> Customer {
+  admin = log_in("admin")
+  expect add_hall(admin, name).status() == 201
+  layout = row_of_three.replace(`"a1"`, "\"a1-{name}\"")
+  expect admin.put("/halls/{name}/layout", layout).status() == 200
+  _ = report(new_controller(admin), "a", "failure", hall: name)
+
+  (staff, spare) =
+    (new_staff(admin, name, name), add_account(admin, "{name}-spare", "hall_staff", name))
+  _ = settled_plan(staff, name)
+  for path in ["layout", "plans/1"] { _ = staff.get("/halls/{name}/{path}") }
+  for path in ["/zones", "/fans", "/plans"] {
+    _ = staff.get("{path}?after={staff.get("{path}?limit=1").text_at("next")}")
+    _ = search(staff, path, "headroom >= 0", "-shortfall")
+  }
+
+  Customer {
+    people: [staff],
+    staff: [admin],
+    staff_only: ["/accounts/*", "/controller-keys/*", "POST /halls", "PUT /halls/:hall/layout"],
+    leavers: [
+      (log_in("{name}-spare"), admin.new_request("DELETE", "/accounts/{spare.text_at("id")}", "")),
+    ],
+  }
+}
+
+// This finds each route by itself, including any that's added later.
+test "each route keeps the halls' staff apart" {
+  set_time_limit(5m)
+  access_test.run(with_server, set_up_customer, [
+    :untested("/halls/:hall/zones/*"),  // Only the controller can call these.
+  ])
+}
+
+test "no generated request breaks a rule or gets a 500" (seed: request_search.Seed) {
+  set_time_limit(5m)
+  request_search.run(with_server, seed, set_up_customer, requests: 200)
 }
