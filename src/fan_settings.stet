@@ -5,6 +5,9 @@ import ./layout { Zone }
 // `increase`. The two are shared out separately, so that no fan slows down when its zone is raised.
 pub fn for_zone(zone: Zone, increase: Int) -> List<Int> {
   require 0 <= increase <= zone.spare()
+  claim result.size == zone.fans.size
+  claim every at, setting in result { 0 <= setting <= zone.fans[at].rated_max }
+  claim result.sum() == zone.required + increase
 
   ratings: List<Int> = zone.fans.map(fan => fan.rated_max)
   normal = share(zone.required, ratings)
@@ -16,9 +19,15 @@ pub fn for_zone(zone: Zone, increase: Int) -> List<Int> {
 // part loses to rounding is left for those after it.
 fn share(total: Int, limits: [Int]) -> List<Int> {
   require limits.all(limit => limit >= 0) and 0 <= total <= limits.sum()
+  claim result.size == limits.size and result.sum() == total
+  claim every at, part in result { 0 <= part <= limits[at] }
 
   var parts = List<Int>(), left = total, room = limits.sum()
-  for limit in limits {
+  for at, limit in limits {
+    invariant room == limits[at..].sum() and 0 <= left <= room
+    invariant parts.size == at and parts.sum() + left == total
+    invariant every done, part in parts { 0 <= part <= limits[done] }
+
     part = if limit == 0 { 0 } else { left * limit / room }
     parts.push(part)
     left -= part

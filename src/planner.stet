@@ -5,7 +5,7 @@
 import json { Json }
 import sql { Row }
 import ./fan_settings
-import ./layout { Zone }
+import ./layout { Percent, Zone }
 
 // Airflow that has passed through a coupling.
 pub type CoupledAirflow = Decimal(2)
@@ -31,9 +31,64 @@ pub ZonePlan is Row { skip fans }
 
 // Returns a plan for each of `zones`, in order, given the names of those whose fans are dead.
 pub fn plan(zones: [Zone], failed: Set<Text>) -> List<ZonePlan> {
+  claim result.size == zones.size
+  claim every at, zone in zones { is_plan_of(result[at], zone, failed) }
+
+  // No fan is set above its rated maximum.
+  claim every zone in result {
+    every fan in zone.fans { 0 <= fan.setting <= fan.rated_max }
+  }
+
+  // A surviving zone's fans move at least what it requires, and a dead fan is asked for nothing.
+  claim every zone in result {
+    if zone.is_failed {
+      zone.fans.all(fan => fan.setting == 0)
+    } else {
+      moved(zone) >= zone.required
+    }
+  }
+
+  // What's reported of a zone is what its fans are set to do.
+  claim every zone in result { reports_its_fans(zone) }
+
+  // A failed zone is delivered the sum of each increase times its coupling.
+  claim every zone in result {
+    if zone.is_failed {
+      zone.delivered.units
+        == range_list(0, zones.size).sum(at => result[at].increase * measured(zones[at], zone.name))
+    }
+  }
+
+  // Whatever that leaves of its requirement is its shortfall.
+  claim every zone in result {
+    zone.shortfall.units
+      == if zone.is_failed { max(100 * zone.required - zone.delivered.units, 0) } else { 0 }
+  }
+
+  // No zone goes short while a neighbour that reaches it could give more.
+  claim every short in result {
+    every at, neighbour in zones {
+      if short.shortfall.units > 0 and measured(neighbour, short.name) > 0 {
+        result[at].headroom == 0
+      }
+    }
+  }
+
   increases = choose_increases(zones, failed)
   var plans = List<ZonePlan>()
   for at, zone in zones {
+    invariant plans.size == at
+    invariant every done, planned in plans {
+      planned.increase == increases[done]
+        and if planned.is_failed {
+          planned.delivered.units == reaching(planned.name, zones, increases)
+        }
+    }
+
+    invariant every done, planned in plans {
+      if increases[done] == most_increase(zones[done], failed) { planned.headroom == 0 }
+    }
+
     plans.push(
       if failed.has(zone.name) {
         failed_zone(zone, hundredths_reaching(zone.name, zones, increases))
@@ -43,7 +98,46 @@ pub fn plan(zones: [Zone], failed: Set<Text>) -> List<ZonePlan> {
     )
   }
 
+  prove every zone in plans {
+    reaching(zone.name, zones, increases)
+      == range_list(0, zones.size).sum(at => plans[at].increase * measured(zones[at], zone.name))
+  } by {
+    sum_same(
+      range_list(0, zones.size),
+      at => increases[at] * measured(zones[at], zone.name),
+      at => plans[at].increase * measured(zones[at], zone.name),
+    )
+  }
+
   plans
+}
+
+// The plan has the zone's own name, requirement and fans.
+spec fn is_plan_of(planned: ZonePlan, zone: Zone, failed: Set<Text>) -> Bool {
+  planned.name == zone.name
+    and planned.required == zone.required
+    and planned.is_failed == failed.has(zone.name)
+    and planned.fans.size == zone.fans.size
+    and every at, fan in zone.fans {
+      planned.fans[at].name == fan.name and planned.fans[at].rated_max == fan.rated_max
+    }
+}
+
+spec fn moved(zone: ZonePlan) -> Int { zone.fans.sum(fan => fan.setting) }
+
+spec fn reports_its_fans(zone: ZonePlan) -> Bool {
+  zone.airflow == moved(zone)
+    and if zone.is_failed {
+      zone.increase == 0 and zone.headroom == 0
+    } else {
+      zone.increase == moved(zone) - zone.required
+        and zone.headroom == zone.fans.sum(fan => fan.rated_max) - moved(zone)
+    }
+}
+
+// The coupling as the engineers gave it. Zones that have none aren't neighbours.
+spec fn measured(source: Zone, target: Str) -> Int {
+  if source.reaches.get(target) is some(percent) { percent } else { 0 }
 }
 
 // Whether a raised zone's couplings to the failed zones total over 100%, so that the plan counts
@@ -95,44 +189,112 @@ fn failed_zone(zone: Zone, hundredths: Int) -> ZonePlan {
 // turns each down as far as the failed zones can bear, beginning with the one that helps them
 // least.
 fn choose_increases(zones: [Zone], failed: Set<Text>) -> List<Int> {
-  var increases = zones.map(zone => if failed.has(zone.name) { 0 } else { zone.spare() })
-
-  var needs = List<Need>()
-  for zone in zones {
-    if not failed.has(zone.name) { continue }
-    surplus = hundredths_reaching(zone.name, zones, increases) - 100 * zone.required
-    needs.push(Need { zone: zone.name, surplus })
+  claim result.size == zones.size
+  claim every at, zone in zones { 0 <= result[at] <= most_increase(zone, failed) }
+  claim every zone in zones {
+    if failed.has(zone.name) { is_best_served(zone, zones, failed, result) }
   }
+
+  var increases = zones.map(zone => most_increase(zone, failed))
+  dead = zones.filter(zone => failed.has(zone.name))
+
+  // How many hundredths more than its requirement reach each dead zone. It's negative if it's
+  // short.
+  var surpluses =
+    dead.map(zone => hundredths_reaching(zone.name, zones, increases) - 100 * zone.required)
 
   ranks = zones.map(zone => usefulness(zone, failed))
   for at in List.filled_by(zones.size, at => at).sorted_by(at => ranks[at]) {
-    cut = bearable_cut(zones[at], increases[at], needs)
+    invariant increases.size == zones.size and surpluses.size == dead.size
+    invariant every other, zone in zones { 0 <= increases[other] <= most_increase(zone, failed) }
+    invariant every nth, zone in dead {
+      surpluses[nth] == reaching(zone.name, zones, increases) - 100 * zone.required
+    }
+
+    invariant every zone in dead { is_best_served(zone, zones, failed, increases) }
+
+    percents = dead.map(zone => zones[at].coupling_to(zone.name))
+    cut = bearable_cut(increases[at], percents, surpluses)
+    spec before = increases
     increases[at] -= cut
-    for edit need in needs { need.surplus -= cut * zones[at].coupling_to(need.zone) }
+    surpluses = List.filled_by(dead.size, nth => surpluses[nth] - cut * percents[nth])
+    prove every zone in dead {
+      reaching(zone.name, zones, increases)
+        == reaching(zone.name, zones, before) - cut * measured(zones[at], zone.name)
+    } by {
+      cut_lowers_reach(zone.name, zones, before, increases, at, cut)
+    }
   }
 
   increases
 }
 
-// A failed zone, and how many hundredths more than its requirement reach it. That's negative if
-// it's short.
-type Need { zone: Text, surplus: Int }
+fn most_increase(zone: Zone, failed: Set<Text>) -> Int {
+  claim result >= 0
 
-// How much of `source`'s increase can go, without any failed zone becoming short, or shorter.
-fn bearable_cut(source: Zone, increase: Int, needs: [Need]) -> Int {
+  if failed.has(zone.name) { 0 } else { zone.spare() }
+}
+
+// How much of a zone's increase can go, without any dead zone becoming short, or shorter. The lists
+// have its coupling to each of those, and their surpluses.
+fn bearable_cut(increase: Int, percents: [Percent], surpluses: [Int]) -> Int {
+  require increase >= 0 and percents.size == surpluses.size
+  claim 0 <= result <= increase
+  claim every nth, percent in percents {
+    result * percent <= max(surpluses[nth], 0)
+      and (result == 0 or percent == 0 or surpluses[nth] > 0)
+  }
+
   var cut = increase
-  for need in needs {
-    percent = source.coupling_to(need.zone)
-    if percent > 0 { cut = min(cut, max(need.surplus, 0) / percent) }
+  for nth, percent in percents {
+    invariant 0 <= cut <= increase
+    invariant every done in 0..nth { cut * percents[done] <= max(surpluses[done], 0) }
+
+    if percent > 0 { cut = min(cut, max(surpluses[nth], 0) / percent) }
   }
 
   cut
 }
 
 fn hundredths_reaching(target: Str, zones: [Zone], increases: [Int]) -> Int {
+  require increases.size == zones.size
+  claim result == reaching(target, zones, increases)
+
   var total = 0
   for at, source in zones { total += increases[at] * source.coupling_to(target) }
   total
+}
+
+spec fn reaching(target: Str, zones: [Zone], increases: [Int]) -> Int {
+  range_list(0, zones.size).sum(at => increases[at] * measured(zones[at], target))
+}
+
+// A failed zone is either covered, or has every neighbour that reaches it flat out.
+spec fn is_best_served(dead: Zone, zones: [Zone], failed: Set<Text>, increases: [Int]) -> Bool {
+  reaching(dead.name, zones, increases) >= 100 * dead.required or every at, zone in zones {
+    measured(zone, dead.name) == 0 or increases[at] == most_increase(zone, failed)
+  }
+}
+
+proof fn cut_lowers_reach(
+  target: Str,
+  zones: [Zone],
+  before: [Int],
+  after: [Int],
+  at: Int,
+  cut: Int,
+) {
+  require 0 <= at < zones.size and before.size == zones.size
+  require after == before.with_item_at(at, before[at] - cut)
+  claim reaching(target, zones, after)
+    == reaching(target, zones, before) - cut * measured(zones[at], target)
+
+  sum_differs_at(
+    range_list(0, zones.size),
+    at,
+    other => after[other] * measured(zones[other], target),
+    other => before[other] * measured(zones[other], target),
+  )
 }
 
 // The total of a zone's couplings to the failed zones.

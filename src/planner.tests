@@ -1,4 +1,4 @@
-import ./layout { Airflow, Fan, Percent }
+import ./layout { Airflow, Fan }
 
 // A zone with one fan.
 fn zone(name: Str, required: Airflow, rated_max: Airflow, reaches: [(Text, Percent)] = []) -> Zone {
