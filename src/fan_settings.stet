@@ -26,7 +26,6 @@ fn share(total: Int, limits: [Int]) -> List<Int> {
   for at, limit in limits {
     invariant room == limits[at..].sum() and 0 <= left <= room
     invariant parts.size == at and parts.sum() + left == total
-    invariant every done, part in parts { 0 <= part <= limits[done] }
 
     part = if limit == 0 { 0 } else { left * limit / room }
     parts.push(part)

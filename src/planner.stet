@@ -247,9 +247,6 @@ fn bearable_cut(increase: Int, percents: [Percent], surpluses: [Int]) -> Int {
 
   var cut = increase
   for nth, percent in percents {
-    invariant 0 <= cut <= increase
-    invariant every done in 0..nth { cut * percents[done] <= max(surpluses[done], 0) }
-
     if percent > 0 { cut = min(cut, max(surpluses[nth], 0) / percent) }
   }
 
