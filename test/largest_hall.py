@@ -1,0 +1,143 @@
+#!/usr/bin/env python3
+"""Runs the largest hall that the quotas allow through two real copies of the server."""
+import json
+import os
+import subprocess
+import time
+import urllib.parse
+import urllib.request
+from concurrent.futures import ThreadPoolExecutor
+from decimal import Decimal
+
+ZONES, FANS, NEIGHBOURS, MOST_AIRFLOW = 500, 64, 64, 100_000_000
+PORTS = [int(os.environ["PORT"]), int(os.environ["PORT"]) + 1]
+PASSWORD = "a password for this test"
+HALL = "h" * 64
+
+
+def call(method, path, token=None, body=None, copy=0):
+    request = urllib.request.Request(f"http://127.0.0.1:{PORTS[copy]}{path}", method=method)
+    if token:
+        request.add_header("authorization", f"Bearer {token}")
+    if body is not None:
+        request.add_header("content-type", "application/json")
+        request.data = json.dumps(body).encode()
+    with urllib.request.urlopen(request, timeout=60) as reply:
+        return json.loads(reply.read() or "null", parse_float=Decimal)
+
+
+def timed(what, action):
+    began = time.monotonic()
+    result = action()
+    print(f"{what}: {time.monotonic() - began:.2f} s", flush=True)
+    return result
+
+
+def wait_until(is_done):
+    deadline = time.monotonic() + 120
+    while not is_done():
+        assert time.monotonic() < deadline, "it took too long"
+        time.sleep(0.1)
+
+
+def is_up(copy):
+    try:
+        urllib.request.urlopen(f"http://127.0.0.1:{PORTS[copy]}/healthz", timeout=5).close()
+        return True
+    except OSError:
+        return False
+
+
+def name(number):
+    return f"{number:064}"
+
+
+def largest_layout():
+    # Zones with odd numbers are weakly coupled to, so that some go short.
+    def zone(number):
+        neighbours = [(number + step) % ZONES for step in range(1, NEIGHBOURS + 1)]
+        rating = MOST_AIRFLOW if number < 100 else MOST_AIRFLOW // 60
+        return {
+            "name": name(number),
+            "required": MOST_AIRFLOW,
+            "fans": [{"name": name(fan), "rated_max": rating} for fan in range(FANS)],
+            "reaches": {name(other): 1 if other % 2 else 100 for other in sorted(neighbours)},
+        }
+
+    return {"zones": [zone(number) for number in range(ZONES)]}
+
+
+def check_plan(plan, layout, failed):
+    assert len(plan["zones"]) == ZONES
+    delivered = dict.fromkeys(failed, Decimal(0))
+    for zone, planned in zip(layout["zones"], plan["zones"]):
+        settings = [fan["setting"] for fan in planned["fans"]]
+        assert len(settings) == FANS
+        assert all(0 <= setting <= fan["rated_max"] for setting, fan in zip(settings, zone["fans"]))
+        if zone["name"] in failed:
+            assert sum(settings) == 0
+            continue
+        increase = sum(settings) - zone["required"]
+        assert increase >= 0
+        for neighbour in failed & zone["reaches"].keys():
+            delivered[neighbour] += Decimal(increase * zone["reaches"][neighbour]) / 100
+
+    shortfalls = {zone: max(MOST_AIRFLOW - amount, 0) for zone, amount in delivered.items()}
+    for planned in plan["zones"]:
+        assert planned["delivered"] == delivered.get(planned["name"], 0)
+        assert planned["shortfall"] == shortfalls.get(planned["name"], 0)
+    assert plan["shortfall"] == sum(shortfalls.values())
+
+
+def run(servers):
+    wait_until(lambda: is_up(0) and is_up(1))
+    admin = call("POST", "/login", body={"name": "admin", "password": PASSWORD})["token"]
+    key = call("POST", "/controller-keys", admin, {"label": "test", "password": PASSWORD})["key"]
+    call("POST", "/halls", admin, {"name": HALL})
+
+    layout = largest_layout()
+    for _ in range(2):
+        timed("replace the layout", lambda: call("PUT", f"/halls/{HALL}/layout", admin, layout))
+    assert timed("read it", lambda: call("GET", f"/halls/{HALL}/layout", admin, copy=1)) == layout
+
+    def report(number):
+        return call("POST", f"/halls/{HALL}/zones/{name(number)}/failure", key, copy=number % 2)
+
+    def is_planned():
+        [hall] = call("GET", "/halls", admin)["items"]
+        return hall["planned_revision"] == hall["revision"]
+
+    timed("one failure, until it's planned", lambda: (report(0), wait_until(is_planned)))
+
+    burst = [number for number in range(1, ZONES) if number % 4 < 2]
+    with ThreadPoolExecutor(24) as pool:
+        replies = timed(f"{len(burst)} failures at once", lambda: list(pool.map(report, burst)))
+    assert sorted(reply["revision"] for reply in replies) == list(range(4, 4 + len(burst)))
+
+    # The other copy has to finish whatever this one had begun.
+    servers[1].kill()
+    timed("until they're planned", lambda: wait_until(is_planned))
+    plan = timed("read the plan", lambda: call("GET", f"/halls/{HALL}/plan", key))
+    check_plan(plan, layout, {name(number) for number in [0] + burst})
+    assert plan["shortfall"] > 0
+
+    search = urllib.parse.urlencode({"filter": f'hall = "{HALL}"', "sort": "-shortfall,headroom"})
+    for path in ["/zones", "/fans", "/plans"]:
+        items = timed(f"browse {path}", lambda: call("GET", f"{path}?{search}", admin))["items"]
+        shortfalls = [item["shortfall"] for item in items]
+        assert shortfalls[0] > 0 and shortfalls == sorted(shortfalls, reverse=True)
+    print(f"{len(items)} plans were published")
+
+
+def start(port):
+    settings = {"PORT": str(port), "ADMIN_NAME": "admin", "ADMIN_PASSWORD": PASSWORD}
+    return subprocess.Popen([os.environ["PROGRAM"]], env={**os.environ, **settings})
+
+
+started = [start(port) for port in PORTS]
+try:
+    run(started)
+finally:
+    for server in started:
+        server.kill()
+        server.wait()
