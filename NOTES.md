@@ -9,7 +9,23 @@
 1. No fan is ever set above its rated maximum.
 2. Every surviving zone still gets at least its own required airflow.
 3. A failed zone is delivered the sum of each neighbour's increase times its coupling, and the plan reports exactly what's still missing.
-4. A failed zone is never left short while a neighbour that reaches it has airflow to spare, and no plan relies on a dead fan.
+4. A failed zone is never left short while a neighbour that reaches it has airflow to spare, and a plan asks nothing of a failed zone's fans.
 5. A failure or a repair that was acknowledged always reaches the published plan, and an older plan never replaces a newer one.
 6. A hall's staff see only their own hall.
 7. Only the building controller reports failures and repairs, and its key can do nothing else but read the current plan.
+
+## Other rules
+- With no failure, a zone's fans move exactly its requirement, divided in proportion to their ratings. An increase is divided in proportion to what each has left, so no fan slows down when its zone is raised.
+- One failure is covered with the least extra airflow in all, by raising the best-coupled neighbours first. With several, no zone could be turned down without hurting a failed one, but the total may not be the least.
+- An increase is a whole number, so a failed zone may get a fraction of a unit more than it requires. With several failures it may get much more, from a neighbour that's raised for another.
+- A coupling has one direction, and is a whole percentage from 0 to 100. It only joins zones of one hall, and air isn't passed on through a third zone.
+- A layout is refused if a zone's own fans can't meet its requirement.
+- Headroom is rated airflow that isn't in use. A failed zone and its fans have none. A fan is listed with its zone's shortfall.
+- A zone fails or is repaired as a whole. Only a repair ends a failure: it's remembered by the zone's name, even while the layout leaves that zone out. A zone with a new name counts as working.
+- Reports count in the order that they arrive. One that changes nothing makes no new plan, and reports that arrive together may share one. To keep a late retry from undoing a later report, the controller should send an `idempotency-key` header.
+- A hall has no plan until it has a layout. Plans are kept for good, and halls can't be renamed or removed.
+- A hall has at most 500 zones, and a zone 64 fans and 64 neighbours. A requirement or a rating is at most 100,000,000.
+- The name of a hall, a zone or a fan is 1 to 64 ASCII letters, digits, dots, hyphens or underscores, and begins with a letter or a digit. Case matters.
+- Another hall's layout or plan gets 404, as if it didn't exist.
+- A controller's key covers every hall, and works until it's revoked.
+- An admin only comes from `ADMIN_NAME` and `ADMIN_PASSWORD`, once for each name. An admin chooses each person's first password. To move someone to another hall, or if they forget their password, remove the account and add it again.

@@ -1,3 +1,71 @@
 # Fan Zone Failover Planner
 
-An HTTP service on Postgres. When a datacenter's fan zone dies, it raises the fans in neighbouring zones to cover the loss.
+An HTTP service on Postgres. When the building controller reports that a zone's fans have died, it raises the fans in neighbouring zones to cover the loss, and publishes the new settings with the exact shortfall. [NOTES.md](NOTES.md) has the open questions and the finer rules.
+
+## Running it
+
+`stet build` writes the program to tmp/main, and `stet release` writes one for production to out/. It needs Postgres 14 or later, and creates its own tables. Any number of copies can share a database.
+
+    export ADMIN_NAME=admin ADMIN_PASSWORD='choose a long password'
+    kit/bin/with-database tmp/main    # on a development database, unless DATABASE_URL is set
+
+It listens on 127.0.0.1:8080, unless `HOST` or `PORT` is set. In another shell, log in, describe a hall, and make the controller's key:
+
+    api=127.0.0.1:8080
+    field() { python3 -c "import json, sys; print(json.load(sys.stdin)['$1'])"; }
+    admin="Authorization: Bearer $(curl -s $api/login --json '{"name": "admin", "password": "choose a long password"}' | field token)"
+
+    curl $api/halls -H "$admin" --json '{"name": "east"}'
+    curl $api/halls/east/layout -H "$admin" -X PUT --json '{"zones": [
+      {"name": "a", "required": 100, "fans": [{"name": "a1", "rated_max": 180}], "reaches": {"b": 50}},
+      {"name": "b", "required": 90, "fans": [{"name": "b1", "rated_max": 140}], "reaches": {"a": 45}}]}'
+    controller="Authorization: Bearer $(curl -s $api/controller-keys -H "$admin" --json '{"label": "bms", "password": "choose a long password"}' | field key)"
+
+`"reaches": {"a": 45}` is a coupling: 45% of b's extra airflow reaches a. Now let a fail:
+
+    curl $api/halls/east/zones/a/failure -H "$controller" -X POST
+    sleep 1
+    curl $api/halls/east/plan -H "$controller"
+    curl -G $api/zones -H "$admin" --data-urlencode 'filter=shortfall > 0' -d sort=-shortfall
+
+The plan raises b1 from 90 to 140, which delivers 22.50 to a, and reports a shortfall of 77.50.
+
+## Routes
+
+An admin can do all that an engineer can. A *reader* is an engineer, or a member of that hall's staff.
+
+| Route | Who | What it does |
+|-|-|-|
+| `POST /login` | anyone | Takes `name` and `password`, and returns a bearer `token` |
+| `POST /logout`, `POST /password` | any person | The second takes `old_password` and `new_password`, and returns a new token |
+| `POST /accounts` | admin | Takes `name`, `password` and a `role`: `engineer`, or `hall_staff` with a `hall` |
+| `GET /accounts`, `DELETE /accounts/:id` | admin | |
+| `POST /controller-keys` | admin | Takes a `label` and the admin's `password`, and shows the `key` once |
+| `GET /controller-keys`, `DELETE /controller-keys/:id` | admin | |
+| `POST /halls` | engineer | Takes a `name` |
+| `PUT /halls/:hall/layout` | engineer | Replaces all of the hall's zones, fans and couplings, and publishes a plan at once |
+| `POST /halls/:hall/zones/:zone/failure`, `…/repair` | controller | Answers 202 with a `revision`. Each plan from that revision on has the report |
+| `GET /halls/:hall/plan` | controller, reader | The current plan, with every fan's setting. It `is_stale` while a report waits to be planned |
+| `GET /halls`, `GET /halls/:hall/layout`, `GET /halls/:hall/plans/:revision` | reader | |
+| `GET /zones`, `GET /fans`, `GET /plans` | reader | Browses the current plans' zones and fans, or every plan so far |
+| `GET /healthz` | anyone | |
+
+The three browsing routes take a `filter` and a `sort` on any field that they show, as in `filter=hall = "east" and headroom < 500` and `sort=-shortfall,headroom`. A list comes in pages: pass its `next` as `after`, and optionally a `limit`.
+
+## What's proved, and what isn't
+
+**Proved,** of each plan that the planner returns (`plan` in src/planner.stet), for any layout and any set of failed zones:
+- No fan is set above its rated maximum, and a failed zone's fans are set to 0.
+- Each surviving zone's fans move at least its required airflow.
+- A failed zone is delivered exactly the sum of each neighbour's increase times its coupling, and its shortfall is exactly what that leaves of its requirement.
+- A zone is only short if every neighbour that reaches it has no headroom left.
+- Each zone's reported airflow, increase and headroom agree with its fans' settings.
+
+**Checked by the database on every write:** a saved setting is within its rating, a surviving zone's saved airflow meets its requirement, a zone's shortfall agrees with what it's delivered, and an older plan never replaces a newer one.
+
+**Only tested:**
+- That the planner always returns. Its arithmetic is guarded against overflow as it runs, and the largest hall allowed is tested.
+- That no zone is raised further than it need be, how a zone's airflow is divided among its fans, `overcounts`, and a plan's totals for the whole hall.
+- Loading the layout and the failures, and saving, showing and browsing plans.
+- That an acknowledged report reaches the plan, through races, crashes and database faults.
+- Who may see and do what, including that staff see only their own hall.
