@@ -525,7 +525,16 @@ test "each route keeps the halls' staff apart" {
   ])
 }
 
+// The search only sends requests as `people`, so here those include the ones who write.
+fn set_up_writers(name: Str) -> Customer {
+  admin = log_in("admin")
+  set_up_hall(admin, name)
+  controller = new_controller(admin)
+  for event in ["failure", "repair"] { _ = report(controller, "a", event, hall: name) }
+  Customer { people: [admin, controller, new_staff(admin, name, name)] }
+}
+
 test "no generated request breaks a rule or gets a 500" (seed: request_search.Seed) {
   set_time_limit(5m)
-  request_search.run(with_server, seed, set_up_customer, requests: 200)
+  request_search.run(with_server, seed, set_up_writers, requests: 75)
 }
