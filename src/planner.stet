@@ -51,11 +51,13 @@ pub fn plan(zones: [Zone], failed: Set<Text>) -> List<ZonePlan> {
   // What's reported of a zone is what its fans are set to do.
   claim every zone in result { reports_its_fans(zone) }
 
-  // A failed zone is delivered the sum of each increase times its coupling.
+  // A failed zone is delivered the sum of each increase times its coupling, and no other has any.
   claim every zone in result {
     if zone.is_failed {
       zone.delivered.units
         == range_list(0, zones.size).sum(at => result[at].increase * measured(zones[at], zone.name))
+    } else {
+      zone.delivered.units == 0
     }
   }
 
@@ -136,18 +138,8 @@ spec fn reports_its_fans(zone: ZonePlan) -> Bool {
 }
 
 // The coupling as the engineers gave it. Zones that have none aren't neighbours.
-spec fn measured(source: Zone, target: Str) -> Int {
+pub spec fn measured(source: Zone, target: Str) -> Int {
   if source.reaches.get(target) is some(percent) { percent } else { 0 }
-}
-
-// Whether a raised zone's couplings to the failed zones total over 100%, so that the plan counts
-// more air than that zone adds.
-pub fn overcounts(zones: [Zone], failed: Set<Text>, plans: [ZonePlan]) -> Bool {
-  for at, zone in zones {
-    if plans[at].increase > 0 and usefulness(zone, failed) > 100 { return true }
-  }
-
-  false
 }
 
 fn surviving_zone(zone: Zone, increase: Int) -> ZonePlan {

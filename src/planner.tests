@@ -44,14 +44,11 @@ test "a dead neighbour gives nothing" {
   expect airflows(plans) == [0, 0] and plans[0].shortfall == 10 and plans[1].shortfall == 20
 }
 
-test "one increase reaches two failed zones, and the plan says if that's over 100%" {
+test "one increase reaches two failed zones" {
   to_c: Percent = each(40, 41)
   zones = [zone("a", 30, 30), zone("b", 0, 500, [("a", 60), ("c", to_c)]), zone("c", 4, 4)]
-  failed = Set.of<Text>(["a", "c"])
-  plans = plan(zones, failed)
+  plans = plan_for(zones, ["a", "c"])
   expect airflows(plans) == [0, 50, 0] and plans[2].delivered.units == 50 * to_c
-  expect overcounts(zones, failed, plans) == (to_c == 41)
-  expect not overcounts(zones, Set.of<Text>(["a"]), plan_for(zones, ["a"]))
 }
 
 // ## Any hall of four zones, against the spec's own words

@@ -4,8 +4,9 @@ import sql { Row }
 import server/db { Tx }
 import server/row
 import ./access { LockedHall }
+import ./hall_plan { HallPlan, Totals }
 import ./layout_rows
-import ./planner { CoupledAirflow, FanPlan, ZonePlan }
+import ./planner { FanPlan, ZonePlan }
 
 // A change is in every plan whose revision is at least this.
 pub data Revision { revision: Int }
@@ -30,39 +31,27 @@ pub fn bring_up_to_date(edit tx: Tx, locked: LockedHall) {
   revision =
     tx.one<Int>("select revision from {locked.row()} where revision > planned_revision") else return
 
-  zones = layout_rows.load(edit tx, locked.hall).zones
+  layout = layout_rows.load(edit tx, locked.hall)
   failed = Set.of(tx.all<Text>("select zone from {locked.failures()}"))
-  plans = planner.plan(zones, failed)
-  tx.insert(locked.plans(), PlanRow {
-    hall: locked.hall.name,
-    revision,
-    failed_zones: plans.count(zone => zone.is_failed),
-    headroom: plans.sum(zone => zone.headroom),
-    shortfall: plans.sum(zone => zone.shortfall),
-    overcounts: planner.overcounts(zones, failed, plans),
-  })
-
-  save_zones(edit tx, locked, revision, plans)
+  save(edit tx, locked, revision, hall_plan.build(layout, failed))
   tx.must_change("update {locked.row()} set planned_revision = {revision} where true")
 }
 
-data PlanRow is Row {
-  hall: Text,
-  revision: Int,
-  failed_zones: Int,
-  headroom: Int,
-  shortfall: CoupledAirflow,
-  overcounts: Bool,
-}
-
+data PlanRow is Row { hall: Text, revision: Int, totals: Totals }
 data ZoneRow is Row { hall: Text, revision: Int, plan: ZonePlan }
 data FanRow is Row { hall: Text, revision: Int, zone: Text, plan: FanPlan }
 
-fn save_zones(edit tx: Tx, locked: LockedHall, revision: Int, plans: [ZonePlan]) {
+fn save(edit tx: Tx, locked: LockedHall, revision: Int, built: HallPlan) {
   hall = locked.hall.name
-  zones = plans.map(plan => ZoneRow { hall, revision, plan })
-  fans =
-    plans.flat_map(zone => zone.fans.map(plan => FanRow { hall, revision, zone: zone.name, plan }))
+  zones = built.zones.map(plan => ZoneRow { hall, revision, plan })
+  fans = built.zones.flat_map(zone => zone.fans.map(plan => FanRow {
+    hall,
+    revision,
+    zone: zone.name,
+    plan,
+  }))
+
+  tx.insert(locked.plans(), PlanRow { hall, revision, totals: built.totals })
   _ = tx.insert_all(locked.plan_zones(), zones)
   _ = tx.insert_all(locked.plan_fans(), fans)
 }

@@ -1,0 +1,122 @@
+// A whole hall's plan: each zone's, and the totals that an engineer reads first.
+import sql { Row }
+import ./layout { Layout, Zone }
+import ./planner { CoupledAirflow, ZonePlan, measured }
+
+pub data Totals {
+  failed_zones: Int,
+  headroom: Int,
+  shortfall: CoupledAirflow,
+  overcounts: Bool,  // Some zone is counted as giving more air than it adds.
+}
+
+pub Totals is Row
+
+// Other modules can't make or change one, so its totals are always those of its zones.
+pub type HallPlan { pub readonly zones: List<ZonePlan>, pub readonly totals: Totals }
+
+pub fn build(hall: Layout, failed: Set<Text>) -> HallPlan {
+  claim result.zones == planner.plan(hall.zones, failed)
+  claim result.totals.failed_zones == hall.zones.count(zone => failed.has(zone.name))
+  claim result.totals.headroom == result.zones.sum(zone => zone.headroom)
+  claim result.totals.shortfall.units == result.zones.sum(zone => zone.shortfall.units)
+
+  // One zone's surplus never hides another's shortfall.
+  claim (result.totals.shortfall.units == 0) == every zone in result.zones {
+    if zone.is_failed { zone.delivered.units >= 100 * zone.required }
+  }
+
+  // It overcounts just if a raised zone's couplings to the failed zones total over 100%.
+  claim result.totals.overcounts == any at, zone in hall.zones {
+    result.zones[at].increase > 0 and percent_counted(zone, result.zones) > 100
+  }
+
+  // Unless it says so, a plan never delivers more air than its fans add.
+  claim result.totals.overcounts
+    or result.zones.sum(zone => zone.delivered.units)
+      <= 100 * result.zones.sum(zone => zone.increase)
+
+  zones = planner.plan(hall.zones, failed)
+  totals = Totals {
+    failed_zones: zones.count(zone => zone.is_failed),
+    headroom: zones.sum(zone => zone.headroom),
+    shortfall: zones.sum(zone => zone.shortfall),
+    overcounts: overcounts(hall.zones, zones),
+  }
+
+  proof if not totals.overcounts {
+    no_air_is_made_up(hall.zones, zones, zones.size)
+    prove zones[..zones.size] == zones
+    prove zones.sum(target => received(target, hall.zones, zones, zones.size))
+      <= 100 * zones.sum(zone => zone.increase)
+    sum_same(
+      zones,
+      zone => zone.delivered.units,
+      zone => received(zone, hall.zones, zones, zones.size),
+    )
+  }
+
+  HallPlan { zones, totals }
+}
+
+// How much of a zone's increase is counted as reaching one failed zone or another.
+spec fn percent_counted(source: Zone, plans: [ZonePlan]) -> Int {
+  plans.sum(target => if target.is_failed { measured(source, target.name) } else { 0 })
+}
+
+fn overcounts(zones: [Zone], plans: [ZonePlan]) -> Bool {
+  require plans.size == zones.size
+  claim result == any at, zone in zones {
+    plans[at].increase > 0 and percent_counted(zone, plans) > 100
+  }
+
+  for at, zone in zones {
+    if plans[at].increase > 0 and percent_to_failed(zone, plans) > 100 { return true }
+  }
+
+  false
+}
+
+fn percent_to_failed(source: Zone, plans: [ZonePlan]) -> Int {
+  claim result == percent_counted(source, plans)
+
+  var total = 0
+  for target in plans {
+    if target.is_failed { total += source.coupling_to(target.name) }
+  }
+
+  total
+}
+
+// What the first `count` zones deliver to `target`, in hundredths.
+spec fn received(target: ZonePlan, zones: [Zone], plans: [ZonePlan], count: Int) -> Int {
+  require 0 <= count <= zones.size and plans.size == zones.size
+
+  if target.is_failed {
+    range_list(0, count).sum(at => plans[at].increase * measured(zones[at], target.name))
+  } else {
+    0
+  }
+}
+
+// Adds the zones one at a time. None delivers more, to all failed zones together, than it adds.
+proof fn no_air_is_made_up(zones: [Zone], plans: [ZonePlan], count: Int) {
+  require 0 <= count <= zones.size and plans.size == zones.size
+  require every at, zone in zones {
+    plans[at].increase >= 0 and (plans[at].increase == 0 or percent_counted(zone, plans) <= 100)
+  }
+
+  claim plans.sum(target => received(target, zones, plans, count))
+    <= 100 * plans[..count].sum(plan => plan.increase)
+
+  if count > 0 {
+    last = count - 1
+    no_air_is_made_up(zones, plans, last)
+    sum_scaled(
+      plans,
+      plans[last].increase,
+      target => if target.is_failed { measured(zones[last], target.name) } else { 0 },
+      target => received(target, zones, plans, count) - received(target, zones, plans, last),
+    )
+  }
+}
