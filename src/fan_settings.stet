@@ -1,10 +1,11 @@
 // Divides a zone's airflow among its fans.
-import ./layout { Zone }
+import ./layout { Zone, max_airflow, max_capacity, max_fans_per_zone }
 
 // Returns a setting for each fan, so that together they move the zone's requirement plus
 // `increase`. The two are shared out separately, so that no fan slows down when its zone is raised.
 pub fn for_zone(zone: Zone, increase: Int) -> List<Int> {
   require 0 <= increase <= zone.spare()
+  claim never panics
   claim result.size == zone.fans.size
   claim every at, setting in result { 0 <= setting <= zone.fans[at].rated_max }
   claim result.sum() == zone.required + increase
@@ -18,13 +19,16 @@ pub fn for_zone(zone: Zone, increase: Int) -> List<Int> {
 // Splits `total` into whole parts in proportion to `limits`, none of them over its limit. What a
 // part loses to rounding is left for those after it.
 fn share(total: Int, limits: [Int]) -> List<Int> {
-  require limits.all(limit => limit >= 0) and 0 <= total <= limits.sum()
+  require limits.size <= max_fans_per_zone and limits.all(limit => 0 <= limit <= max_airflow)
+  require 0 <= total <= limits.sum()
+  claim never panics
   claim result.size == limits.size and result.sum() == total
   claim every at, part in result { 0 <= part <= limits[at] }
 
   var parts = List<Int>(), left = total, room = limits.sum()
   for at, limit in limits {
     invariant room == limits[at..].sum() and 0 <= left <= room
+    invariant room <= max_capacity
     invariant parts.size == at and parts.sum() + left == total
 
     part = if limit == 0 { 0 } else { left * limit / room }

@@ -16,6 +16,10 @@ pub Totals is Row
 pub type HallPlan { pub readonly zones: List<ZonePlan>, pub readonly totals: Totals }
 
 pub fn build(hall: Layout, failed: Set<Text>) -> HallPlan {
+  // A rebuild is retried until it works, so a panic here would leave the plan stale for good.
+  claim never panics
+  claim terminates
+
   claim result.zones == planner.plan(hall.zones, failed)
   claim result.totals.failed_zones == hall.zones.count(zone => failed.has(zone.name))
   claim result.totals.headroom == result.zones.sum(zone => zone.headroom)

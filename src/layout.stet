@@ -7,6 +7,7 @@ pub const max_zones = 500
 pub const max_fans_per_zone = 64
 pub const max_neighbours = 64
 pub const max_airflow = 100_000_000
+pub const max_capacity = max_fans_per_zone * max_airflow
 
 // In whole units.
 pub type Airflow = Int where 0 <= it <= max_airflow
@@ -28,7 +29,12 @@ pub data Zone {
 
 pub Zone is Json
 
-pub fn Zone.capacity(self) -> Int { @fans.sum(fan => fan.rated_max) }
+pub fn Zone.capacity(self) -> Int {
+  claim never panics
+  claim @required <= result <= max_capacity
+
+  @fans.sum(fan => fan.rated_max)
+}
 
 // What its fans can add to its own requirement.
 pub fn Zone.spare(self) -> Int { @capacity() - @required }

@@ -5,7 +5,7 @@
 import json { Json }
 import sql { Row }
 import ./fan_settings
-import ./layout { Percent, Zone }
+import ./layout { Percent, Zone, max_airflow, max_capacity, max_zones }
 
 // Airflow that has passed through a coupling.
 pub type CoupledAirflow = Decimal(2)
@@ -31,6 +31,8 @@ pub ZonePlan is Row { skip fans }
 
 // Returns a plan for each of `zones`, in order, given the names of those whose fans are dead.
 pub fn plan(zones: [Zone], failed: Set<Text>) -> List<ZonePlan> {
+  require zones.size <= max_zones
+  claim never panics
   claim result.size == zones.size
   claim every at, zone in zones { is_plan_of(result[at], zone, failed) }
 
@@ -74,6 +76,11 @@ pub fn plan(zones: [Zone], failed: Set<Text>) -> List<ZonePlan> {
         result[at].headroom == 0
       }
     }
+  }
+
+  // So the whole hall's totals can't overflow.
+  claim every zone in result {
+    0 <= zone.headroom <= max_capacity and 0 <= zone.shortfall.units <= 100 * max_airflow
   }
 
   increases = choose_increases(zones, failed)
@@ -143,6 +150,9 @@ pub spec fn measured(source: Zone, target: Str) -> Int {
 }
 
 fn surviving_zone(zone: Zone, increase: Int) -> ZonePlan {
+  require 0 <= increase <= zone.spare()
+  claim never panics
+
   settings = fan_settings.for_zone(zone, increase)
   ZonePlan {
     name: zone.name,
@@ -181,6 +191,8 @@ fn failed_zone(zone: Zone, hundredths: Int) -> ZonePlan {
 // turns each down as far as the failed zones can bear, beginning with the one that helps them
 // least.
 fn choose_increases(zones: [Zone], failed: Set<Text>) -> List<Int> {
+  require zones.size <= max_zones
+  claim never panics
   claim result.size == zones.size
   claim every at, zone in zones { 0 <= result[at] <= most_increase(zone, failed) }
   claim every zone in zones {
@@ -203,6 +215,10 @@ fn choose_increases(zones: [Zone], failed: Set<Text>) -> List<Int> {
       surpluses[nth] == reaching(zone.name, zones, increases) - 100 * zone.required
     }
 
+    invariant every surplus in surpluses {
+      -100 * max_airflow <= surplus <= max_zones * max_capacity * 100
+    }
+
     invariant every zone in dead { is_best_served(zone, zones, failed, increases) }
 
     percents = dead.map(zone => zones[at].coupling_to(zone.name))
@@ -222,7 +238,7 @@ fn choose_increases(zones: [Zone], failed: Set<Text>) -> List<Int> {
 }
 
 fn most_increase(zone: Zone, failed: Set<Text>) -> Int {
-  claim result >= 0
+  claim 0 <= result <= max_capacity
 
   if failed.has(zone.name) { 0 } else { zone.spare() }
 }
@@ -246,11 +262,19 @@ fn bearable_cut(increase: Int, percents: [Percent], surpluses: [Int]) -> Int {
 }
 
 fn hundredths_reaching(target: Str, zones: [Zone], increases: [Int]) -> Int {
-  require increases.size == zones.size
+  require increases.size == zones.size <= max_zones
+  require increases.all(increase => 0 <= increase <= max_capacity)
+  claim never panics
   claim result == reaching(target, zones, increases)
+  claim 0 <= result <= max_zones * max_capacity * 100
 
   var total = 0
-  for at, source in zones { total += increases[at] * source.coupling_to(target) }
+  for at, source in zones {
+    invariant 0 <= total <= at * max_capacity * 100
+
+    total += increases[at] * source.coupling_to(target)
+  }
+
   total
 }
 
