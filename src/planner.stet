@@ -78,6 +78,15 @@ pub fn plan(zones: [Zone], failed: Set<Text>) -> List<ZonePlan> {
     }
   }
 
+  // A zone is only raised if one unit less would leave a failed zone short, or shorter. So with no
+  // failure, none is.
+  claim every at, raised in zones {
+    result[at].increase == 0 or any needy in result {
+      needy.is_failed
+        and needs_last_unit(raised, needy.name, needy.delivered.units - 100 * needy.required)
+    }
+  }
+
   // So the whole hall's totals can't overflow.
   claim every zone in result {
     0 <= zone.headroom <= max_capacity and 0 <= zone.shortfall.units <= 100 * max_airflow
@@ -149,6 +158,11 @@ pub spec fn measured(source: Zone, target: Str) -> Int {
   if source.reaches.get(target) is some(percent) { percent } else { 0 }
 }
 
+// One unit less from `source` would take more from `target` than it has over its requirement.
+spec fn needs_last_unit(source: Zone, target: Str, surplus: Int) -> Bool {
+  measured(source, target) > max(surplus, 0)
+}
+
 fn surviving_zone(zone: Zone, increase: Int) -> ZonePlan {
   require 0 <= increase <= zone.spare()
   claim never panics
@@ -199,6 +213,17 @@ fn choose_increases(zones: [Zone], failed: Set<Text>) -> List<Int> {
     if failed.has(zone.name) { is_best_served(zone, zones, failed, result) }
   }
 
+  claim every at, raised in zones {
+    result[at] == 0 or any zone in zones {
+      failed.has(zone.name)
+        and needs_last_unit(
+          raised,
+          zone.name,
+          reaching(zone.name, zones, result) - 100 * zone.required,
+        )
+    }
+  }
+
   var increases = zones.map(zone => most_increase(zone, failed))
   dead = zones.filter(zone => failed.has(zone.name))
 
@@ -208,7 +233,9 @@ fn choose_increases(zones: [Zone], failed: Set<Text>) -> List<Int> {
     dead.map(zone => hundredths_reaching(zone.name, zones, increases) - 100 * zone.required)
 
   ranks = zones.map(zone => usefulness(zone, failed))
-  for at in List.filled_by(zones.size, at => at).sorted_by(at => ranks[at]) {
+  order = List.filled_by(zones.size, at => at).sorted_by(at => ranks[at])
+  prove every at in 0..zones.size { order.has(at) }
+  for turn, at in order {
     invariant increases.size == zones.size and surpluses.size == dead.size
     invariant every other, zone in zones { 0 <= increases[other] <= most_increase(zone, failed) }
     invariant every nth, zone in dead {
@@ -220,6 +247,10 @@ fn choose_increases(zones: [Zone], failed: Set<Text>) -> List<Int> {
     }
 
     invariant every zone in dead { is_best_served(zone, zones, failed, increases) }
+    invariant every done in order[..turn] {
+      increases[done] == 0
+        or any nth, zone in dead { needs_last_unit(zones[done], zone.name, surpluses[nth]) }
+    }
 
     percents = dead.map(zone => zones[at].coupling_to(zone.name))
     cut = bearable_cut(increases[at], percents, surpluses)
@@ -252,6 +283,9 @@ fn bearable_cut(increase: Int, percents: [Percent], surpluses: [Int]) -> Int {
     result * percent <= max(surpluses[nth], 0)
       and (result == 0 or percent == 0 or surpluses[nth] > 0)
   }
+
+  claim result == increase
+    or any nth, percent in percents { percent > max(surpluses[nth] - result * percent, 0) }
 
   var cut = increase
   for nth, percent in percents {
