@@ -1,6 +1,8 @@
 // These tests run the real server beside an empty database, on a simulated network and clock.
 import json
 import keys { FakeKeys }
+import random
+import sim
 import sql
 import tasks
 import server/access_test { Customer }
@@ -10,6 +12,7 @@ import server/scenarios {
   Reply, TestClient, anonymous, as_user, becomes_true, kill, set_peer, start, wait,
 }
 import server/test_db
+import ./audit
 
 with scenarios
 
@@ -485,6 +488,142 @@ test "a list comes in pages, and a bad search is refused" {
     }
 
     expect search(admin, "/plans", "", "colour").status() == 400
+  })
+}
+
+// ## Any halls, against the spec's own words
+
+fn plan_in(reply: Reply) -> audit.Plan {
+  expect reply.status() == 200
+  json.decode<audit.Plan>(reply.body)
+}
+
+fn items_of<T: json.Json + Owned>(reader: TestClient, path: Str, hall: Str) -> List<T> {
+  json.decode<List<T>>(search(reader, path, "hall = \"{hall}\"").json_at("items"))
+}
+
+// `history` has what the hall was at each revision, from 0. This waits for the plan of the last.
+fn audit_hall(reader: TestClient, hall: Str, history: [audit.Hall]) {
+  current = plan_in(settled_plan(reader, hall))
+  expect current.hall == hall and current.revision == history.size - 1 and current.is_current
+  audit.expect_right(current, history[current.revision])
+
+  audit.expect_listed(
+    current,
+    items_of<audit.ZonePlan>(reader, "/zones", hall),
+    items_of<audit.ListedFan>(reader, "/fans", hall),
+  )
+
+  for summary in items_of<audit.Plan>(reader, "/plans", hall) {
+    plan = plan_in(reader.get("/halls/{hall}/plans/{summary.revision}"))
+    expect summary == audit.Plan { ..copy plan, zones: [] }
+    expect plan.is_current == (plan == current) and plan.is_stale != plan.is_current
+    audit.expect_right(plan, history[plan.revision])
+  }
+}
+
+// The same few names are in every hall and zone, and aren't listed in order.
+const hall_names: List<Text> = ["east", "west"]
+const zone_names: List<Text> = ["a", "B", "a.1", "10", "9"]
+const fan_names: List<Text> = ["x", "a", "X"]
+
+// This draws evenly. A test's generated parameters are so small that few plans would raise a fan.
+fn draw_layout(edit rng: random.Rng) -> audit.Layout {
+  most = [3, 200, 200, 100_000_000][rng.below(4)]
+  names = zone_names.filter(_ => rng.below(8) > 0)
+  zones = names.map(name => {
+    fans = fan_names
+      .filter(_ => rng.below(4) > 0)
+      .map(fan => audit.Fan { name: fan, rated_max: rng.below(most + 1) })
+    neighbours = names.filter(other => other != name and rng.below(4) > 0)
+    audit.Zone {
+      name,
+      required: rng.below(min(fans.sum(fan => fan.rated_max), most) + 1),
+      fans,
+      reaches: Map.of(neighbours, other => (copy other, (rng.below(121) - 10).clamp(0, 100))),
+    }
+  })
+
+  audit.Layout { zones }
+}
+
+type Change = failure(Text) | repair(Text) | layout(audit.Layout)
+
+fn draw_change(edit rng: random.Rng) -> Change {
+  zone = zone_names[rng.below(zone_names.size)]
+  match rng.below(5) {
+    0 | 1 => :failure(zone)
+    2 | 3 => :repair(zone)
+    else => :layout(draw_layout(edit rng))
+  }
+}
+
+// Sends `change`, and adds to `history` if the hall should now have a new revision.
+fn make_change(
+  admin: TestClient,
+  controller: TestClient,
+  hall: Str,
+  change: Change,
+  edit history: List<audit.Hall>,
+) {
+  before = copy history[history.size - 1]
+  reply = match change {
+    :layout(layout) => {
+      history.push(audit.Hall { layout, failed: before.failed })
+      admin.put("/halls/{hall}/layout", json.encode(layout))
+    }
+    :failure(zone) | :repair(zone) => {
+      is_repair = change is :repair(_)
+      sent = report(controller, zone, if is_repair { "repair" } else { "failure" }, hall)
+      is_known = before.layout.zones.any(listed_zone => listed_zone.name == zone)
+        or (is_repair and before.failed.has(zone))
+      expect sent.status() == if is_known { 202 } else { 404 }
+      if not is_known { return }
+
+      var after = copy before
+      if is_repair { _ = after.failed.swap_remove(zone) } else { after.failed.add(zone) }
+      if after != before { history.push(after) }
+      sent
+    }
+  }
+
+  expect reply.int_at("revision") == history.size - 1
+}
+
+test "every plan that's served is right, whatever the layouts and reports" (seed: sim.Seed) {
+  set_time_limit(5m)
+  with_server(() => {
+    var rng = random.new(seed)
+    admin = log_in("admin")
+    controller = new_controller(admin)
+    var histories = List.filled(2, List.filled(1, audit.Hall {}))
+    for at, hall in hall_names {
+      _ = add_hall(admin, hall)
+      make_change(admin, controller, hall, :layout(draw_layout(edit rng)), edit histories[at])
+    }
+
+    for _ in 0..24 {
+      at = rng.below(2)
+      hall = hall_names[at]
+      edit history = histories[at]
+      make_change(admin, controller, hall, draw_change(edit rng), edit history)
+
+      // The plan may lag behind a report, but never behind the ratings.
+      plan = plan_in(controller.get("/halls/{hall}/plan"))
+      expect plan.is_stale == (plan.revision < history.size - 1)
+      audit.expect_right(plan, audit.Hall {
+        layout: history[history.size - 1].layout,
+        failed: history[plan.revision].failed,
+      })
+
+      if rng.below(2) == 0 { wait(1s) }
+      if rng.below(10) == 0 {
+        kill()
+        start([])
+      }
+    }
+
+    for at, hall in hall_names { audit_hall(admin, hall, histories[at]) }
   })
 }
 

@@ -1,0 +1,134 @@
+// Judges what the server shows of a plan, by the spec's own words. It shares no code or types with
+// the server, so that one slip can't change both.
+import json { Json }
+
+// ## What the server was told
+
+pub data Fan { name: Text, rated_max: Int }
+pub data Zone { name: Text, required: Int, fans: List<Fan>, reaches: Map<Text, Int> = Map() }
+pub data Layout { zones: List<Zone> = [] }
+pub Layout is Json
+
+// A hall at one revision.
+pub data Hall { layout: Layout = Layout {}, failed: Set<Text> = Set() }
+
+// ## What it shows
+
+pub type Amount = Decimal(2)
+
+pub data FanPlan { name: Text, rated_max: Int, setting: Int }
+
+pub data ZonePlan {
+  name: Text,
+  required: Int,
+  is_failed: Bool,
+  fans: List<FanPlan> = [],
+  airflow: Int,
+  increase: Int,
+  headroom: Int,
+  delivered: Amount,
+  shortfall: Amount,
+}
+
+pub ZonePlan is Json
+
+pub data Plan {
+  hall: Text,
+  revision: Int,
+  is_current: Bool,
+  is_stale: Bool,
+  failed_zones: Int,
+  headroom: Int,
+  shortfall: Amount,
+  overcounts: Bool,
+  zones: List<ZonePlan> = [],
+}
+
+pub Plan is Json
+
+// ## The rules
+
+// Only the fans' settings are taken from `plan`. Every other number in it has to follow from those.
+pub fn expect_right(plan: Plan, hall: Hall) {
+  zones = hall.layout.zones.sorted_by(zone => zone.name[..])
+  expect plan.zones.map(zone => zone.name) == zones.map(zone => zone.name)
+
+  var overcounts = false
+  for at, zone in zones {
+    shown = plan.zones[at]
+    expect shown.required == zone.required and shown.is_failed == hall.failed.has(zone.name)
+    expect shown.fans.map(fan => Fan { name: fan.name, rated_max: fan.rated_max })
+      == zone.fans.sorted_by(fan => fan.name[..])
+    expect shown.fans.all(fan => 0 <= fan.setting <= fan.rated_max)
+    expect shown.airflow == shown.fans.sum(fan => fan.setting)
+    if shown.is_failed {
+      expect_covered(shown, zones, plan)
+    } else {
+      expect_supplied(shown, zone, plan)
+      counted = plan.zones.filter(other => other.is_failed).sum(other => coupling(zone, other))
+      if shown.increase > 0 and counted > 100 { overcounts = true }
+    }
+  }
+
+  expect plan.failed_zones == plan.zones.count(zone => zone.is_failed)
+  expect plan.headroom == plan.zones.sum(zone => zone.headroom)
+  expect plan.shortfall == plan.zones.sum(zone => zone.shortfall)
+  expect plan.overcounts == overcounts
+}
+
+fn coupling(source: Zone, target: ZonePlan) -> Int { source.reaches.get(target.name) else 0 }
+
+fn expect_supplied(survivor: ZonePlan, zone: Zone, plan: Plan) {
+  expect survivor.airflow >= zone.required
+  expect survivor.increase == survivor.airflow - zone.required
+  expect survivor.headroom == survivor.fans.sum(fan => fan.rated_max - fan.setting)
+  expect survivor.delivered == 0 and survivor.shortfall == 0
+
+  // With one unit less, some failed zone would be worse off.
+  expect survivor.increase == 0 or plan.zones.any(other => {
+    other.is_failed
+      and coupling(zone, other) > 0
+      and other.delivered.units - coupling(zone, other) < 100 * other.required
+  })
+}
+
+fn expect_covered(dead: ZonePlan, zones: [Zone], plan: Plan) {
+  expect dead.airflow == 0 and dead.increase == 0 and dead.headroom == 0
+
+  var hundredths = 0
+  for at, neighbour in zones {
+    hundredths += plan.zones[at].increase * coupling(neighbour, dead)
+    if dead.shortfall > 0 and coupling(neighbour, dead) > 0 { expect plan.zones[at].headroom == 0 }
+  }
+
+  expect dead.delivered.units == hundredths
+  expect dead.shortfall.units == max(100 * dead.required - hundredths, 0)
+}
+
+// ## Browsing
+
+pub data ListedFan {
+  zone: Text,
+  name: Text,
+  rated_max: Int,
+  setting: Int,
+  headroom: Int,
+  is_failed: Bool,
+  shortfall: Amount,
+}
+
+pub ListedFan is Json
+
+// The lists of a hall's zones and fans say just what its current plan does.
+pub fn expect_listed(plan: Plan, zones: [ZonePlan], fans: [ListedFan]) {
+  expect zones == plan.zones.map(zone => ZonePlan { ..copy zone, fans: [] })
+  expect fans == plan.zones.flat_map(zone => zone.fans.map(fan => ListedFan {
+    zone: zone.name,
+    name: fan.name,
+    rated_max: fan.rated_max,
+    setting: fan.setting,
+    headroom: if zone.is_failed { 0 } else { fan.rated_max - fan.setting },
+    is_failed: zone.is_failed,
+    shortfall: zone.shortfall,
+  }))
+}
