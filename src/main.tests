@@ -673,7 +673,29 @@ fn set_up_writers(name: Str) -> Customer {
   Customer { people: [admin, controller, new_staff(admin, name, name)] }
 }
 
+// After the scene, each hall's plan has to catch up, and be right for its layout and its failures.
+// That also finds a rebuild that keeps failing, which no reply would show.
+fn with_audited_server(scene: fn()) {
+  with_server(() => {
+    scene()
+
+    // The scene may have removed its admin, or changed their password.
+    start(["ADMIN_NAME=auditor", "ADMIN_PASSWORD={password_of("auditor")}"])
+    auditor = log_in("auditor")
+    failures = test_db.rows("select hall, zone from failure")
+    for row in test_db.rows("select name from hall where revision > 0") {
+      [some(hall)] = row else panic("a hall has a name")
+      audit.expect_right(plan_in(settled_plan(auditor, hall)), audit.Hall {
+        layout: json.decode<audit.Layout>(auditor.get("/halls/{hall}/layout").body),
+        failed: Set.of(
+          failures.filter(failure => failure[0] == row[0]).filter_map(failure => failure[1])
+        ),
+      })
+    }
+  })
+}
+
 test "no generated request breaks a rule or gets a 500" (seed: request_search.Seed) {
   set_time_limit(5m)
-  request_search.run(with_server, seed, set_up_writers, requests: 75)
+  request_search.run(with_audited_server, seed, set_up_writers, requests: 75)
 }
