@@ -7,6 +7,7 @@ import server/jobs_sql
 import server/members
 import server/members_sql
 import server/session_sql
+import ./plan_rules
 
 pub const accounts = members_sql.Accounts { options: members.Options { token_transport: :bearer } }
 
@@ -117,5 +118,7 @@ pub Migrations is db.Schema {
           primary key (hall, zone))
         """,
     ),
+    plan_rules.create_plan_fault,
+    plan_rules.check_current_plans,
   ]
 }

@@ -1,4 +1,5 @@
 // These tests run the real server beside an empty database, on a simulated network and clock.
+import error
 import json
 import keys { FakeKeys }
 import random
@@ -210,27 +211,6 @@ test "staff read only their own hall's plans" {
   })
 }
 
-fn is_refused(statement: sql.Statement) -> Bool {
-  with db.Pool = db.new_pool(), db.Db = test_db.of_scene() {
-    _ = db.execute(statement) catch _ { return true }
-  }
-
-  false
-}
-
-test "the database itself refuses a plan that breaks a rule" {
-  with_server(() => {
-    set_up_hall(log_in("admin"), "east")
-    expect not is_refused("update plan_fan set setting = rated_max where true")
-    expect is_refused("update plan_fan set setting = rated_max + 1 where true")
-    expect is_refused("update plan_zone set airflow = required - 1 where true")
-    expect is_refused(
-      "update plan_zone set is_failed = true, delivered = required - 0.01 where true"
-    )
-    expect is_refused("update hall set planned_revision = 0 where true")
-  })
-}
-
 // ## The building controller
 
 fn add_key(client: TestClient, password: Str) -> Reply {
@@ -419,6 +399,94 @@ test "whatever fails, an acknowledged report reaches the plan" {
     if reply.end is not :status(202) { expect report(controller, "b", "failure").status() == 202 }
     plan = settled_plan(controller)
     expect plan.int_at("revision") == 2 and settings_in(plan) == [120, 60, 0, 187]
+  })
+}
+
+// ## The database's own rules
+
+// Sends the statements in one transaction, as another program might.
+fn refusal_of(statements: [sql.Statement]) -> error.Error? {
+  with db.Pool = db.new_pool(), db.Db = test_db.of_scene() {
+    db.transaction(tx => for statement in statements { tx.execute(statement) }) catch e { return e }
+  }
+
+  none
+}
+
+fn violates(constraint: Str, statement: sql.Statement) -> Bool {
+  refusal_of([statement]) is some(e) and "{e.detail()}".contains(constraint)
+}
+
+// It has to be a 500, or the search for a bad request would take it for a fair refusal.
+fn breaks(rule: Str, statements: [sql.Statement]) -> Bool {
+  refusal_of(statements) is some(e) and e.status == 500 and "{e.detail()}".contains(rule)
+}
+
+// Zone `a` has failed, and is 77.50 short with `b` flat out. That's plan 2.
+fn with_shortfall(scene: fn()) {
+  with_hall((_, controller) => {
+    _ = report(controller, "a", "failure")
+    before = settled_plan(controller).body
+    scene()
+    expect controller.get("/halls/east/plan").body == before
+  })
+}
+
+test "the database itself refuses a row that breaks a rule" {
+  with_shortfall(() => {
+    expect refusal_of(["update plan_fan set setting = setting where true"]) is none
+    expect violates("within_rating", "update plan_fan set setting = rated_max + 1 where true")
+    expect violates(
+      "survivor_is_supplied",
+      "update plan_zone set airflow = required - 1 where true",
+    )
+    expect violates(
+      "shortfall_is_exact",
+      "update plan_zone set is_failed = true, delivered = required - 0.01 where true",
+    )
+    expect breaks("plan_never_goes_back", ["update hall set planned_revision = 1 where true"])
+  })
+}
+
+test "the database refuses a layout that the current plan isn't for" {
+  with_shortfall(() => {
+    expect breaks("zones_are_the_layouts", ["update zone set required = 21 where name = 'c'"])
+    expect breaks("zones_are_the_layouts", ["insert into zone values ('east', 'd', 0)"])
+    expect breaks("ratings_are_the_layouts", ["update fan set rated_max = 139 where name = 'b1'"])
+    expect breaks("ratings_are_the_layouts", ["insert into fan values ('east', 'c', 'c2', 0)"])
+    expect breaks("ratings_are_the_layouts", ["delete from fan where name = 'a2'"])
+    expect breaks("delivered_is_exact", ["update coupling set percent = 44 where neighbour = 'a'"])
+    expect breaks("delivered_is_exact", ["delete from coupling where neighbour = 'a'"])
+    expect breaks("no_needless_shortfall", ["insert into coupling values ('east', 'c', 'a', 1)"])
+  })
+}
+
+test "the database refuses a current plan whose numbers don't agree" {
+  with_shortfall(() => {
+    expect breaks("ratings_are_the_layouts", [
+      "update plan_fan set rated_max = 141, setting = 141 where name = 'b1'",
+    ])
+    expect breaks("ratings_are_the_layouts", ["delete from plan_fan where name = 'a2'"])
+    expect breaks("zone_reports_its_fans", ["update plan_fan set setting = 19 where name = 'c1'"])
+    expect breaks("zone_reports_its_fans", ["update plan_zone set increase = 1 where name = 'c'"])
+    expect breaks("zone_reports_its_fans", ["update plan_zone set headroom = 0 where name = 'c'"])
+    expect breaks("zone_reports_its_fans", [
+      "update plan_fan set setting = 1 where name = 'a1' and revision = 2",
+      "update plan_zone set airflow = 1 where is_failed",
+    ])
+    expect breaks("delivered_is_exact", [
+      "update plan_zone set delivered = 100, shortfall = 0 where is_failed",
+    ])
+    expect breaks("delivered_is_exact", ["update plan_zone set delivered = 1 where name = 'c'"])
+    expect breaks("totals_are_exact", ["update plan set shortfall = 0 where true"])
+    expect breaks("totals_are_exact", ["update plan set headroom = 0 where true"])
+    expect breaks("totals_are_exact", ["update plan set failed_zones = 0 where true"])
+    expect breaks("totals_are_exact", ["update plan set overcounts = true where true"])
+
+    // No plan was saved with this revision.
+    expect breaks("zones_are_the_layouts", [
+      "update hall set revision = 3, planned_revision = 3 where true",
+    ])
   })
 }
 
