@@ -120,5 +120,6 @@ pub Migrations is db.Schema {
     ),
     plan_rules.create_plan_fault,
     plan_rules.check_current_plans,
+    plan_rules.fresh_plan_has_every_report,
   ]
 }

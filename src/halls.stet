@@ -49,6 +49,14 @@ fn show_layout(viewer: Viewer, edit tx: Tx, hall: Name) -> Layout {
 // The new plan is published in the same transaction. Otherwise the old one could briefly set a fan
 // above a rating that has just been lowered.
 fn replace_layout(engineer: Engineer, edit tx: Tx, hall: Name, new: Layout) -> Revision {
+  claim if succeeds {
+    after publishing.next_revision(_, changed) returned _ {
+      any publishing.bring_up_to_date(_, planned) returned _ {
+        planned.hall.name == changed.hall.name
+      }
+    }
+  }
+
   if new.problem() is some(problem) { fail refusal(problem) }
   locked = access.lock_for_engineer(engineer, edit tx, hall)
   layout_rows.replace(edit tx, locked, new)

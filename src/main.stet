@@ -17,7 +17,12 @@ import ./controller_keys
 import ./database
 import ./halls
 import ./plans
+import ./publishing
 import ./reports
+
+// Only these two make a hall's plan stale. Each claims that it then rebuilds the plan, or has
+// queued the job that will.
+claim never uses publishing.next_revision except [halls.replace_layout, reports.acknowledge]
 
 fn add_routes(edit router: http.Router<Text>) {
   accounts.add_routes(edit router)

@@ -490,6 +490,15 @@ test "the database refuses a current plan whose numbers don't agree" {
   })
 }
 
+test "the database refuses a report that would leave a wrong plan looking fresh" {
+  with_shortfall(() => {
+    rule = "fresh_plan_has_every_report"
+    expect breaks(rule, ["insert into failure values ('east', 'b')"])
+    expect breaks(rule, ["delete from failure where true"])
+    expect breaks(rule, ["update hall set revision = 1 where true"])
+  })
+}
+
 // ## Browsing
 
 fn search(client: TestClient, path: Str, filter: Str, sort: Str = "") -> Reply {

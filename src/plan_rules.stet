@@ -4,6 +4,7 @@
 // The airflow rules have triggers of their own, which run once for each statement. Those of
 // server/db_rules run for each row, which about doubles the time that a large hall is locked.
 import server/db
+import server/db_rules
 
 // Returns the first rule that a hall's plan breaks, or null. A hall's rows are often newer than the
 // statistics, so Postgres is kept from nested loops, which would then take minutes.
@@ -118,5 +119,18 @@ pub const check_current_plans = db.step(
     end $$;
 
     insert into hall_to_check select name from hall
+    """,
+)
+
+// Unless a plan says that it's stale, its failed zones are just those that the controller reported.
+pub const fresh_plan_has_every_report = db_rules.always(
+  "fresh_plan_has_every_report",
+  "hall",
+  """
+    hall.revision > hall.planned_revision or hall.revision = hall.planned_revision and not exists (
+      select 1 from plan_zone planned
+      where planned.hall = hall.name and planned.revision = hall.planned_revision
+        and planned.is_failed <> exists (
+          select 1 from failure where failure.hall = hall.name and failure.zone = planned.name))
     """,
 )

@@ -51,6 +51,16 @@ fn check_zone_exists(edit tx: Tx, locked: LockedHall, zone: Str) {
 
 // The job is saved with the report, so neither can be lost without the other.
 fn acknowledge(edit tx: Tx, locked: LockedHall, is_news: Bool) -> Accepted<Revision> {
+  claim if succeeds and is_news {
+    any jobs_sql.Queue.add<Rebuilds, Text>(_, _, owner, _, _, _) returned _ {
+      owner == locked.hall.name
+    }
+  }
+
+  claim before publishing.next_revision(_, changed) {
+    is_news and changed.hall.name == locked.hall.name
+  }
+
   if not is_news { return Accepted(publishing.latest_revision(edit tx, locked)) }
   Rebuilds {}.add(edit tx, locked.hall.name, "")
   Accepted(publishing.next_revision(edit tx, locked))
