@@ -60,17 +60,26 @@ fn show_revision(viewer: Viewer, edit tx: Tx, hall: Name, revision: Int) -> Plan
     )
   )
 
-  var fans = Map<Text, List<FanPlan>>()
-  for fan in tx.all<FanRow>("""
+  fans = tx.all<FanRow>("""
     select * from {viewer.plan_fans()} where hall = {hall} and revision = {revision} order by zone, name
-    """) {
-    fans.get_or_insert(fan.zone, []).push(fan.plan)
-  }
-
-  var zones = tx.all<ZonePlan>("""
+    """)
+  zones = tx.all<ZonePlan>("""
     select * from {viewer.plan_zones()} where hall = {hall} and revision = {revision} order by name
     """)
-  for edit zone in zones { zone.fans = fans.swap_remove(zone.name) else [] }
+  Plan { summary: format.Flat(summary), zones: with_fans(zones, fans) }
+}
 
-  Plan { summary: format.Flat(summary), zones }
+// Each zone is shown as it was read, with all of its own fans and no other's.
+fn with_fans(zones: [ZonePlan], fans: [FanRow]) -> List<ZonePlan> {
+  claim result.size == zones.size
+  claim every at, zone in zones {
+    result[at] == ZonePlan { ..zone, fans: result[at].fans }
+      and result[at].fans == fans.filter(fan => fan.zone == zone.name).map(fan => fan.plan)
+  }
+
+  by_zone = fans.group_by(fan => fan.zone)
+  zones.map(zone => {
+    own = if by_zone.get(zone.name) is some(rows) { rows.map(fan => fan.plan) } else { [] }
+    ZonePlan { ..copy zone, fans: own }
+  })
 }
