@@ -13,6 +13,7 @@ import server/scenarios {
   Reply, TestClient, anonymous, as_user, becomes_true, kill, set_peer, start, wait,
 }
 import server/test_db
+import server/two_worlds
 import ./audit
 
 with scenarios
@@ -701,6 +702,112 @@ test "every plan that's served is right, whatever the layouts and reports" (seed
     }
 
     for at, hall in hall_names { audit_hall(admin, hall, histories[at]) }
+  })
+}
+
+// ## What staff can't tell about other halls
+
+// Gives a layout and some failures to two halls, which sort before and after "west".
+fn fill_other_halls(admin: TestClient, controller: TestClient, layout: Str, failed: [Text]) {
+  for hall in ["east", "zulu"] {
+    _ = add_hall(admin, hall)
+    expect admin.put("/halls/{hall}/layout", layout).status() == 200
+    for zone in failed {
+      expect report(controller, zone, "failure", hall).status() == 202
+    }
+  }
+}
+
+// This finds each route by itself, including any that's added later.
+test "no route tells staff that another hall exists" {
+  set_time_limit(5m)
+  two_worlds.run(with_server, worlds => {
+    admin = log_in("admin")
+    controller = new_controller(admin)
+    set_up_hall(admin, "west")
+    wes = new_staff(admin, "wes", "west")
+    _ = worlds.secretly(owner: admin, outsiders: [wes], () => {
+      set_up_hall(admin, "east")
+      _ = report(controller, "a", "failure")
+      settled_plan(admin)
+    })
+
+    // His own hall changes afterward, in case its revisions share a counter with the other's.
+    _ = report(controller, "c", "failure", "west")
+    wait(2s)
+  })
+}
+
+// Wes reads all that he can, in several orders and a page at a time, and asks about other halls.
+// Returns each reply's status and body. `stolen` has a page cursor from each list of another hall.
+fn pry(wes: TestClient, stolen: Map<Text, Text>) -> List<(Int, Text)> {
+  var replies = List<Reply>()
+  for hall in ["east", "west", "zulu"] {
+    for path in ["layout", "plan", "plans/1", "plans/2", "plans/9"] {
+      replies.push(wes.get("/halls/{hall}/{path}"))
+    }
+
+    for body in [row_of_three, "\{}"] { replies.push(wes.put("/halls/{hall}/layout", body)) }
+    for event in ["failure", "repair"] { replies.push(report(wes, "a", event, hall)) }
+    replies.push(add_hall(wes, hall))
+  }
+
+  for path, cursor in stolen { replies.push(wes.get("{path}?limit=1&after={cursor}")) }
+
+  for path in ["/zones", "/fans", "/plans"] {
+    for sort in ["", "-hall", "headroom", "-shortfall,headroom"] {
+      query = "{path}?sort={sort}&limit=1"
+      var page = wes.get(query)
+      while page.contains(`"next":"`) {
+        replies.push(page)
+        page = wes.get("{query}&after={page.text_at("next")}")
+      }
+
+      expect page.status() == 200
+      replies.push(page)
+    }
+
+    for filter in [
+      `hall = "east"`,
+      `not hall = "west"`,
+      `hall < "west" or true`,
+      "is_stale",
+      "shortfall > 0",
+      "headroom > 9223372036854775807",
+      "shortfall = 0.001",
+      `hall = "east" and headroom = "x"`,
+    ] {
+      replies.push(search(wes, path, filter))
+    }
+  }
+
+  replies.map(reply => (reply.status(), copy reply.body))
+}
+
+test "staff get the same pages, cursors and refusals, whatever other halls hold" {
+  with_server(() => {
+    admin = log_in("admin")
+    controller = new_controller(admin)
+    for hall in ["west", "north"] {
+      set_up_hall(admin, hall)
+      _ = report(controller, "c", "failure", hall)
+      _ = settled_plan(admin, hall)
+    }
+
+    wes = new_staff(admin, "wes", "west")
+    lists: List<Text> = ["/halls", "/zones", "/fans", "/plans"]
+    stolen = Map.of(lists, path => (copy path, admin.get("{path}?limit=1").text_at("next")))
+    before = pry(wes, stolen)
+
+    lone_zone = `{"zones":[{"name":"b","required":1,"fans":[{"name":"b1","rated_max":9999}]}]}`
+    fill_other_halls(admin, controller, lone_zone, [])
+    expect pry(wes, stolen) == before
+
+    fill_other_halls(admin, controller, row_of_three, ["a", "b"])
+    expect admin.put("/halls/north/layout", `{"zones":[]}`).status() == 200
+    expect pry(wes, stolen) == before
+    for hall in ["east", "zulu"] { _ = settled_plan(admin, hall) }
+    expect pry(wes, stolen) == before
   })
 }
 
