@@ -819,10 +819,20 @@ fn set_up_customer(name: Str) -> Customer {
   expect add_hall(admin, name).status() == 201
   layout = row_of_three.replace(`"a1"`, "\"a1-{name}\"")
   expect admin.put("/halls/{name}/layout", layout).status() == 200
-  _ = report(new_controller(admin), "a", "failure", hall: name)
+  controller = new_controller(admin)
+  for (zone, event) in [("a", "failure"), ("c", "failure"), ("c", "repair")] {
+    _ = report(controller, zone, event, hall: name)
+  }
 
-  (staff, spare) =
-    (new_staff(admin, name, name), add_account(admin, "{name}-spare", "hall_staff", name))
+  engineer = new_engineer(admin, "{name}-engineer")
+
+  spare = add_account(admin, "{name}-spare", "hall_staff", name)
+  renewal =
+    json.object().put("old_password", password_of(name)).put("new_password", password_of(name))
+  staff = as_user(name).with_login(new_staff(admin, name, name).post("/password", renewal.finish()))
+
+  _ = add_hall(admin, "{name}-annex")
+  _ = admin.get("/halls?after={admin.get("/halls?limit=1").text_at("next")}")
   _ = settled_plan(staff, name)
   for path in ["layout", "plans/1"] { _ = staff.get("/halls/{name}/{path}") }
   for path in ["/zones", "/fans", "/plans"] {
@@ -832,8 +842,29 @@ fn set_up_customer(name: Str) -> Customer {
 
   Customer {
     people: [staff],
-    staff: [admin],
-    staff_only: ["/accounts/*", "/controller-keys/*", "POST /halls", "PUT /halls/:hall/layout"],
+    staff: [admin, engineer, controller],
+    staff_only: [
+      "/accounts/*",
+      "/controller-keys/*",
+      "POST /halls",
+      "PUT /halls/:hall/layout",
+      "/halls/:hall/zones/*",
+    ],
+    refused: [
+      (admin, "/halls/:hall/zones/*"),
+      (engineer, "/halls/:hall/zones/*"),
+      (engineer, "/accounts/*"),
+      (engineer, "/controller-keys/*"),
+      (controller, "/* except /halls/:hall/zones/* /halls/:hall/plan /login /healthz"),
+    ],
+    never_changes: [
+      ([staff], "select * from hall"),
+      ([staff, admin, engineer], "select * from failure"),
+      ([staff, controller], "select * from zone"),
+      ([staff, controller], "select * from fan"),
+      ([staff, controller], "select * from coupling"),
+      ([staff, engineer, controller], "select * from hall_staff"),
+    ],
     leavers: [
       (log_in("{name}-spare"), admin.new_request("DELETE", "/accounts/{spare.text_at("id")}", "")),
     ],
@@ -841,11 +872,9 @@ fn set_up_customer(name: Str) -> Customer {
 }
 
 // This finds each route by itself, including any that's added later.
-test "each route keeps the halls' staff apart" {
+test "each route keeps the halls' staff apart, and each role to its own work" {
   set_time_limit(5m)
-  access_test.run(with_server, set_up_customer, [
-    :untested("/halls/:hall/zones/*"),  // Only the controller can call these.
-  ])
+  access_test.run(with_server, set_up_customer, read_rows: test_db.rows)
 }
 
 // The search only sends requests as `people`, so here those include the ones who write.
