@@ -403,6 +403,105 @@ test "whatever fails, an acknowledged report reaches the plan" {
   })
 }
 
+test "whatever fails, an acknowledged repair reaches the plan" {
+  set_time_limit(5m)
+  with_hall((_, controller) => {
+    _ = report(controller, "b", "failure")
+    _ = settled_plan(controller)
+    reply = simulate(() => {
+      sent = report(controller, "b", "repair")
+      wait(1s)  // The job runs in this time.
+      sent
+    })
+
+    if reply.end is not :status(202) { expect report(controller, "b", "repair").status() == 202 }
+    plan = settled_plan(controller)
+    expect plan.int_at("revision") == 3 and settings_in(plan) == [66, 34, 90, 20]
+  })
+}
+
+// ## Replacing a layout that's in use
+
+// Its zones, its fans and its couplings all differ from the row of three's.
+const refitted: Str = `
+  {"zones":[
+  {"name":"a","required":30,"fans":[{"name":"a1","rated_max":70}],"reaches":{"b":25,"d":5}},
+  {"name":"b","required":50,"fans":[{"name":"b1","rated_max":25},{"name":"b2","rated_max":25}],
+    "reaches":{"d":60}},
+  {"name":"d","required":10,"fans":[{"name":"d1","rated_max":40}],"reaches":{"b":99}}]}
+  `
+
+fn hall_of(layout: Str, failed: [Text]) -> audit.Hall {
+  audit.Hall { layout: json.decode<audit.Layout>(layout), failed: Set.of(failed) }
+}
+
+test "whatever fails, a new layout and its plan are saved together or not at all" {
+  set_time_limit(5m)
+  with_hall((admin, controller) => {
+    _ = report(controller, "b", "failure")
+    _ = settled_plan(controller)
+    retrying = admin.with_header("idempotency-key", "refit")
+    reply = simulate(() => retrying.put("/halls/east/layout", refitted))
+
+    // This doesn't wait for a job, since a lowered rating has to apply at once.
+    plan = plan_in(controller.get("/halls/east/plan"))
+    is_saved = reply.end is :status(200) or plan.revision != 2
+    layout = if is_saved { refitted } else { row_of_three }
+    expect admin.get("/halls/east/layout").body == compact(layout) and not plan.is_stale
+    audit.expect_right(plan, hall_of(layout, ["b"]))
+
+    expect retrying.put("/halls/east/layout", refitted).int_at("revision") == 3
+    audit.expect_right(plan_in(controller.get("/halls/east/plan")), hall_of(refitted, ["b"]))
+  })
+}
+
+// Reads `path` over and over, until it has `text`.
+fn reads_until(client: TestClient, path: Str, text: Str) -> List<Reply> {
+  var replies: List<Reply> = [client.get(path)]
+  while not replies[replies.size - 1].contains(text) {
+    expect replies.size < 500
+    replies.push(client.get(path))
+  }
+
+  replies
+}
+
+test "a layout or a plan that's read while it's replaced is all old or all new" {
+  set_time_limit(5m)
+  with_hall((admin, controller) => {
+    _ = report(controller, "b", "failure")
+    _ = settled_plan(controller)
+    paths: List<Text> = ["/halls/east/layout", "/halls/east/plan", "/zones", "/fans"]
+    before = paths.map(path => admin.get(path).body)
+
+    seen = simulate(only: [], () => tasks.map_index(paths.size + 1, at => {
+      if at < paths.size { return reads_until(admin, paths[at], `"d"`) }
+      [admin.put("/halls/east/layout", refitted)]
+    }))
+
+    audit.expect_right(plan_in(admin.get("/halls/east/plan")), hall_of(refitted, ["b"]))
+    for at, path in paths {
+      bodies = seen[at].map(reply => reply.body)
+      expect bodies == List.filled(bodies.size - 1, before[at]) + [admin.get(path).body]
+    }
+  })
+}
+
+test "a plan that's read while it's rebuilt is whole, and says that it's stale until it's new" {
+  set_time_limit(5m)
+  with_hall((_, controller) => {
+    plans = simulate(only: [], () => {
+      expect report(controller, "b", "failure").status() == 202
+      reads_until(controller, "/halls/east/plan", `"revision":2`).map(plan_in)
+    })
+
+    for plan in plans {
+      expect plan.is_current and plan.is_stale == (plan.revision == 1)
+      audit.expect_right(plan, hall_of(row_of_three, if plan.is_stale { [] } else { ["b"] }))
+    }
+  })
+}
+
 // ## The database's own rules
 
 // Sends the statements in one transaction, as another program might.
