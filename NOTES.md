@@ -28,4 +28,4 @@
 - The name of a hall, a zone or a fan is 1 to 64 ASCII letters, digits, dots, hyphens or underscores, and begins with a letter or a digit. Case matters.
 - Another hall's layout or plan gets 404, as if it didn't exist.
 - A controller's key covers every hall, and works until it's revoked.
-- An admin only comes from `ADMIN_NAME` and `ADMIN_PASSWORD`, once for each name. An admin chooses each person's first password. To move someone to another hall, or if they forget their password, remove the account and add it again.
+- An admin only comes from `ADMIN_NAME` and `ADMIN_PASSWORD`, once for each name, and can't be removed. An admin chooses each person's first password. To move someone to another hall, or if they forget their password, remove the account and add it again.

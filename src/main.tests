@@ -10,7 +10,7 @@ import server/access_test { Customer }
 import server/db { Schema }
 import server/request_search
 import server/scenarios {
-  Reply, TestClient, anonymous, as_user, becomes_true, kill, set_peer, start, wait,
+  Reply, TestClient, anonymous, as_user, becomes_true, kill, move_clock, set_peer, start, wait,
 }
 import server/test_db
 import server/two_worlds
@@ -345,6 +345,23 @@ test "only the controller reports, on a zone that exists, and a repeat changes n
 
     _ = admin.delete("/controller-keys/{admin.get("/controller-keys").text_at("0.id")}")
     expect report(controller, "b", "repair").status() == 401
+  })
+}
+
+test "a controller's key outlasts its maker's session and password, and never expires" {
+  with_hall((admin, controller) => {
+    // An admin can't be removed, so no key is lost with an account.
+    expect admin.delete("/accounts/{admin.get("/accounts").text_at("items.0.id")}").status() == 403
+
+    change =
+      json.object().put("old_password", password_of("admin")).put("new_password", "only they know")
+    renewed = as_user("admin").with_login(admin.post("/password", change.finish()))
+    expect renewed.post("/logout", "").status() == 204
+    expect report(controller, "a", "failure").status() == 202
+
+    move_clock(24h * 4000)
+    expect report(controller, "b", "failure").status() == 202
+    expect settled_plan(controller).int_at("failed_zones") == 2
   })
 }
 
@@ -991,7 +1008,7 @@ fn with_audited_server(scene: fn()) {
   with_server(() => {
     scene()
 
-    // The scene may have removed its admin, or changed their password.
+    // The scene may have changed its admin's password.
     start(["ADMIN_NAME=auditor", "ADMIN_PASSWORD={password_of("auditor")}"])
     auditor = log_in("auditor")
     failures = test_db.rows("select hall, zone from failure")
