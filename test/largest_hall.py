@@ -72,7 +72,7 @@ def check_plan(plan, layout, failed):
     delivered = dict.fromkeys(failed, Decimal(0))
     for zone, planned in zip(layout["zones"], plan["zones"]):
         settings = [fan["setting"] for fan in planned["fans"]]
-        assert len(settings) == FANS
+        assert [fan["rated_max"] for fan in planned["fans"]] == [fan["rated_max"] for fan in zone["fans"]]
         assert all(0 <= setting <= fan["rated_max"] for setting, fan in zip(settings, zone["fans"]))
         if zone["name"] in failed:
             assert sum(settings) == 0
@@ -89,6 +89,29 @@ def check_plan(plan, layout, failed):
     assert plan["shortfall"] == sum(shortfalls.values())
 
 
+def derated(layout):
+    def zone(old):
+        fans = [{**fan, "rated_max": fan["rated_max"] - 1} for fan in old["fans"]]
+        return {**old, "fans": fans, "reaches": dict.fromkeys(old["reaches"], 7)}
+
+    return {"zones": [zone(old) for old in layout["zones"]]}
+
+
+def replace_while_reading(admin, old, new):
+    """One copy replaces the layout, while the other serves it and its plan."""
+    with ThreadPoolExecutor(1) as pool:
+        replaced = pool.submit(call, "PUT", f"/halls/{HALL}/layout", admin, new)
+        is_last = False
+        while not is_last:
+            is_last = replaced.done()
+            layout = call("GET", f"/halls/{HALL}/layout", admin, copy=1)
+            assert layout == new or (layout == old and not is_last)
+            plan = call("GET", f"/halls/{HALL}/plan", admin, copy=1)
+            assert plan["revision"] == 2 or layout == old
+            check_plan(plan, {1: old, 2: new}[plan["revision"]], set())
+        assert replaced.result() == {"revision": 2}
+
+
 def run(servers):
     wait_until(lambda: is_up(0) and is_up(1))
     admin = call("POST", "/login", body={"name": "admin", "password": PASSWORD})["token"]
@@ -96,8 +119,9 @@ def run(servers):
     call("POST", "/halls", admin, {"name": HALL})
 
     layout = largest_layout()
-    for _ in range(2):
-        timed("replace the layout", lambda: call("PUT", f"/halls/{HALL}/layout", admin, layout))
+    first = derated(layout)
+    timed("add the layout", lambda: call("PUT", f"/halls/{HALL}/layout", admin, first))
+    timed("replace it while it's read", lambda: replace_while_reading(admin, first, layout))
     assert timed("read it", lambda: call("GET", f"/halls/{HALL}/layout", admin, copy=1)) == layout
 
     def report(number):
