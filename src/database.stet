@@ -118,8 +118,9 @@ pub Migrations is db.Schema {
           primary key (hall, zone))
         """,
     ),
-    plan_rules.create_plan_fault,
-    plan_rules.check_current_plans,
-    plan_rules.fresh_plan_has_every_report,
+    // Earlier builds keep these rules too, so a deploy can still go back to one.
+    plan_rules.create_plan_fault.ignorable(),
+    plan_rules.check_current_plans.ignorable(),
+    plan_rules.fresh_plan_has_every_report.ignorable(),
   ]
 }
