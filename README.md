@@ -54,18 +54,31 @@ The three browsing routes take a `filter` and a `sort` on any field that they sh
 
 ## What's proved, and what isn't
 
-**Proved,** of each plan that the planner returns (`plan` in src/planner.stet), for any layout and any set of failed zones:
+**Proved,** of the planner (`build` in src/hall_plan.stet and `plan` in src/planner.stet), for any layout within the quotas and any set of failed zones:
+- It always returns a plan. It can't overflow, panic or loop for ever, though the proof says nothing of time or memory.
 - No fan is set above its rated maximum, and a failed zone's fans are set to 0.
 - Each surviving zone's fans move at least its required airflow.
 - A failed zone is delivered exactly the sum of each neighbour's increase times its coupling, and its shortfall is exactly what that leaves of its requirement.
 - A zone is only short if every neighbour that reaches it has no headroom left.
+- A zone is only raised if one unit less would leave a failed zone short, or shorter.
 - Each zone's reported airflow, increase and headroom agree with its fans' settings.
+- The hall's shortfall, headroom and count of failed zones are the totals of its zones. Its shortfall is 0 just if every failed zone gets its requirement.
+- A plan says `overcounts` just if a raised zone's couplings to the failed zones total over 100%. One that doesn't say so never delivers more air in all than its fans add.
 
-**Checked by the database on every write:** a saved setting is within its rating, a surviving zone's saved airflow meets its requirement, a zone's shortfall agrees with what it's delivered, and an older plan never replaces a newer one.
+**Proved,** of the code around it. These proofs know which functions are called, and not what a SQL statement does:
+- The fans that are read for a plan are each shown under their own zone, unchanged (`with_fans` in src/plans.stet).
+- Only a report or a new layout calls for a new revision. The report then queues a rebuild of that hall, and the layout rebuilds it before it replies.
+
+**Checked by the database,** whichever route, job or program writes. A write that breaks one of these is refused, so a bad rebuild would be retried and logged while the last plan stayed up, marked `is_stale`.
+- In every plan, a setting is within its rating, a surviving zone's airflow meets its requirement, and a zone's shortfall agrees with what it's delivered.
+- An older plan never replaces a newer one.
+- At each commit, a hall's current plan has just the layout's zones, requirements, fans and ratings. Each zone's airflow, increase and headroom agree with its fans' settings. What's delivered agrees with the increases and couplings, and no zone is short while a neighbour has headroom. The totals and `overcounts` agree with the zones. These are in src/plan_rules.stet, and aren't checked again once a plan has been replaced, or after a `truncate`.
+- Unless the current plan is stale, its failed zones are just those of the layout that are recorded as failed.
 
 **Only tested:**
-- That the planner always returns. Its arithmetic is guarded against overflow as it runs, and the largest hall allowed is tested.
-- That no zone is raised further than it need be, how a zone's airflow is divided among its fans, `overcounts`, and a plan's totals for the whole hall.
-- Loading the layout and the failures, and saving, showing and browsing plans.
-- That an acknowledged report reaches the plan, through races, crashes and database faults.
-- Who may see and do what, including that staff see only their own hall.
+- Saving and loading a layout, and reading, showing and browsing plans. Random layouts and reports are sent to the server, and the plans that it serves are judged by the spec's own words (src/audit.tests). So is each hall's plan after a run of generated requests.
+- How a zone's airflow is divided among its fans, and that one failure is covered with the least extra airflow in all.
+- That an acknowledged failure, repair or layout reaches the plan, through races, crashes and database faults.
+- That a layout or a plan that's read while it's replaced is all old or all new.
+- Who may see and do what, on every route. A hall's staff get the same replies, orders, page cursors and refusals whatever other halls hold. How long a reply takes isn't compared.
+- That the largest hall allowed is planned and served in time, by two real copies of the server (test/largest_hall.py).
