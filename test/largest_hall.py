@@ -133,16 +133,23 @@ def run(servers):
 
     timed("one failure, until it's planned", lambda: (report(0), wait_until(is_planned)))
 
+    # A report mustn't wait for the plan of the one before it, so these share a few plans.
+    in_turn = [number for number in range(1, ZONES) if number % 4 == 2][:40]
+    timed(f"{len(in_turn)} failures in turn", lambda: [report(number) for number in in_turn])
+    plans = call("GET", "/plans", admin)["items"]
+    assert len(plans) < len(in_turn) / 2, f"{len(plans)} plans were published"
+
     burst = [number for number in range(1, ZONES) if number % 4 < 2]
     with ThreadPoolExecutor(24) as pool:
         replies = timed(f"{len(burst)} failures at once", lambda: list(pool.map(report, burst)))
-    assert sorted(reply["revision"] for reply in replies) == list(range(4, 4 + len(burst)))
+    begin = 4 + len(in_turn)
+    assert sorted(reply["revision"] for reply in replies) == list(range(begin, begin + len(burst)))
 
     # The other copy has to finish whatever this one had begun.
     servers[1].kill()
     timed("until they're planned", lambda: wait_until(is_planned))
     plan = timed("read the plan", lambda: call("GET", f"/halls/{HALL}/plan", key))
-    check_plan(plan, layout, {name(number) for number in [0] + burst})
+    check_plan(plan, layout, {name(number) for number in [0] + in_turn + burst})
     assert plan["shortfall"] > 0
 
     search = urllib.parse.urlencode({"filter": f'hall = "{HALL}"', "sort": "-shortfall,headroom"})
