@@ -519,6 +519,68 @@ test "a plan that's read while it's rebuilt is whole, and says that it's stale u
   })
 }
 
+// ## Reports that come while other work is slow
+
+// Runs `scene` while another transaction holds the locks that `statement` takes.
+fn while_locked<T: Owned>(statement: sql.Statement, scene: fn() -> T) -> T {
+  var holder = test_db.of_scene()
+  holder.idle_transaction_timeout = none
+  with db.Pool = db.new_pool(), db.Db = holder {
+    db.transaction_no_retry(tx => {
+      _ = tx.execute_and_count(statement)
+      scene()
+    })
+  }
+}
+
+test "a report is acknowledged wherever a rebuild is held up, and each plan is right for its time" {
+  with_hall((admin, controller) => {
+    var history: List<audit.Hall> = [audit.Hall {}, hall_of(row_of_three, [])]
+    changes: List<Change> = [:failure("a"), :failure("b"), :repair("a")]
+    slow_step: sql.Statement = each(
+      "lock table fan",
+      "lock table coupling",
+      "lock table plan in exclusive mode",
+      "lock table plan_zone in exclusive mode",
+      "lock table plan_fan in exclusive mode",
+    )
+
+    while_locked(
+      slow_step,
+      () => for change in changes {
+        make_change(admin, controller.with_timeout(2s), "east", change, edit history)
+        wait(1s)  // The job gets as far as it can.
+      },
+    )
+
+    audit_hall(admin, "east", history)
+  })
+}
+
+test "a report is acknowledged while a new layout is being written, and is in its plan" {
+  with_hall((admin, controller) => {
+    slow_step: sql.Statement = each(
+      "lock table coupling in exclusive mode",
+      "lock table fan in exclusive mode",
+      "lock table zone in exclusive mode",
+    )
+
+    (_, replaced) = tasks.all(
+      () => while_locked(slow_step, () => {
+        wait(2s)
+        expect report(controller.with_timeout(2s), "b", "failure").int_at("revision") == 2
+      }),
+      () => {
+        wait(1s)
+        admin.put("/halls/east/layout", refitted)
+      },
+    )
+
+    expect replaced.int_at("revision") == 3
+    audit.expect_right(plan_in(admin.get("/halls/east/plans/3")), hall_of(refitted, ["b"]))
+  })
+}
+
 // ## The database's own rules
 
 // Sends the statements in one transaction, as another program might.
