@@ -136,18 +136,19 @@ pub fn Hall.couplings(self) -> sql.Rows<Couplings> {
 }
 
 // ## Changing one hall
-// Transactions are read committed, and this lock is the only way to write a hall's rows. So its
-// changes take turns, and each sees all of those before it.
+// Transactions are read committed, and a hall's rows can only be written through one of its two
+// locks. Layouts and plans are slow to write, so they have their own, which a report never takes.
 
+// The lock on a hall's failures and its count of revisions.
 pub check LockedHall { pub readonly hall: Hall }
 
 fn lock(edit tx: Tx, name: Str) -> LockedHall {
-  found = tx.one<Text>("select name from {Halls.rows()} where name = {name} for no key update")
-  LockedHall { hall: Hall { name: error.found(found) } }
-}
+  claim if succeeds { result.hall.name == name }
 
-pub fn lock_for_engineer(_engineer: Engineer, edit tx: Tx, name: Str) -> LockedHall {
-  lock(edit tx, name)
+  _ = error.found(
+    tx.one<Text>("select name from {Halls.rows()} where name = {name} for no key update")
+  )
+  LockedHall { hall: Hall { name } }
 }
 
 pub fn lock_for_controller(controller: Controller, edit tx: Tx, name: Str) -> LockedHall {
@@ -156,37 +157,67 @@ pub fn lock_for_controller(controller: Controller, edit tx: Tx, name: Str) -> Lo
   lock(edit tx, name)
 }
 
-// This has no caller to check, so package.stet lets only reports.stet use it.
-pub fn lock_for_job(edit tx: Tx, name: Str) -> LockedHall { lock(edit tx, name) }
-
 pub fn LockedHall.failures(self) -> sql.Writable<Failures, sql.Everyone> {
   Failures.rows().restrict_to("hall = {@hall.name}")
-}
-
-pub fn LockedHall.zones(self) -> sql.Writable<Zones, sql.Everyone> {
-  Zones.rows().restrict_to("hall = {@hall.name}")
-}
-
-pub fn LockedHall.fans(self) -> sql.Writable<Fans, sql.Everyone> {
-  Fans.rows().restrict_to("hall = {@hall.name}")
-}
-
-pub fn LockedHall.couplings(self) -> sql.Writable<Couplings, sql.Everyone> {
-  Couplings.rows().restrict_to("hall = {@hall.name}")
 }
 
 pub fn LockedHall.row(self) -> sql.Writable<Halls, sql.Everyone> {
   Halls.rows().restrict_to("name = {@hall.name}")
 }
 
-pub fn LockedHall.plans(self) -> sql.Writable<Plans, sql.Everyone> {
+// The lock on a hall's layout and plans. Reports can still be saved while it's held.
+pub check LockedPlans { pub readonly hall: Hall }
+
+fn lock_plans(edit tx: Tx, name: Str) -> LockedPlans {
+  tx.execute(
+    "select pg_advisory_xact_lock(hashtextextended(current_schema() || ' plans ' || {name}, 0))"
+  )
+  found = tx.one<Text>("select name from {Halls.rows()} where name = {name}")
+  LockedPlans { hall: Hall { name: error.found(found) } }
+}
+
+pub fn lock_for_engineer(_engineer: Engineer, edit tx: Tx, name: Str) -> LockedPlans {
+  lock_plans(edit tx, name)
+}
+
+// This has no caller to check, so package.stet lets only reports.stet use it.
+pub fn lock_for_job(edit tx: Tx, name: Str) -> LockedPlans { lock_plans(edit tx, name) }
+
+// Reports wait from here until the commit, so call this as late as possible.
+pub fn LockedPlans.lock_hall(self, edit tx: Tx) -> LockedHall {
+  claim if succeeds { result.hall.name == @hall.name }
+
+  lock(edit tx, @hall.name)
+}
+
+pub fn LockedPlans.row(self) -> sql.Rows<Halls> {
+  Halls.rows().where("name = {@hall.name}").read_only()
+}
+
+pub fn LockedPlans.failures(self) -> sql.Rows<Failures> {
+  Failures.rows().where("hall = {@hall.name}").read_only()
+}
+
+pub fn LockedPlans.zones(self) -> sql.Writable<Zones, sql.Everyone> {
+  Zones.rows().restrict_to("hall = {@hall.name}")
+}
+
+pub fn LockedPlans.fans(self) -> sql.Writable<Fans, sql.Everyone> {
+  Fans.rows().restrict_to("hall = {@hall.name}")
+}
+
+pub fn LockedPlans.couplings(self) -> sql.Writable<Couplings, sql.Everyone> {
+  Couplings.rows().restrict_to("hall = {@hall.name}")
+}
+
+pub fn LockedPlans.plans(self) -> sql.Writable<Plans, sql.Everyone> {
   Plans.rows().restrict_to("hall = {@hall.name}")
 }
 
-pub fn LockedHall.plan_zones(self) -> sql.Writable<PlanZones, sql.Everyone> {
+pub fn LockedPlans.plan_zones(self) -> sql.Writable<PlanZones, sql.Everyone> {
   PlanZones.rows().restrict_to("hall = {@hall.name}")
 }
 
-pub fn LockedHall.plan_fans(self) -> sql.Writable<PlanFans, sql.Everyone> {
+pub fn LockedPlans.plan_fans(self) -> sql.Writable<PlanFans, sql.Everyone> {
   PlanFans.rows().restrict_to("hall = {@hall.name}")
 }

@@ -60,7 +60,7 @@ fn replace_layout(engineer: Engineer, edit tx: Tx, hall: Name, new: Layout) -> R
   if new.problem() is some(problem) { fail refusal(problem) }
   locked = access.lock_for_engineer(engineer, edit tx, hall)
   layout_rows.replace(edit tx, locked, new)
-  revision = publishing.next_revision(edit tx, locked)
+  revision = publishing.next_revision(edit tx, locked.lock_hall(edit tx))
   publishing.bring_up_to_date(edit tx, locked)
   revision
 }

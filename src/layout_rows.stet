@@ -1,7 +1,7 @@
 // Keeps a hall's layout in the tables zone, fan and coupling.
 import sql { Row }
 import server/db { Tx }
-import ./access { Hall, LockedHall }
+import ./access { Hall, LockedPlans }
 import ./layout { Airflow, Fan, Layout, Percent, Zone }
 import ./name { Name }
 
@@ -34,7 +34,7 @@ pub fn load(edit tx: Tx, hall: Hall) -> Layout {
   Layout { zones }
 }
 
-pub fn replace(edit tx: Tx, locked: LockedHall, new: Layout) {
+pub fn replace(edit tx: Tx, locked: LockedPlans, new: Layout) {
   hall = locked.hall.name
   var zones = List<ZoneRow>(), fans = List<FanRow>(), couplings = List<CouplingRow>()
   for zone in new.zones {

@@ -3,7 +3,7 @@ import json { Json }
 import sql { Row }
 import server/db { Tx }
 import server/row
-import ./access { LockedHall }
+import ./access { LockedHall, LockedPlans }
 import ./hall_plan { HallPlan, Totals }
 import ./layout_rows
 import ./planner { FanPlan, ZonePlan }
@@ -26,22 +26,28 @@ pub fn next_revision(edit tx: Tx, locked: LockedHall) -> Revision {
   )
 }
 
+data Unplanned is Row { revision: Int, failed: List<Text> }
+
 // Does nothing if the published plan already has every change.
-pub fn bring_up_to_date(edit tx: Tx, locked: LockedHall) {
-  revision =
-    tx.one<Int>("select revision from {locked.row()} where revision > planned_revision") else return
+pub fn bring_up_to_date(edit tx: Tx, locked: LockedPlans) {
+  // This is one statement, so that no report can come between the revision and its failures.
+  Unplanned { revision, failed } = tx.one<Unplanned>("""
+    select revision, array(select zone from {locked.failures()}) as failed
+    from {locked.row()} where revision > planned_revision
+    """)
+    else return
 
   layout = layout_rows.load(edit tx, locked.hall)
-  failed = Set.of(tx.all<Text>("select zone from {locked.failures()}"))
-  save(edit tx, locked, revision, hall_plan.build(layout, failed))
-  tx.must_change("update {locked.row()} set planned_revision = {revision} where true")
+  save(edit tx, locked, revision, hall_plan.build(layout, Set.of(failed)))
+  hall = locked.lock_hall(edit tx)
+  tx.must_change("update {hall.row()} set planned_revision = {revision} where true")
 }
 
 data PlanRow is Row { hall: Text, revision: Int, totals: Totals }
 data ZoneRow is Row { hall: Text, revision: Int, plan: ZonePlan }
 data FanRow is Row { hall: Text, revision: Int, zone: Text, plan: FanPlan }
 
-fn save(edit tx: Tx, locked: LockedHall, revision: Int, built: HallPlan) {
+fn save(edit tx: Tx, locked: LockedPlans, revision: Int, built: HallPlan) {
   hall = locked.hall.name
   zones = built.zones.map(plan => ZoneRow { hall, revision, plan })
   fans = built.zones.flat_map(zone => zone.fans.map(plan => FanRow {
