@@ -375,6 +375,16 @@ test "a late retry of a failure doesn't undo its repair" {
   })
 }
 
+test "a repair that's retried with a new key doesn't undo a later failure" {
+  with_hall((admin, controller) => {
+    _ = report(controller, "b", "failure")
+    _ = report(controller.with_header("idempotency-key", "event 2"), "b", "repair")
+    _ = report(controller, "b", "failure")
+    _ = report(new_controller(admin).with_header("idempotency-key", "event 2"), "b", "repair")
+    expect settled_plan(controller).int_at("failed_zones") == 1
+  })
+}
+
 test "only a repair ends a failure, whatever happens to the layout" {
   with_hall((admin, controller) => {
     for zone in ["a", "b"] { _ = report(controller, zone, "failure") }
