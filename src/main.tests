@@ -385,6 +385,31 @@ test "a repair that's retried with a new key doesn't undo a later failure" {
   })
 }
 
+test "a report counts once, whatever becomes of the controller's keys before it's retried" {
+  with_hall((admin, controller) => {
+    (event, opposite) = each(("failure", "repair"), ("repair", "failure"))
+    _ = report(controller, "b", opposite)
+    first = report(controller.with_header("idempotency-key", "event"), "b", event)
+    _ = report(controller, "b", opposite)
+    before = settled_plan(controller).body
+
+    if each(false, true) {
+      _ = admin.delete("/controller-keys/{admin.get("/controller-keys").text_at("0.id")}")
+    }
+
+    start(["ADMIN_NAME=other", "ADMIN_PASSWORD={password_of("other")}"])
+    renewed = new_controller(log_in(each("admin", "other")))
+    retrying = renewed.with_header("idempotency-key", "event")
+    retried = report(retrying, "b", event)
+    expect retried.status() == 202 and retried.body == first.body
+
+    // Nor can the same idempotency key be used for another report.
+    expect report(retrying, "b", opposite).text_at("code") == "key_reused"
+    expect report(retrying, "c", event).text_at("code") == "key_reused"
+    expect settled_plan(renewed).body == before
+  })
+}
+
 test "only a repair ends a failure, whatever happens to the layout" {
   with_hall((admin, controller) => {
     for zone in ["a", "b"] { _ = report(controller, zone, "failure") }
