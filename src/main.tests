@@ -371,6 +371,7 @@ test "a late retry of a failure doesn't undo its repair" {
     _ = report(retrying, "b", "failure")
     _ = report(controller, "b", "repair")
     expect report(retrying, "b", "failure").int_at("revision") == 2
+    expect report(controller.with_header("idempotency-key", " "), "b", "failure").status() == 400
     expect settled_plan(controller).int_at("failed_zones") == 0
   })
 }

@@ -10,7 +10,7 @@ import ./planner { FanPlan, ZonePlan }
 
 // A change is in every plan whose revision is at least this.
 pub data Revision { revision: Int }
-pub Revision is Json
+pub Revision is Json { is_saved = true }
 pub Revision is Row
 
 pub fn latest_revision(edit tx: Tx, locked: LockedHall) -> Revision {

@@ -1,9 +1,10 @@
 // The building controller reports failures and repairs, and a job rebuilds the hall's plan.
 import error
 import server/db { Tx }
-import server/http { Accepted }
+import server/http { Accepted, Request }
 import server/jobs
 import server/jobs_sql
+import server/repeats
 import server/verbs { Verbs }
 import ./access { Controller, LockedHall }
 import ./name { Name }
@@ -11,38 +12,85 @@ import ./publishing { Revision }
 
 pub fn add_routes(edit router: http.Router<Text>) {
   router.with(access.controller_only, group => {
-    group.change("POST /halls/:hall/zones/:zone/failure", report_failure)
-    group.change("POST /halls/:hall/zones/:zone/repair", report_repair)
+    group.change("POST /halls/:hall/zones/:zone/failure", report_failure, key: :ignored)
+    group.change("POST /halls/:hall/zones/:zone/repair", report_repair, key: :ignored)
   })
 
   router.background(run_rebuilds)
 }
 
+type Event = failure | repair
+data Report { hall: Name, zone: Name, event: Event }
+
 fn report_failure(
   controller: Controller,
   edit tx: Tx,
+  request: Request,
   hall: Name,
   zone: Name,
 ) -> Accepted<Revision> {
-  locked = access.lock_for_controller(controller, edit tx, hall)
-  check_zone_exists(edit tx, locked, zone)
-  added = tx.execute_and_count(
-    "insert into {locked.failures()} (hall, zone) values ({hall}, {zone}) on conflict do nothing"
-  )
-  acknowledge(edit tx, locked, is_news: added > 0)
+  receive(controller, edit tx, request, Report { hall, zone, event: :failure })
 }
 
-// A zone that failed and was then taken out of the layout can still be repaired.
 fn report_repair(
   controller: Controller,
   edit tx: Tx,
+  request: Request,
   hall: Name,
   zone: Name,
 ) -> Accepted<Revision> {
-  locked = access.lock_for_controller(controller, edit tx, hall)
+  receive(controller, edit tx, request, Report { hall, zone, event: :repair })
+}
+
+fn receive(
+  controller: Controller,
+  edit tx: Tx,
+  request: Request,
+  report: Report,
+) -> Accepted<Revision> {
+  match tx.once(idempotency_key(request), same => save(controller, edit same, report)) {
+    :first(revision) | :repeat(revision) => Accepted(revision)
+    :different =>
+      fail error.conflict("this key was already used for a different request", code: "key_reused")
+    :running => fail repeats.still_running()
+  }
+}
+
+// The library would give each API key its own idempotency keys. These are the controller's, so a
+// retry is known for one even if its API key has been replaced.
+fn idempotency_key(request: Request) -> repeats.Key? {
+  sent = try request.header("idempotency-key")
+  if sent.is_empty() {
+    fail error.bad_request("an idempotency-key can't be empty", code: "odd_key")
+  }
+
+  repeats.key(request, whose: Text("controller"), text: sent, compared: "")
+}
+
+fn save(controller: Controller, edit tx: Tx, report: Report) -> Revision {
+  locked = access.lock_for_controller(controller, edit tx, report.hall)
+  is_news = match report.event {
+    :failure => add_failure(edit tx, locked, report.zone)
+    :repair => remove_failure(edit tx, locked, report.zone)
+  }
+
+  acknowledge(edit tx, locked, is_news)
+}
+
+// Returns whether the zone was working.
+fn add_failure(edit tx: Tx, locked: LockedHall, zone: Str) -> Bool {
+  check_zone_exists(edit tx, locked, zone)
+  added = tx.execute_and_count(
+    "insert into {locked.failures()} (hall, zone) values ({locked.hall.name}, {zone}) on conflict do nothing"
+  )
+  added > 0
+}
+
+// Returns whether the zone had failed. If so, it can be repaired even once it's out of the layout.
+fn remove_failure(edit tx: Tx, locked: LockedHall, zone: Str) -> Bool {
   removed = tx.execute_and_count("delete from {locked.failures()} where zone = {zone}")
   if removed == 0 { check_zone_exists(edit tx, locked, zone) }
-  acknowledge(edit tx, locked, is_news: removed > 0)
+  removed > 0
 }
 
 fn check_zone_exists(edit tx: Tx, locked: LockedHall, zone: Str) {
@@ -50,7 +98,7 @@ fn check_zone_exists(edit tx: Tx, locked: LockedHall, zone: Str) {
 }
 
 // The job is saved with the report, so neither can be lost without the other.
-fn acknowledge(edit tx: Tx, locked: LockedHall, is_news: Bool) -> Accepted<Revision> {
+fn acknowledge(edit tx: Tx, locked: LockedHall, is_news: Bool) -> Revision {
   claim if succeeds and is_news {
     any jobs_sql.Queue.add<Rebuilds, Text>(_, _, owner, _, _, _) returned _ {
       owner == locked.hall.name
@@ -61,9 +109,9 @@ fn acknowledge(edit tx: Tx, locked: LockedHall, is_news: Bool) -> Accepted<Revis
     is_news and changed.hall.name == locked.hall.name
   }
 
-  if not is_news { return Accepted(publishing.latest_revision(edit tx, locked)) }
+  if not is_news { return publishing.latest_revision(edit tx, locked) }
   Rebuilds {}.add(edit tx, locked.hall.name, "")
-  Accepted(publishing.next_revision(edit tx, locked))
+  publishing.next_revision(edit tx, locked)
 }
 
 // A job's owner is its hall. It holds nothing else, since it plans the hall as it is by then. So a
