@@ -617,6 +617,47 @@ test "a report is acknowledged while a new layout is being written, and is in it
   })
 }
 
+// ## Reports that have to wait
+
+data Event { zone: Text, name: Text }
+
+// Sends each a moment after the one before it, without waiting for its reply.
+fn report_in_turn(controller: TestClient, events: [Event]) -> List<Reply> {
+  tasks.map_index(events.size, at => {
+    wait(40ms * at)
+    report(controller, events[at].zone, events[at].name)
+  })
+}
+
+// Runs `scene`, while east is held for two seconds, as it is by a plan that's being published.
+fn while_east_is_held<T: Owned>(scene: fn() -> T) -> T {
+  (result, _) = tasks.all(
+    () => {
+      wait(100ms)
+      scene()
+    },
+    () => while_locked("update hall set revision = revision where name = 'east'", () => wait(2s)),
+  )
+
+  result
+}
+
+test "a repair that's waiting for its hall doesn't undo a failure that came after it" {
+  set_time_limit(5m)
+  with_hall((_, controller) => {
+    _ = report(controller, "b", "failure")
+    flap = [Event { zone: "b", name: "repair" }, Event { zone: "b", name: "failure" }]
+
+    // Postgres chooses which waiter goes next, so one try isn't enough.
+    for _ in 0..10 {
+      _ = while_east_is_held(
+        () => report_in_turn(controller, List.filled_by(12, at => flap[at % 2]))
+      )
+      expect settled_plan(controller).int_at("failed_zones") == 1
+    }
+  })
+}
+
 // ## The database's own rules
 
 // Sends the statements in one transaction, as another program might.
