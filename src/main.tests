@@ -658,6 +658,52 @@ test "a repair that's waiting for its hall doesn't undo a failure that came afte
   })
 }
 
+// There may be more reports waiting than the server has connections.
+test "reports count in the order that they arrive, however many have to wait" (seed: sim.Seed) {
+  set_time_limit(5m)
+  with_hall((_, controller) => {
+    var rng = random.new(seed), failed = Set<Text>(), revision = 1
+    for count in [6, 12, 40] {
+      events = List.filled_by(count, _ => Event {
+        zone: ["a", "b", "c"][rng.below(3)],
+        name: ["failure", "repair"][rng.below(2)],
+      })
+
+      replies = while_east_is_held(() => report_in_turn(controller, events))
+      for at, event in events {
+        before = failed.size
+        if event.name == "failure" {
+          failed.add(event.zone)
+        } else {
+          _ = failed.swap_remove(event.zone)
+        }
+
+        if failed.size != before { revision += 1 }
+        expect replies[at].int_at("revision") == revision
+      }
+
+      audit.expect_right(plan_in(settled_plan(controller)), hall_of(row_of_three, failed.keys()))
+    }
+  })
+}
+
+test "reports that wait for one hall don't hold up another" {
+  with_hall((admin, controller) => {
+    set_up_hall(admin, "west")
+    (waited, _) = while_east_is_held(
+      () => tasks.all(
+        () => tasks.map_index(40, _ => report(controller, "a", "failure")),
+        () => {
+          wait(500ms)
+          expect report(controller.with_timeout(1s), "b", "failure", "west").status() == 202
+        },
+      )
+    )
+
+    expect waited.all(reply => reply.status() == 202)
+  })
+}
+
 // ## The database's own rules
 
 // Sends the statements in one transaction, as another program might.
