@@ -48,7 +48,7 @@ pub check Controller { by: http.SignedIn<Text> }
 
 pub Controller is verbs.Caller<Text> {
   checks = ["controller"]
-  fn admit(take by: http.SignedIn<Text>, _given: (), edit _tx: Tx) -> Controller {
+  fn admit(take by: http.SignedIn<Text>, _given: (), edit _tx: verbs.NoDatabase) -> Controller {
     if not is_controller(by) { fail error.forbidden() }
     Controller { by }
   }

@@ -5,6 +5,7 @@ import server/http { Accepted, Request }
 import server/jobs
 import server/jobs_sql
 import server/repeats
+import server/slots
 import server/verbs { Verbs }
 import ./access { Controller, LockedHall }
 import ./name { Name }
@@ -12,8 +13,8 @@ import ./publishing { Revision }
 
 pub fn add_routes(edit router: http.Router<Text>) {
   router.with(access.controller_only, group => {
-    group.change("POST /halls/:hall/zones/:zone/failure", report_failure, key: :ignored)
-    group.change("POST /halls/:hall/zones/:zone/repair", report_repair, key: :ignored)
+    group.write("POST /halls/:hall/zones/:zone/failure", report_failure)
+    group.write("POST /halls/:hall/zones/:zone/repair", report_repair)
   })
 
   router.background(run_rebuilds)
@@ -24,31 +25,32 @@ data Report { hall: Name, zone: Name, event: Event }
 
 fn report_failure(
   controller: Controller,
-  edit tx: Tx,
   request: Request,
   hall: Name,
   zone: Name,
 ) -> Accepted<Revision> {
-  receive(controller, edit tx, request, Report { hall, zone, event: :failure })
+  receive(controller, request, Report { hall, zone, event: :failure })
 }
 
 fn report_repair(
   controller: Controller,
-  edit tx: Tx,
   request: Request,
   hall: Name,
   zone: Name,
 ) -> Accepted<Revision> {
-  receive(controller, edit tx, request, Report { hall, zone, event: :repair })
+  receive(controller, request, Report { hall, zone, event: :repair })
 }
 
-fn receive(
-  controller: Controller,
-  edit tx: Tx,
-  request: Request,
-  report: Report,
-) -> Accepted<Revision> {
-  match tx.once(idempotency_key(request), same => save(controller, edit same, report)) {
+fn receive(controller: Controller, request: Request, report: Report) -> Accepted<Revision> {
+  key = idempotency_key(request)
+
+  // A hall's reports queue here, in order. If they all waited for its lock, each would hold a
+  // connection, and Postgres would wake them in any order.
+  outcome = slots.run_when_free("reports of {report.hall}", () => 1, 25s, () => {
+    db.transaction(tx => tx.once(key, same => save(controller, edit same, report)))
+  }) else fail error.unavailable("a hall's reports have waited too long")
+
+  match outcome {
     :first(revision) | :repeat(revision) => Accepted(revision)
     :different =>
       fail error.conflict("this key was already used for a different request", code: "key_reused")
