@@ -1,29 +1,14 @@
 #!/usr/bin/env python3
 """Runs the largest hall that the quotas allow through two real copies of the server."""
-import json
-import os
-import subprocess
 import time
 import urllib.parse
-import urllib.request
 from concurrent.futures import ThreadPoolExecutor
 from decimal import Decimal
 
+from copies import call, wait_until, with_two_copies
+
 ZONES, FANS, NEIGHBOURS, MOST_AIRFLOW = 500, 64, 64, 100_000_000
-PORTS = [int(os.environ["PORT"]), int(os.environ["PORT"]) + 1]
-PASSWORD = "a password for this test"
 HALL = "h" * 64
-
-
-def call(method, path, token=None, body=None, copy=0):
-    request = urllib.request.Request(f"http://127.0.0.1:{PORTS[copy]}{path}", method=method)
-    if token:
-        request.add_header("authorization", f"Bearer {token}")
-    if body is not None:
-        request.add_header("content-type", "application/json")
-        request.data = json.dumps(body).encode()
-    with urllib.request.urlopen(request, timeout=60) as reply:
-        return json.loads(reply.read() or "null", parse_float=Decimal)
 
 
 def timed(what, action):
@@ -31,21 +16,6 @@ def timed(what, action):
     result = action()
     print(f"{what}: {time.monotonic() - began:.2f} s", flush=True)
     return result
-
-
-def wait_until(is_done):
-    deadline = time.monotonic() + 120
-    while not is_done():
-        assert time.monotonic() < deadline, "it took too long"
-        time.sleep(0.1)
-
-
-def is_up(copy):
-    try:
-        urllib.request.urlopen(f"http://127.0.0.1:{PORTS[copy]}/healthz", timeout=5).close()
-        return True
-    except OSError:
-        return False
 
 
 def name(number):
@@ -112,10 +82,7 @@ def replace_while_reading(admin, old, new):
         assert replaced.result() == {"revision": 2}
 
 
-def run(servers):
-    wait_until(lambda: is_up(0) and is_up(1))
-    admin = call("POST", "/login", body={"name": "admin", "password": PASSWORD})["token"]
-    key = call("POST", "/controller-keys", admin, {"label": "test", "password": PASSWORD})["key"]
+def run(servers, admin, key):
     call("POST", "/halls", admin, {"name": HALL})
 
     layout = largest_layout()
@@ -160,15 +127,4 @@ def run(servers):
     print(f"{len(items)} plans were published")
 
 
-def start(port):
-    settings = {"PORT": str(port), "ADMIN_NAME": "admin", "ADMIN_PASSWORD": PASSWORD}
-    return subprocess.Popen([os.environ["PROGRAM"]], env={**os.environ, **settings})
-
-
-started = [start(port) for port in PORTS]
-try:
-    run(started)
-finally:
-    for server in started:
-        server.kill()
-        server.wait()
+with_two_copies(run)
