@@ -1,0 +1,61 @@
+#!/usr/bin/env python3
+"""Checks that a zone ends up as its last report says, whichever copies its reports wait at."""
+import itertools
+import os
+import subprocess
+import time
+from concurrent.futures import ThreadPoolExecutor
+from contextlib import contextmanager
+
+from copies import call, wait_until, with_two_copies
+
+EVENTS = ["failure", "repair"]
+
+# A zone for each way to send two reports: the state that it starts in, the last event, and the
+# copies that get the first report and the last.
+CASES = {
+    "-".join(map(str, case)): case for case in itertools.product(EVENTS, EVENTS, [0, 1], [0, 1])
+}
+
+
+@contextmanager
+def halls_held():
+    """Holds each hall's lock, as a plan that's being published does."""
+    command = ["psql", "-XqAt", "-v", "ON_ERROR_STOP=1", os.environ["DATABASE_URL"]]
+    with subprocess.Popen(command, stdin=subprocess.PIPE, stdout=subprocess.PIPE, text=True) as psql:
+        print("begin; update hall set revision = revision; select 'held';", file=psql.stdin, flush=True)
+        assert psql.stdout.readline() == "held\n"
+        yield
+        print("commit;", file=psql.stdin, flush=True)
+
+
+def run(_servers, admin, key):
+    zones = [{"name": zone, "required": 0, "fans": []} for zone in CASES]
+    call("POST", "/halls", admin, {"name": "east"})
+    call("PUT", "/halls/east/layout", admin, {"zones": zones})
+
+    def report(zone, event, copy=0):
+        return call("POST", f"/halls/east/zones/{zone}/{event}", key, copy=copy)
+
+    for zone, (start, _, _, _) in CASES.items():
+        report(zone, start)
+
+    with ThreadPoolExecutor(20 + 2 * len(CASES)) as pool, halls_held():
+        # Copy 0 gets a backlog, so that what comes to copy 1 later is saved sooner.
+        sent = [pool.submit(report, next(iter(CASES)), "failure") for _ in range(20)]
+        time.sleep(1)
+        for zone, (_, last, copy, _) in CASES.items():
+            sent.append(pool.submit(report, zone, EVENTS[1 - EVENTS.index(last)], copy))
+        time.sleep(3)
+        for zone, (_, last, _, copy) in CASES.items():
+            sent.append(pool.submit(report, zone, last, copy))
+        time.sleep(1)
+
+    revision = max(reply.result()["revision"] for reply in sent)
+    wait_until(lambda: call("GET", "/halls/east/plan", key)["revision"] == revision)
+    failed = {zone["name"] for zone in call("GET", "/halls/east/plan", key)["zones"] if zone["is_failed"]}
+    expected = {zone for zone, (_, last, _, _) in CASES.items() if last == "failure"}
+    assert failed == expected, f"these zones are wrong: {sorted(failed ^ expected)}"
+
+
+with_two_copies(run)
