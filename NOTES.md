@@ -22,7 +22,9 @@
 - A layout is refused if a zone's own fans can't meet its requirement.
 - Headroom is rated airflow that isn't in use. A failed zone and its fans have none. A fan is listed with its zone's shortfall.
 - A zone fails or is repaired as a whole. Only a repair ends a failure: it's remembered by the zone's name, even while the layout leaves that zone out. A zone with a new name counts as working.
-- Reports count in the order that they arrive. One that changes nothing makes no new plan, and reports that arrive together may share one. To keep a late retry from undoing a later report, the controller should send an `idempotency-key` header. That's remembered for a day, whichever of the controller's keys sent it, so each report needs a value of its own.
+- A zone's reports count in the order that they arrive, at whichever copy of the server. One that's saved after a later one is acknowledged and changes nothing. Two that are sent within moments of each other may arrive either way round, so the controller should wait for a zone's reply before it sends that zone's next report.
+- A report that changes nothing makes no new plan, and reports that arrive together may share one. A report that has queued for 25 s gets 503, and isn't saved.
+- To keep a late retry of a saved report from undoing a later one, the controller should send an `idempotency-key` header. That's remembered for a day, whichever of the controller's keys sent it, so each report needs a value of its own.
 - A report is acknowledged without waiting for a rebuild. It does wait while a plan is checked and committed, and while a new layout's plan is saved, which takes about a second for the largest hall.
 - A hall has no plan until it has a layout. Plans are kept for good, and halls can't be renamed or removed.
 - A hall has at most 500 zones, and a zone 64 fans and 64 neighbours. A requirement or a rating is at most 100,000,000.

@@ -83,6 +83,9 @@ Couplings is tables.Shared { name = "coupling" }
 pub type Failures {}
 Failures is tables.Shared { name = "failure" }
 
+pub type LastReports {}
+LastReports is tables.Shared { name = "last_report" }
+
 pub type Plans {}
 Plans is tables.Shared { name = "plan" }
 
@@ -139,7 +142,7 @@ pub fn Hall.couplings(self) -> sql.Rows<Couplings> {
 // Transactions are read committed, and a hall's rows can only be written through one of its two
 // locks. Layouts and plans are slow to write, so they have their own, which a report never takes.
 
-// The lock on a hall's failures and its count of revisions.
+// The lock on a hall's reports and its count of revisions.
 pub check LockedHall { pub readonly hall: Hall }
 
 fn lock(edit tx: Tx, name: Str) -> LockedHall {
@@ -159,6 +162,10 @@ pub fn lock_for_controller(controller: Controller, edit tx: Tx, name: Str) -> Lo
 
 pub fn LockedHall.failures(self) -> sql.Writable<Failures, sql.Everyone> {
   Failures.rows().restrict_to("hall = {@hall.name}")
+}
+
+pub fn LockedHall.last_reports(self) -> sql.Writable<LastReports, sql.Everyone> {
+  LastReports.rows().restrict_to("hall = {@hall.name}")
 }
 
 pub fn LockedHall.row(self) -> sql.Writable<Halls, sql.Everyone> {

@@ -122,5 +122,17 @@ pub Migrations is db.Schema {
     plan_rules.create_plan_fault.ignorable(),
     plan_rules.check_current_plans.ignorable(),
     plan_rules.fresh_plan_has_every_report.ignorable(),
+    // Reports are numbered as they arrive, and each zone keeps the highest that it's had.
+    db.step(
+      "create_last_report",
+      """
+        create sequence report_number;
+        create table last_report (
+          hall text not null references hall,
+          zone text not null,
+          number bigint not null,
+          primary key (hall, zone))
+        """,
+    ).ignorable(),
   ]
 }

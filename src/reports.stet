@@ -5,6 +5,7 @@ import server/http { Accepted, Request }
 import server/jobs
 import server/jobs_sql
 import server/repeats
+import server/row
 import server/slots
 import server/verbs { Verbs }
 import ./access { Controller, LockedHall }
@@ -43,11 +44,12 @@ fn report_repair(
 
 fn receive(controller: Controller, request: Request, report: Report) -> Accepted<Revision> {
   key = idempotency_key(request)
+  number = next_number()
 
   // A hall's reports queue here, in order. If they all waited for its lock, each would hold a
   // connection, and Postgres would wake them in any order.
   outcome = slots.run_when_free("reports of {report.hall}", () => 1, 25s, () => {
-    db.transaction(tx => tx.once(key, same => save(controller, edit same, report)))
+    db.transaction(tx => tx.once(key, same => save(controller, edit same, report, number)))
   }) else fail error.unavailable("a hall's reports have waited too long")
 
   match outcome {
@@ -56,6 +58,11 @@ fn receive(controller: Controller, request: Request, report: Report) -> Accepted
       fail error.conflict("this key was already used for a different request", code: "key_reused")
     :running => fail repeats.still_running()
   }
+}
+
+// Every copy of the server draws from one sequence, before a report waits for anything.
+fn next_number() -> Int {
+  row.required(db.beside_the_request(() => db.execute_one<Int>("select nextval('report_number')")))
 }
 
 // The library would give each API key its own idempotency keys. These are the controller's, so a
@@ -69,14 +76,23 @@ fn idempotency_key(request: Request) -> repeats.Key? {
   repeats.key(request, whose: Text("controller"), text: sent, compared: "")
 }
 
-fn save(controller: Controller, edit tx: Tx, report: Report) -> Revision {
+fn save(controller: Controller, edit tx: Tx, report: Report, number: Int) -> Revision {
   locked = access.lock_for_controller(controller, edit tx, report.hall)
-  is_news = match report.event {
+  is_news = mark_as_last(edit tx, locked, report.zone, number) and match report.event {
     :failure => add_failure(edit tx, locked, report.zone)
     :repair => remove_failure(edit tx, locked, report.zone)
   }
 
   acknowledge(edit tx, locked, is_news)
+}
+
+// Returns false if a later report on the zone got here first, as it can from another copy.
+fn mark_as_last(edit tx: Tx, locked: LockedHall, zone: Str, number: Int) -> Bool {
+  marked = tx.execute_and_count("""
+    insert into {locked.last_reports()} (hall, zone, number) values ({locked.hall.name}, {zone}, {number})
+    on conflict (hall, zone) do update set number = excluded.number where last_report.number < excluded.number
+    """)
+  marked > 0
 }
 
 // Returns whether the zone was working.
