@@ -5,7 +5,7 @@ import urllib.parse
 from concurrent.futures import ThreadPoolExecutor
 from decimal import Decimal
 
-from copies import call, wait_until, with_two_copies
+from copies import PASSWORD, call, wait_until, with_two_copies
 
 ZONES, FANS, NEIGHBOURS, MOST_AIRFLOW = 500, 64, 64, 100_000_000
 HALL = "h" * 64
@@ -82,6 +82,25 @@ def replace_while_reading(admin, old, new):
         assert replaced.result() == {"revision": 2}
 
 
+def report_while_searching(admin, key):
+    """A member of the largest hall's staff sends slow searches, and a zone of another hall fails."""
+    call("POST", "/halls", admin, {"name": "other"})
+    call("PUT", "/halls/other/layout", admin, {"zones": [{"name": "a", "required": 0, "fans": []}]})
+    login = {"name": "staff", "password": PASSWORD}
+    call("POST", "/accounts", admin, {**login, "role": "hall_staff", "hall": HALL})
+    staff = call("POST", "/login", body=login)["token"]
+
+    slow = " or ".join(f'name like "%0%0%{number}x"' for number in range(450))
+    path = "/fans?" + urllib.parse.urlencode({"filter": slow, "sort": "headroom"})
+    with ThreadPoolExecutor(40) as pool:
+        searches = [pool.submit(call, "GET", path, staff) for _ in range(40)]
+        time.sleep(0.5)
+        call("POST", "/halls/other/zones/a/failure", key)
+        wait_until(lambda: call("GET", "/halls/other/plan", key)["failed_zones"] == 1)
+        assert call("GET", "/zones?filter=is_failed&sort=-hall", admin)["items"][0]["hall"] == "other"
+        assert not any(search.done() for search in searches), "it had to wait for a search"
+
+
 def run(servers, admin, key):
     call("POST", "/halls", admin, {"name": HALL})
 
@@ -125,6 +144,8 @@ def run(servers, admin, key):
         shortfalls = [item["shortfall"] for item in items]
         assert shortfalls[0] > 0 and shortfalls == sorted(shortfalls, reverse=True)
     print(f"{len(items)} plans were published")
+
+    timed("slow searches", lambda: report_while_searching(admin, key))
 
 
 with_two_copies(run)
