@@ -6,10 +6,12 @@ import settings
 import system
 import server/config
 import server/db { Db }
+import server/db_query
 import server/http
 import server/members
 import server/session { Sessions }
 import server/session_sql
+import server/slots
 import ./access { Role }
 import ./accounts
 import ./browse
@@ -23,6 +25,10 @@ import ./reports
 // Only these two make a hall's plan stale. Each claims that it then rebuilds the plan, or has
 // queued the job that will.
 claim never uses publishing.next_revision except [halls.replace_layout, reports.acknowledge]
+
+// A client's own search can be as slow as they like, so each has to wait for one of a few slots.
+// Otherwise searches could hold every connection, and keep out reports and rebuilds.
+claim before db_query.Query.page inside slots.run_when_free { true }
 
 fn add_routes(edit router: http.Router<Text>) {
   accounts.add_routes(edit router)
