@@ -29,6 +29,7 @@
 - A hall has no plan until it has a layout. Plans are kept for good, and halls can't be renamed or removed.
 - A hall has at most 500 zones, and a zone 64 fans and 64 neighbours. A requirement or a rating is at most 100,000,000.
 - The name of a hall, a zone or a fan is 1 to 64 ASCII letters, digits, dots, hyphens or underscores, and begins with a letter or a digit. Case matters.
+- Each copy of the server runs four searches of zones, fans or plans at a time, and two for one person. One that has waited 5 s for its turn gets 503, and one that isn't done in 10 s gets 504.
 - Another hall's layout or plan gets 404, as if it didn't exist.
 - A controller's key covers every hall, and works until it's revoked.
 - An admin only comes from `ADMIN_NAME` and `ADMIN_PASSWORD`, once for each name, and can't be removed. An admin chooses each person's first password. To move someone to another hall, or if they forget their password, remove the account and add it again.

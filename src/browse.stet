@@ -1,5 +1,6 @@
 // Lists zones, fans and plans by a client's own filter and sort order, as in
 // `/zones?filter=hall = "east" and headroom < 500&sort=-shortfall`.
+import error
 import filters
 import json { Json }
 import sql { Row }
@@ -7,6 +8,7 @@ import server/db { Page }
 import server/db_query { Query, Table, column }
 import server/http
 import server/owned
+import server/slots
 import server/verbs { Verbs }
 import ./access { Viewer }
 import ./planner { CoupledAirflow }
@@ -24,20 +26,31 @@ data Search is http.Query { filter: Text = "", sort: Text = "" }
 type Paging = owned.Wanted<500>
 
 fn list_zones(viewer: Viewer, search: Search, paging: Paging) -> Page<ListedZone> {
-  search.query("zones", () => zone_table(viewer)).page<ListedZone>(paging.page())
+  page_in_turn<ListedZone>(search.query("zones", () => zone_table(viewer)), paging)
 }
 
 fn list_fans(viewer: Viewer, search: Search, paging: Paging) -> Page<ListedFan> {
-  search.query("fans", () => fan_table(viewer)).page<ListedFan>(paging.page())
+  page_in_turn<ListedFan>(search.query("fans", () => fan_table(viewer)), paging)
 }
 
 fn list_plans(viewer: Viewer, search: Search, paging: Paging) -> Page<Summary> {
-  search.query("plans", () => plan_table(viewer)).page<Summary>(paging.page())
+  page_in_turn<Summary>(search.query("plans", () => plan_table(viewer)), paging)
 }
 
 fn Search.query(self, name: Str, table: fn() -> Table) -> Query {
   filter = if @filter.is_blank() { filters.everything() } else { filters.parse(@filter) }
   db_query.build(name, filter, filters.parse_sort(@sort), _ => table())
+}
+
+// Searches get four of the server's 16 connections, and one person gets half of those.
+fn page_in_turn<R: Row + Owned>(query: Query, paging: Paging) -> Page<R> {
+  slots.run_when_free(
+    "searches",
+    () => 4,
+    5s,
+    max_per_tenant: 2,
+    () => query.page<R>(paging.page()),
+  ) else fail error.unavailable("too many searches are running")
 }
 
 // ## The tables
