@@ -2,8 +2,13 @@
 
 ## Open questions about the spec
 - **What becomes of a fraction of a unit?** Airflow is in whole units, but 5 extra units at a coupling of 30% deliver 1.5. Requirements, ratings, settings and percentages are all whole. What's delivered and the shortfall have two decimal places, so they're exact and nothing is rounded.
-- **Does one increase count toward two failed zones?** The spec's sum says that it does, at each zone's own coupling, and plans follow that. But if a zone's couplings to the failed zones total over 100%, that sum counts more air than the zone adds. The measurements aren't refused, since each may be right for a single failure. The plan says `overcounts: true`, and its shortfall may then be too low.
+- **Does one increase count toward two failed zones?** The spec's sum says that it does, at each zone's own coupling, and plans follow that. But if a zone's couplings to the failed zones total over 100%, that sum counts more air than the zone adds. The measurements aren't refused, since each may be right for a single failure. The plan says `overcounts: true`, and its shortfall may then be too low. The planner prefers such a zone, so a plan may overcount while other neighbours that could cover the loss stay idle. Should it avoid that where it can?
 - **Who is an engineer?** Here, someone who looks after the whole building, and sees every hall. A member of a hall's staff belongs to one hall, and only reads.
+- **Can the controller number its own reports?** The server only knows when each arrives. So if a report is lost or gets a 503, and is sent again after a later one on the same zone, it undoes that one. A number or a time in each report would let the server tell.
+- **Should an admin be removable?** None is, so one who leaves, or whose password is stolen, keeps their access until someone edits the database. Changing `ADMIN_PASSWORD` doesn't reset it.
+- **Should a layout be refused if it drops or renames a failed zone?** It's accepted, and the zone's neighbours are turned down at once, with no shortfall shown.
+- **Should a layout be refused if the hall's has changed since it was read?** The later one wins, so an engineer can put back a rating that another has just lowered.
+- **How long should plans be kept?** They're kept for good. One plan of the largest hall takes about 15 MB, and a zone that keeps failing and recovering makes one each time.
 
 ## Rules that must always hold
 1. No fan is ever set above its rated maximum.
@@ -29,7 +34,7 @@
 - A hall has no plan until it has a layout. Plans are kept for good, and halls can't be renamed or removed.
 - A hall has at most 500 zones, and a zone 64 fans and 64 neighbours. A requirement or a rating is at most 100,000,000.
 - The name of a hall, a zone or a fan is 1 to 64 ASCII letters, digits, dots, hyphens or underscores, and begins with a letter or a digit. Case matters.
-- Each copy of the server runs four searches of zones, fans or plans at a time, and two for one person. One that has waited 5 s for its turn gets 503, and one that isn't done in 10 s gets 504.
+- Each copy of the server runs four searches of zones, fans or plans at a time, and two for one person. One that has waited 5 s for its turn gets 503, and one that isn't done in 10 s gets 504. Other requests have no such limit, so many large layouts at once can delay a report by seconds.
 - Another hall's layout or plan gets 404, as if it didn't exist.
 - A controller's key covers every hall, and works until it's revoked.
 - An admin only comes from `ADMIN_NAME` and `ADMIN_PASSWORD`, once for each name, and can't be removed. An admin chooses each person's first password. To move someone to another hall, or if they forget their password, remove the account and add it again.

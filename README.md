@@ -68,6 +68,7 @@ The three browsing routes take a `filter` and a `sort` on any field that they sh
 **Proved,** of the code around it. These proofs know which functions are called, and not what a SQL statement does:
 - The fans that are read for a plan are each shown under their own zone, unchanged (`with_fans` in src/plans.stet).
 - Only a report or a new layout calls for a new revision. The report then queues a rebuild of that hall, and the layout rebuilds it before it replies.
+- A search of zones, fans or plans waits for a slot before it runs. That the slots leave room for the controller is only tested.
 
 **Checked by the database,** whichever route, job or program writes. A write that breaks one of these is refused, so a bad rebuild would be retried and logged while the last plan stayed up, marked `is_stale`.
 - In every plan, a setting is within its rating, a surviving zone's airflow meets its requirement, and a zone's shortfall agrees with what it's delivered.
@@ -79,6 +80,8 @@ The three browsing routes take a `filter` and a `sort` on any field that they sh
 - Saving and loading a layout, and reading, showing and browsing plans. Random layouts and reports are sent to the server, and the plans that it serves are judged by the spec's own words (src/audit.tests). So is each hall's plan after a run of generated requests.
 - How a zone's airflow is divided among its fans, and that one failure is covered with the least extra airflow in all.
 - That an acknowledged failure, repair or layout reaches the plan, through races, crashes and database faults.
+- That a zone's reports count in the order that they arrive, even at two copies (test/report_order.py, which needs `psql`), and that a retry counts once, even with a new key.
+- That a report isn't held up by the building and saving of a plan in the background, by another hall's reports or by slow searches.
 - That a layout or a plan that's read while it's replaced is all old or all new.
 - Who may see and do what, on every route. A hall's staff get the same replies, orders, page cursors and refusals whatever other halls hold. How long a reply takes isn't compared.
 - That the largest hall allowed is planned and served in time, by two real copies of the server (test/largest_hall.py).
