@@ -687,6 +687,15 @@ test "reports count in the order that they arrive, however many have to wait" (s
   })
 }
 
+test "reports still count if their numbers start again, as when a database is moved" {
+  with_hall((_, controller) => {
+    for event in ["failure", "repair"] { _ = report(controller, "b", event) }
+    expect refusal_of(["alter sequence report_number restart"]) is none
+    _ = report(controller, "b", "failure")
+    expect settled_plan(controller).int_at("failed_zones") == 1
+  })
+}
+
 test "reports that wait for one hall don't hold up another" {
   with_hall((admin, controller) => {
     set_up_hall(admin, "west")

@@ -88,11 +88,18 @@ fn save(controller: Controller, edit tx: Tx, report: Report, number: Int) -> Rev
 
 // Returns false if a later report on the zone got here first, as it can from another copy.
 fn mark_as_last(edit tx: Tx, locked: LockedHall, zone: Str, number: Int) -> Bool {
-  marked = tx.execute_and_count("""
-    insert into {locked.last_reports()} (hall, zone, number) values ({locked.hall.name}, {zone}, {number})
-    on conflict (hall, zone) do update set number = excluded.number where last_report.number < excluded.number
+  // A number that's ahead of the sequence isn't a later report's. The sequence has been set back.
+  later = tx.one<Int>("""
+    select number from {locked.last_reports()}
+    where zone = {zone} and number > {number} and number <= (select last_value from report_number)
     """)
-  marked > 0
+  if later is not none { return false }
+
+  tx.execute("""
+    insert into {locked.last_reports()} (hall, zone, number) values ({locked.hall.name}, {zone}, {number})
+    on conflict (hall, zone) do update set number = excluded.number
+    """)
+  true
 }
 
 // Returns whether the zone was working.
