@@ -1,14 +1,10 @@
 # Notes
 
 ## Open questions about the spec
-- **What becomes of a fraction of a unit?** Airflow is in whole units, but 5 extra units at a coupling of 30% deliver 1.5. Requirements, ratings, settings and percentages are all whole. What's delivered and the shortfall have two decimal places, so they're exact and nothing is rounded.
 - **Does one increase count toward two failed zones?** The spec's sum says that it does, at each zone's own coupling, and plans follow that. But if a zone's couplings to the failed zones total over 100%, that sum counts more air than the zone adds. The measurements aren't refused, since each may be right for a single failure. The plan says `overcounts: true`, and its shortfall may then be too low. The planner prefers such a zone, so a plan may overcount while other neighbours that could cover the loss stay idle. Should it avoid that where it can?
-- **Who is an engineer?** Here, someone who looks after the whole building, and sees every hall. A member of a hall's staff belongs to one hall, and only reads.
-- **Can the controller number its own reports?** The server only knows when each arrives. So if a report is lost or gets a 503, and is sent again after a later one on the same zone, it undoes that one. A number or a time in each report would let the server tell.
 - **Should an admin be removable?** None is, so one who leaves, or whose password is stolen, keeps their access until someone edits the database. Changing `ADMIN_PASSWORD` doesn't reset it.
 - **Should a layout be refused if it drops or renames a failed zone?** It's accepted, and the zone's neighbours are turned down at once, with no shortfall shown.
 - **Should a layout be refused if the hall's has changed since it was read?** The later one wins, so an engineer can put back a rating that another has just lowered.
-- **How long should plans be kept?** They're kept for good. One plan of the largest hall takes about 15 MB, and a zone that keeps failing and recovering makes one each time.
 
 ## Rules that must always hold
 1. No fan is ever set above its rated maximum.
@@ -20,6 +16,8 @@
 7. Only the building controller reports failures and repairs, and its key can do nothing else but read the current plan.
 
 ## Other rules
+- Requirements, ratings, settings and percentages are whole numbers. What's delivered and the shortfall have two exact decimal places, so nothing is rounded.
+- An engineer sees every hall. A member of a hall's staff belongs to one hall, and only reads.
 - With no failure, a zone's fans move exactly its requirement, divided in proportion to their ratings. An increase is divided in proportion to what each has left, so no fan slows down when its zone is raised.
 - One failure is covered with the least extra airflow in all, by raising the best-coupled neighbours first. With several, no zone could be turned down without hurting a failed one, but the total may not be the least.
 - An increase is a whole number, so a failed zone may get a fraction of a unit more than it requires. With several failures it may get much more, from a neighbour that's raised for another.
@@ -28,10 +26,12 @@
 - Headroom is rated airflow that isn't in use. A failed zone and its fans have none. A fan is listed with its zone's shortfall.
 - A zone fails or is repaired as a whole. Only a repair ends a failure: it's remembered by the zone's name, even while the layout leaves that zone out. A zone with a new name counts as working.
 - A zone's reports count in the order that they arrive, at whichever copy of the server. One that's saved after a later one is acknowledged and changes nothing. Two that are sent within moments of each other may arrive either way round, so the controller should wait for a zone's reply before it sends that zone's next report.
+- The controller doesn't number its reports, so one that's resent after a later one for its zone can undo that one.
 - A report that changes nothing makes no new plan, and reports that arrive together may share one. A report that has queued for 25 s gets 503, and isn't saved.
 - To keep a late retry of a saved report from undoing a later one, the controller should send an `idempotency-key` header. That's remembered for a day, whichever of the controller's keys sent it, so each report needs a value of its own.
 - A report is acknowledged without waiting for a rebuild. It does wait while a plan is checked and committed, and while a new layout's plan is saved, which takes about a second for the largest hall.
-- A hall has no plan until it has a layout. Plans are kept for good, and halls can't be renamed or removed.
+- A hall has no plan until it has a layout, and can't be renamed or removed.
+- Plans are kept for good. One of the largest hall takes about 15 MB.
 - A hall has at most 500 zones, and a zone 64 fans and 64 neighbours. A requirement or a rating is at most 100,000,000.
 - The name of a hall, a zone or a fan is 1 to 64 ASCII letters, digits, dots, hyphens or underscores, and begins with a letter or a digit. Case matters.
 - Each copy of the server runs four searches of zones, fans or plans at a time, and two for one person. One that has waited 5 s for its turn gets 503, and one that isn't done in 10 s gets 504. Other requests have no such limit, so many large layouts at once can delay a report by seconds.

@@ -30,6 +30,8 @@ It listens on 127.0.0.1:8080, unless `HOST` or `PORT` is set. In another shell, 
 
 The plan raises b1 from 90 to 140, which delivers 22.50 to a, and reports a shortfall of 77.50.
 
+**The controller must never resend a report once it has sent a later one for that zone.** Reports count in the order that they arrive, so an old repair that's sent again would show a dead zone as working. An `idempotency-key` doesn't prevent that if the first try was lost or refused.
+
 ## Routes
 
 An admin can do all that an engineer can. A *reader* is an engineer, or a member of that hall's staff.
