@@ -555,6 +555,58 @@ test "a plan that's read while it's rebuilt is whole, and says that it's stale u
   })
 }
 
+// ## Layouts that leave out a failed zone
+
+// README.md's example.
+const pair: Str = `
+  {"zones":[
+  {"name":"a","required":100,"fans":[{"name":"a1","rated_max":180}],"reaches":{"b":50}},
+  {"name":"b","required":90,"fans":[{"name":"b1","rated_max":140}],"reaches":{"a":45}}]}
+  `
+
+const b_alone: Str = `{"zones":[{"name":"b","required":90,"fans":[{"name":"b1","rated_max":140}]}]}`
+
+// The scene gets an admin and the controller, and the hall "east" is the pair.
+fn with_pair(scene: fn(TestClient, TestClient)) {
+  with_hall((admin, controller) => {
+    expect admin.put("/halls/east/layout", pair).status() == 200
+    scene(admin, controller)
+  })
+}
+
+fn is_refused_for(reply: Reply, zone: Str) -> Bool {
+  reply.status() == 409
+    and reply.text_at("code") == "zone_failed"
+    and reply.text_at("field") == zone
+}
+
+test "a failed zone can't be renamed or dropped until it's repaired" {
+  with_pair((admin, controller) => {
+    renamed = pair.replace(`"a"`, `"a2"`)
+    _ = report(controller, "a", "failure")
+    expect is_refused_for(admin.put("/halls/east/layout", renamed), "a")
+    expect is_refused_for(admin.put("/halls/east/layout", b_alone), "a")
+
+    expect admin.get("/halls/east/layout").body == compact(pair)
+    plan = settled_plan(controller)
+    expect plan.int_at("zones.1.airflow") == 140 and plan.json_at("shortfall") == "77.50"
+
+    _ = report(controller, "a", "repair")
+    expect admin.put("/halls/east/layout", renamed).status() == 200
+  })
+}
+
+test "a failed zone can still be edited" {
+  with_pair((admin, controller) => {
+    _ = report(controller, "a", "failure")
+    emptied = pair.replace(`"required":100`, `"required":0`)
+    expect admin.put("/halls/east/layout", emptied).status() == 200
+    plan = controller.get("/halls/east/plan")
+    expect plan.json_at("zones.0.is_failed") == "true" and plan.int_at("zones.1.airflow") == 90
+    expect plan.json_at("shortfall") == "0.00"
+  })
+}
+
 // ## Reports that come while other work is slow
 
 // Runs `scene` while another transaction holds the locks that `statement` takes.
