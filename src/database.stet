@@ -134,5 +134,6 @@ pub Migrations is db.Schema {
           primary key (hall, zone))
         """,
     ).ignorable(),
+    plan_rules.failed_zone_stays,
   ]
 }

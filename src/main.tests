@@ -411,10 +411,16 @@ test "a report counts once, whatever becomes of the controller's keys before it'
   })
 }
 
-test "only a repair ends a failure, whatever happens to the layout" {
+// Earlier builds let a layout drop a failed zone, so a database may hold such a failure.
+fn remember_failure(hall: Str, zone: Str) {
+  expect refusal_of(["insert into failure values ({hall}, {zone})"]) is none
+}
+
+test "a failure outside the layout blocks nothing, and only a repair ends it" {
   with_hall((admin, controller) => {
-    for zone in ["a", "b"] { _ = report(controller, zone, "failure") }
     _ = admin.put("/halls/east/layout", `{"zones":[]}`)
+    for zone in ["a", "b"] { remember_failure("east", zone) }
+    expect admin.put("/halls/east/layout", `{"zones":[]}`).status() == 200
     expect report(controller, "a", "repair").status() == 202
     _ = admin.put("/halls/east/layout", row_of_three)
     expect settings_in(admin.get("/halls/east/plan")) == [120, 60, 0, 187]
@@ -607,6 +613,37 @@ test "a failed zone can still be edited" {
   })
 }
 
+test "a refusal names the first failed zone that's left out" {
+  with_hall((admin, controller) => {
+    for zone in ["c", "b", "a"] { _ = report(controller, zone, "failure") }
+    expect is_refused_for(admin.put("/halls/east/layout", `{"zones":[]}`), "a")
+    expect is_refused_for(admin.put("/halls/east/layout", pair), "c")
+  })
+}
+
+test "if a failure and a layout without its zone arrive together, just one is accepted" {
+  set_time_limit(5m)
+  with_pair((admin, controller) => {
+    // A report takes more steps to reach the hall's lock, so the layout needs a lag to ever lose.
+    lag = 1ms * each(0..20)
+    (failure, saved) = tasks.all(
+      () => report(controller, "a", "failure"),
+      () => {
+        wait(lag)
+        admin.put("/halls/east/layout", b_alone)
+      },
+    )
+
+    is_saved = saved.status() == 200
+    expect is_saved or is_refused_for(saved, "a")
+    expect failure.status() == if is_saved { 404 } else { 202 }
+    audit.expect_right(
+      plan_in(settled_plan(controller)),
+      if is_saved { hall_of(b_alone, []) } else { hall_of(pair, ["a"]) },
+    )
+  })
+}
+
 // ## Reports that come while other work is slow
 
 // Runs `scene` while another transaction holds the locks that `statement` takes.
@@ -645,27 +682,39 @@ test "a report is acknowledged wherever a rebuild is held up, and each plan is r
   })
 }
 
+// Saves the refitted layout, and has `zone` fail at each step of writing it.
+fn refit_while_failing(admin: TestClient, controller: TestClient, zone: Str) -> Reply {
+  slow_step: sql.Statement = each(
+    "lock table coupling in exclusive mode",
+    "lock table fan in exclusive mode",
+    "lock table zone in exclusive mode",
+  )
+
+  (_, replaced) = tasks.all(
+    () => while_locked(slow_step, () => {
+      wait(2s)
+      expect report(controller.with_timeout(2s), zone, "failure").int_at("revision") == 2
+    }),
+    () => {
+      wait(1s)
+      admin.put("/halls/east/layout", refitted)
+    },
+  )
+
+  replaced
+}
+
 test "a report is acknowledged while a new layout is being written, and is in its plan" {
   with_hall((admin, controller) => {
-    slow_step: sql.Statement = each(
-      "lock table coupling in exclusive mode",
-      "lock table fan in exclusive mode",
-      "lock table zone in exclusive mode",
-    )
-
-    (_, replaced) = tasks.all(
-      () => while_locked(slow_step, () => {
-        wait(2s)
-        expect report(controller.with_timeout(2s), "b", "failure").int_at("revision") == 2
-      }),
-      () => {
-        wait(1s)
-        admin.put("/halls/east/layout", refitted)
-      },
-    )
-
-    expect replaced.int_at("revision") == 3
+    expect refit_while_failing(admin, controller, "b").int_at("revision") == 3
     audit.expect_right(plan_in(admin.get("/halls/east/plans/3")), hall_of(refitted, ["b"]))
+  })
+}
+
+test "a layout is refused if a zone that it leaves out fails while it's being written" {
+  with_hall((admin, controller) => {
+    expect is_refused_for(refit_while_failing(admin, controller, "c"), "c")
+    audit.expect_right(plan_in(settled_plan(controller)), hall_of(row_of_three, ["c"]))
   })
 }
 
@@ -862,6 +911,20 @@ test "the database refuses a report that would leave a wrong plan looking fresh"
   })
 }
 
+test "the database refuses to drop a failed zone, even if the plan agrees" {
+  with_hall((_, controller) => {
+    _ = report(controller, "a", "failure")
+    _ = settled_plan(controller)
+    expect breaks("failed_zone_stays", [
+      "delete from coupling where true",
+      "delete from fan where true",
+      "delete from zone where true",
+      "insert into plan values ('east', 3, now(), 0, 0, 0, false)",
+      "update hall set revision = 3, planned_revision = 3 where true",
+    ])
+  })
+}
+
 // ## Browsing
 
 fn search(client: TestClient, path: Str, filter: Str, sort: Str = "") -> Reply {
@@ -1009,8 +1072,17 @@ fn make_change(
   before = copy history[history.size - 1]
   reply = match change {
     :layout(layout) => {
+      sent = admin.put("/halls/{hall}/layout", json.encode(layout))
+      lost = before.layout.zones
+        .map(zone => zone.name)
+        .filter(name => before.failed.has(name) and not layout.zones.any(zone => zone.name == name))
+      if lost.min() is some(first) {
+        expect is_refused_for(sent, first)
+        return
+      }
+
       history.push(audit.Hall { layout, failed: before.failed })
-      admin.put("/halls/{hall}/layout", json.encode(layout))
+      sent
     }
     :failure(zone) | :repair(zone) => {
       is_repair = change is :repair(_)
@@ -1039,6 +1111,11 @@ test "every plan that's served is right, whatever the layouts and reports" (seed
     var histories = List.filled(2, List.filled(1, audit.Hall {}))
     for at, hall in hall_names {
       _ = add_hall(admin, hall)
+      for zone in zone_names.filter(_ => rng.below(4) == 0) {
+        remember_failure(hall, zone)
+        histories[at][0].failed.add(zone)
+      }
+
       make_change(admin, controller, hall, :layout(draw_layout(edit rng)), edit histories[at])
     }
 
@@ -1064,6 +1141,31 @@ test "every plan that's served is right, whatever the layouts and reports" (seed
     }
 
     for at, hall in hall_names { audit_hall(admin, hall, histories[at]) }
+  })
+}
+
+test "a failed zone stays in the plan, whichever zones fail and whichever a layout keeps" {
+  set_time_limit(5m)
+  with_hall((admin, controller) => {
+    whole = hall_of(row_of_three, [])
+    var history: List<audit.Hall> = [audit.Hall {}, whole]
+    for zone in whole.layout.zones {
+      if each(false, true) {
+        make_change(admin, controller, "east", :failure(zone.name), edit history)
+      }
+    }
+
+    for kept in ["", "a", "b", "c", "ab", "ac", "bc"] {
+      zones = whole.layout.zones
+        .filter(zone => kept.contains(zone.name))
+        .map(zone => audit.Zone { ..copy zone, reaches: Map() })
+      make_change(admin, controller, "east", :layout(audit.Layout { zones }), edit history)
+      plan = plan_in(settled_plan(controller))
+      expect plan.failed_zones == history[history.size - 1].failed.size
+      make_change(admin, controller, "east", :layout(whole.layout), edit history)
+    }
+
+    audit_hall(admin, "east", history)
   })
 }
 
@@ -1166,6 +1268,7 @@ test "staff get the same pages, cursors and refusals, whatever other halls hold"
     expect pry(wes, stolen) == before
 
     fill_other_halls(admin, controller, row_of_three, ["a", "b"])
+    _ = report(controller, "c", "repair", "north")
     expect admin.put("/halls/north/layout", `{"zones":[]}`).status() == 200
     expect pry(wes, stolen) == before
     for hall in ["east", "zulu"] { _ = settled_plan(admin, hall) }

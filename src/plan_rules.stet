@@ -134,3 +134,14 @@ pub const fresh_plan_has_every_report = db_rules.always(
           select 1 from failure where failure.hall = hall.name and failure.zone = planned.name))
     """,
 )
+
+// A failed zone can't leave its hall's layout, and so can't leave the plan, until it's repaired. A
+// new layout deletes every zone, so this asks whether it's back by the commit.
+pub const failed_zone_stays = db_rules.on_delete(
+  "failed_zone_stays",
+  "zone",
+  """
+    not exists (select 1 from failure where failure.hall = old.hall and failure.zone = old.name)
+      or exists (select 1 from zone kept where kept.hall = old.hall and kept.name = old.name)
+    """,
+)
