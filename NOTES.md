@@ -3,7 +3,6 @@
 ## Open questions about the spec
 - **Does one increase count toward two failed zones?** The spec's sum says that it does, at each zone's own coupling, and plans follow that. But if a zone's couplings to the failed zones total over 100%, that sum counts more air than the zone adds. The measurements aren't refused, since each may be right for a single failure. The plan says `overcounts: true`, and its shortfall may then be too low. The planner prefers such a zone, so a plan may overcount while other neighbours that could cover the loss stay idle. Should it avoid that where it can?
 - **Should an admin be removable?** None is, so one who leaves, or whose password is stolen, keeps their access until someone edits the database. Changing `ADMIN_PASSWORD` doesn't reset it.
-- **Should a layout be refused if it drops or renames a failed zone?** It's accepted, and the zone's neighbours are turned down at once, with no shortfall shown.
 - **Should a layout be refused if the hall's has changed since it was read?** The later one wins, so an engineer can put back a rating that another has just lowered.
 
 ## Rules that must always hold
@@ -14,6 +13,7 @@
 5. A failure or a repair that was acknowledged always reaches the published plan, and an older plan never replaces a newer one.
 6. A hall's staff see only their own hall.
 7. Only the building controller reports failures and repairs, and its key can do nothing else but read the current plan.
+8. A failed zone stays in its hall's plan until it's repaired.
 
 ## Other rules
 - Requirements, ratings, settings and percentages are whole numbers. What's delivered and the shortfall have two exact decimal places, so nothing is rounded.
@@ -24,7 +24,9 @@
 - A coupling has one direction, and is a whole percentage from 0 to 100. It only joins zones of one hall, and air isn't passed on through a third zone.
 - A layout is refused if a zone's own fans can't meet its requirement.
 - Headroom is rated airflow that isn't in use. A failed zone and its fans have none. A fan is listed with its zone's shortfall.
-- A zone fails or is repaired as a whole. Only a repair ends a failure: it's remembered by the zone's name, even while the layout leaves that zone out. A zone with a new name counts as working.
+- A zone fails or is repaired as a whole. Only a repair ends a failure, and a zone with a new name counts as working.
+- A layout that leaves out a failed zone is refused once the failure is acknowledged, planned or not. If the two arrive together, either the layout is refused or the failure gets 404. Other edits to a failed zone are allowed.
+- A failure that an earlier build left outside the layout blocks nothing. It can be repaired, and until then it counts again if a zone of that name is added.
 - A zone's reports count in the order that they arrive, at whichever copy of the server. One that's saved after a later one is acknowledged and changes nothing. Two that are sent within moments of each other may arrive either way round, so the controller should wait for a zone's reply before it sends that zone's next report.
 - The controller doesn't number its reports, so one that's resent after a later one for its zone can undo that one.
 - A report that changes nothing makes no new plan, and reports that arrive together may share one. A report that has queued for 25 s gets 503, and isn't saved.

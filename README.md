@@ -45,7 +45,7 @@ An admin can do all that an engineer can. A *reader* is an engineer, or a member
 | `POST /controller-keys` | admin | Takes a `label` and the admin's `password`, and shows the `key` once |
 | `GET /controller-keys`, `DELETE /controller-keys/:id` | admin | |
 | `POST /halls` | engineer | Takes a `name` |
-| `PUT /halls/:hall/layout` | engineer | Replaces all of the hall's zones, fans and couplings, and publishes a plan at once |
+| `PUT /halls/:hall/layout` | engineer | Replaces all of the hall's zones, fans and couplings, and publishes a plan at once. If that would leave out a failed zone, it gets 409 `zone_failed`, whose `field` is the first such zone's name |
 | `POST /halls/:hall/zones/:zone/failure`, `…/repair` | controller | Answers 202 with a `revision`. Each plan from that revision on has the report |
 | `GET /halls/:hall/plan` | controller, reader | The current plan, with every fan's setting. It `is_stale` while a report waits to be planned |
 | `GET /halls`, `GET /halls/:hall/layout`, `GET /halls/:hall/plans/:revision` | reader | |
@@ -77,11 +77,13 @@ The three browsing routes take a `filter` and a `sort` on any field that they sh
 - An older plan never replaces a newer one.
 - At each commit, a hall's current plan has just the layout's zones, requirements, fans and ratings. Each zone's airflow, increase and headroom agree with its fans' settings. What's delivered agrees with the increases and couplings, and no zone is short while a neighbour has headroom. The totals and `overcounts` agree with the zones. These are in src/plan_rules.stet, and aren't checked again once a plan has been replaced, or after a `truncate`.
 - Unless the current plan is stale, its failed zones are just those of the layout that are recorded as failed.
+- A zone that's recorded as failed isn't deleted from the layout.
 
 **Only tested:**
 - Saving and loading a layout, and reading, showing and browsing plans. Random layouts and reports are sent to the server, and the plans that it serves are judged by the spec's own words (src/audit.tests). So is each hall's plan after a run of generated requests.
 - How a zone's airflow is divided among its fans, and that one failure is covered with the least extra airflow in all.
 - That an acknowledged failure, repair or layout reaches the plan, through races, crashes and database faults.
+- That a layout which leaves out a failed zone gets 409 and changes nothing, even if the failure arrives with it.
 - That a zone's reports count in the order that they arrive, even at two copies (test/report_order.py, which needs `psql`), and that a retry counts once, even with a new key.
 - That a report isn't held up by the building and saving of a plan in the background, by another hall's reports or by slow searches.
 - That a layout or a plan that's read while it's replaced is all old or all new.

@@ -6,7 +6,7 @@ import server/db { Page, Tx }
 import server/http
 import server/owned
 import server/verbs { Verbs }
-import ./access { Engineer, Viewer }
+import ./access { Engineer, LockedHall, Viewer }
 import ./layout { Layout, Problem }
 import ./layout_rows
 import ./name { Name }
@@ -59,10 +59,24 @@ fn replace_layout(engineer: Engineer, edit tx: Tx, hall: Name, new: Layout) -> R
 
   if new.problem() is some(problem) { fail refusal(problem) }
   locked = access.lock_for_engineer(engineer, edit tx, hall)
+  dropped = layout_rows.left_out_of(edit tx, locked, new)
   layout_rows.replace(edit tx, locked, new)
-  revision = publishing.next_revision(edit tx, locked.lock_hall(edit tx))
+
+  // A failure is either saved before this lock is taken, or sees the new layout after the commit.
+  locked_hall = locked.lock_hall(edit tx)
+  check_none_failed(edit tx, locked_hall, dropped)
+  revision = publishing.next_revision(edit tx, locked_hall)
   publishing.bring_up_to_date(edit tx, locked)
   revision
+}
+
+fn check_none_failed(edit tx: Tx, locked: LockedHall, zones: [Text]) {
+  first = tx.one<Text>(
+    "select zone from {locked.failures()} where zone = any({zones}) order by zone limit 1"
+  ) else return
+
+  reason: error.Sentence = "this zone has failed, and has to stay in the layout until it's repaired"
+  fail error.with_field(error.conflict(reason, code: "zone_failed"), first)
 }
 
 fn refusal(problem: Problem) -> error.Error {

@@ -34,6 +34,12 @@ pub fn load(edit tx: Tx, hall: Hall) -> Layout {
   Layout { zones }
 }
 
+// The names of the stored zones that `new` doesn't have.
+pub fn left_out_of(edit tx: Tx, locked: LockedPlans, new: Layout) -> List<Text> {
+  kept: List<Text> = new.zones.map(zone => zone.name)
+  tx.all<Text>("select name from {locked.zones()} where name <> all({kept})")
+}
+
 pub fn replace(edit tx: Tx, locked: LockedPlans, new: Layout) {
   hall = locked.hall.name
   var zones = List<ZoneRow>(), fans = List<FanRow>(), couplings = List<CouplingRow>()
