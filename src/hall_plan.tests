@@ -16,6 +16,36 @@ test "a plan overcounts if a raised zone's couplings to the failed ones are over
   expect not totals_for(zones, ["a"]).overcounts
 }
 
+// `m` reaches both `a` and `b`, and `p` and `q` reach one each.
+fn plan_around_m(p_rating: Airflow, failed: [Text]) -> HallPlan {
+  zones: List<Zone> = [
+    zone("a", 80, 100),
+    zone("b", 80, 100),
+    zone("m", 100, 200, [("a", 80), ("b", 80)]),
+    zone("p", 100, p_rating, [("a", 50)]),
+    zone("q", 100, 300, [("b", 50)]),
+  ]
+  build(Layout { zones }, Set.of(failed))
+}
+
+fn increases_in(built: HallPlan) -> List<Int> { built.zones.map(planned => planned.increase) }
+
+test "a shared zone isn't raised if the others can cover the loss" {
+  expect increases_in(plan_around_m(300, ["a"])) == [0, 0, 100, 0, 0]
+
+  built = plan_around_m(300, ["a", "b"])
+  expect increases_in(built) == [0, 0, 0, 160, 160]
+  expect built.zones[0].delivered == 80 and built.zones[1].delivered == 80
+  expect not built.totals.overcounts
+}
+
+test "a shared zone makes up just what the others can't" {
+  built = plan_around_m(200, ["a", "b"])
+  expect increases_in(built) == [0, 0, 38, 100, 100]
+  expect built.zones[0].delivered == 80.4 and built.zones[1].delivered == 80.4
+  expect built.totals.shortfall == 0 and built.totals.overcounts
+}
+
 test "a zone that isn't raised can't overcount" {
   zones = [zone("a", 30, 30), zone("b", 5, 5, [("a", 100), ("c", 100)]), zone("c", 4, 4)]
   expect not totals_for(zones, ["a", "c"]).overcounts
