@@ -65,8 +65,10 @@ pub fn expect_right(plan: Plan, hall: Hall) {
       expect_covered(shown, zones, plan)
     } else {
       expect_supplied(shown, zone, plan)
-      counted = plan.zones.filter(other => other.is_failed).sum(other => coupling(zone, other))
-      if shown.increase > 0 and counted > 100 { overcounts = true }
+      if shown.increase > 0 and is_shared(zone, plan) {
+        expect_last_resort(zone, zones, plan)
+        overcounts = true
+      }
     }
   }
 
@@ -77,6 +79,24 @@ pub fn expect_right(plan: Plan, hall: Hall) {
 }
 
 fn coupling(source: Zone, target: ZonePlan) -> Int { source.reaches.get(target.name) else 0 }
+
+fn is_shared(zone: Zone, plan: Plan) -> Bool {
+  plan.zones.filter(other => other.is_failed).sum(other => coupling(zone, other)) > 100
+}
+
+// With one unit less, some failed zone would be worse off, even with every unshared zone flat out.
+fn expect_last_resort(raised: Zone, zones: [Zone], plan: Plan) {
+  expect plan.zones.any(dead => {
+    var hundredths = dead.delivered.units - coupling(raised, dead)
+    for at, other in zones {
+      if not is_shared(other, plan) {
+        hundredths += plan.zones[at].headroom * coupling(other, dead)
+      }
+    }
+
+    dead.is_failed and 100 * dead.required - hundredths > dead.shortfall.units
+  })
+}
 
 fn expect_supplied(survivor: ZonePlan, zone: Zone, plan: Plan) {
   expect survivor.airflow >= zone.required

@@ -1,7 +1,7 @@
 // A whole hall's plan: each zone's, and the totals that an engineer reads first.
 import sql { Row }
 import ./layout { Layout, Zone }
-import ./planner { CoupledAirflow, ZonePlan, measured }
+import ./planner { CoupledAirflow, ZonePlan, measured, percent_counted, unshared_air }
 
 pub data Totals {
   failed_zones: Int,
@@ -40,6 +40,13 @@ pub fn build(hall: Layout, failed: Set<Text>) -> HallPlan {
     or result.zones.sum(zone => zone.delivered.units)
       <= 100 * result.zones.sum(zone => zone.increase)
 
+  // It never overcounts if the unshared zones alone could leave the same shortfalls.
+  claim not result.totals.overcounts or any dead in result.zones {
+    dead.is_failed
+      and dead.shortfall.units
+        < 100 * dead.required - unshared_air(dead.name, hall.zones, result.zones)
+  }
+
   zones = planner.plan(hall.zones, failed)
   totals = Totals {
     failed_zones: zones.count(zone => zone.is_failed),
@@ -61,11 +68,6 @@ pub fn build(hall: Layout, failed: Set<Text>) -> HallPlan {
   }
 
   HallPlan { zones, totals }
-}
-
-// How much of a zone's increase is counted as reaching one failed zone or another.
-spec fn percent_counted(source: Zone, plans: [ZonePlan]) -> Int {
-  plans.sum(target => if target.is_failed { measured(source, target.name) } else { 0 })
 }
 
 fn overcounts(zones: [Zone], plans: [ZonePlan]) -> Bool {

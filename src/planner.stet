@@ -87,6 +87,21 @@ pub fn plan(zones: [Zone], failed: Set<Text>) -> List<ZonePlan> {
     }
   }
 
+  // A shared zone is the last resort. It's only raised if that would still be so with every
+  // unshared zone flat out, and the other shared zones as planned.
+  claim every at, raised in zones {
+    result[at].increase == 0 or percent_counted(raised, result) <= 100 or any needy in result {
+      needy.is_failed
+        and needs_last_unit(
+          raised,
+          needy.name,
+          unshared_air(needy.name, zones, result)
+            + shared_air(needy.name, zones, result)
+            - 100 * needy.required,
+        )
+    }
+  }
+
   // So the whole hall's totals can't overflow.
   claim every zone in result {
     0 <= zone.headroom <= max_capacity and 0 <= zone.shortfall.units <= 100 * max_airflow
@@ -161,6 +176,38 @@ pub spec fn measured(source: Zone, target: Str) -> Int {
 // One unit less from `source` would take more from `target` than it has over its requirement.
 spec fn needs_last_unit(source: Zone, target: Str, surplus: Int) -> Bool {
   measured(source, target) > max(surplus, 0)
+}
+
+// How much of a zone's increase is counted as reaching one failed zone or another. If that's over
+// 100%, the zone is shared.
+pub spec fn percent_counted(source: Zone, plans: [ZonePlan]) -> Int {
+  plans.sum(target => if target.is_failed { measured(source, target.name) } else { 0 })
+}
+
+// What the unshared zones would deliver to `target` if they were flat out, in hundredths.
+pub spec fn unshared_air(target: Str, zones: [Zone], plans: [ZonePlan]) -> Int {
+  require plans.size == zones.size
+
+  range_list(0, zones.size).sum(at => {
+    if percent_counted(zones[at], plans) > 100 {
+      0
+    } else {
+      (plans[at].increase + plans[at].headroom) * measured(zones[at], target)
+    }
+  })
+}
+
+// What the shared zones deliver to `target` as they're planned, in hundredths.
+pub spec fn shared_air(target: Str, zones: [Zone], plans: [ZonePlan]) -> Int {
+  require plans.size == zones.size
+
+  range_list(0, zones.size).sum(at => {
+    if percent_counted(zones[at], plans) > 100 {
+      plans[at].increase * measured(zones[at], target)
+    } else {
+      0
+    }
+  })
 }
 
 fn surviving_zone(zone: Zone, increase: Int) -> ZonePlan {

@@ -1,3 +1,5 @@
+import arrays
+import random
 import ./layout { Airflow, Fan }
 
 // A zone with one fan.
@@ -119,5 +121,30 @@ test "one failure is covered with the least extra airflow in all" (drawn: [Sketc
         }
       }
     }
+  }
+}
+
+test "a shared zone is only raised if the unshared ones, flat out, couldn't take its last unit" (
+  seed: u64,
+) {
+  // This draws evenly, since few generated sketches would have two failures and a choice.
+  var rng = random.new(seed)
+  sketches: [Sketch; 4] = arrays.map([true, true, false, false], is_failed => Sketch {
+    required: rng.below(7),
+    spare: rng.below(13),
+    is_failed,
+    percents: arrays.map([0; 4], _ => [0, 50, rng.below(101)][rng.below(3)]),
+  })
+
+  plans = plan_sketches(sketches)
+  is_shared = sketches.map(sketch => sketch.percents[0] + sketch.percents[1] > 100)
+  for raised in 2..4 {
+    if not is_shared[raised] or plans[raised].increase == 0 { continue }
+    var lower = List.filled_by(4, at => {
+      plans[at].increase + if is_shared[at] { 0 } else { plans[at].headroom }
+    })
+
+    lower[raised] -= 1
+    expect model_shortfalls(sketches, lower) != plans.map(each_plan => each_plan.shortfall.units)
   }
 }
