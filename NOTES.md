@@ -1,7 +1,6 @@
 # Notes
 
 ## Open questions about the spec
-- **Does one increase count toward two failed zones?** The spec's sum says that it does, at each zone's own coupling, and plans follow that. But if a zone's couplings to the failed zones total over 100%, that sum counts more air than the zone adds. The measurements aren't refused, since each may be right for a single failure. The plan says `overcounts: true`, and its shortfall may then be too low. The planner prefers such a zone, so a plan may overcount while other neighbours that could cover the loss stay idle. Should it avoid that where it can?
 - **Should an admin be removable?** None is, so one who leaves, or whose password is stolen, keeps their access until someone edits the database. Changing `ADMIN_PASSWORD` doesn't reset it.
 - **Should a layout be refused if the hall's has changed since it was read?** The later one wins, so an engineer can put back a rating that another has just lowered.
 
@@ -14,12 +13,16 @@
 6. A hall's staff see only their own hall.
 7. Only the building controller reports failures and repairs, and its key can do nothing else but read the current plan.
 8. A failed zone stays in its hall's plan until it's repaired.
+9. A plan never overcounts if the unshared zones alone could leave the same shortfalls.
 
 ## Other rules
 - Requirements, ratings, settings and percentages are whole numbers. What's delivered and the shortfall have two exact decimal places, so nothing is rounded.
 - An engineer sees every hall. A member of a hall's staff belongs to one hall, and only reads.
 - With no failure, a zone's fans move exactly its requirement, divided in proportion to their ratings. An increase is divided in proportion to what each has left, so no fan slows down when its zone is raised.
 - One failure is covered with the least extra airflow in all, by raising the best-coupled neighbours first. With several, no zone could be turned down without hurting a failed one, but the total may not be the least.
+- One increase counts toward every failed zone that it reaches, at each one's own coupling. A surviving zone is *shared* if its couplings to the failed zones total over 100%, so that more air is counted than it adds. A plan that raises one says `overcounts: true`, and its shortfall may be too low.
+- A shared zone is the last resort. It's only raised if one unit less would leave a failed zone short, or shorter, even with every unshared zone flat out and the other shared zones as planned.
+- A published plan is never rewritten, so one from an earlier build may overcount needlessly until the hall's next failure, repair or layout.
 - An increase is a whole number, so a failed zone may get a fraction of a unit more than it requires. With several failures it may get much more, from a neighbour that's raised for another.
 - A coupling has one direction, and is a whole percentage from 0 to 100. It only joins zones of one hall, and air isn't passed on through a third zone.
 - A layout is refused if a zone's own fans can't meet its requirement.

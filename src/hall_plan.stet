@@ -1,7 +1,7 @@
 // A whole hall's plan: each zone's, and the totals that an engineer reads first.
 import sql { Row }
 import ./layout { Layout, Zone }
-import ./planner { CoupledAirflow, ZonePlan, measured, percent_counted, unshared_air }
+import ./planner { CoupledAirflow, ZonePlan, measured, percent_counted, shared_air, unshared_air }
 
 pub data Totals {
   failed_zones: Int,
@@ -67,6 +67,7 @@ pub fn build(hall: Layout, failed: Set<Text>) -> HallPlan {
     )
   }
 
+  proof if totals.overcounts { overcounting_helps(hall.zones, zones) }
   HallPlan { zones, totals }
 }
 
@@ -124,5 +125,50 @@ proof fn no_air_is_made_up(zones: [Zone], plans: [ZonePlan], count: Int) {
       target => if target.is_failed { measured(zones[last], target.name) } else { 0 },
       target => received(target, zones, plans, count) - received(target, zones, plans, last),
     )
+  }
+}
+
+// A shared zone that's the last resort leaves some failed zone better off than the unshared ones
+// could.
+proof fn overcounting_helps(zones: [Zone], plans: [ZonePlan]) {
+  require plans.size == zones.size
+  require every planned in plans { planned.increase >= 0 }
+  require every dead in plans {
+    if dead.is_failed and dead.shortfall.units > 0 {
+      dead.shortfall.units == 100 * dead.required - received(dead, zones, plans, zones.size)
+        and every at, zone in zones { measured(zone, dead.name) == 0 or plans[at].headroom == 0 }
+    }
+  }
+
+  require any at, raised in zones {
+    plans[at].increase > 0 and percent_counted(raised, plans) > 100 and any dead in plans {
+      dead.is_failed
+        and measured(raised, dead.name) > max(
+          unshared_air(dead.name, zones, plans)
+            + shared_air(dead.name, zones, plans)
+            - 100 * dead.required,
+          0,
+        )
+    }
+  }
+
+  claim any dead in plans {
+    dead.is_failed
+      and dead.shortfall.units < 100 * dead.required - unshared_air(dead.name, zones, plans)
+  }
+
+  prove every dead in plans {
+    if dead.is_failed and dead.shortfall.units > 0 {
+      received(dead, zones, plans, zones.size)
+        == unshared_air(dead.name, zones, plans) + shared_air(dead.name, zones, plans)
+    }
+  }
+
+  prove every dead in plans {
+    every at, raised in zones {
+      if plans[at].increase > 0 and percent_counted(raised, plans) > 100 {
+        shared_air(dead.name, zones, plans) >= measured(raised, dead.name)
+      }
+    }
   }
 }

@@ -122,6 +122,10 @@ pub fn plan(zones: [Zone], failed: Set<Text>) -> List<ZonePlan> {
       if increases[done] == most_increase(zones[done], failed) { planned.headroom == 0 }
     }
 
+    invariant every done, planned in plans {
+      planned.increase + planned.headroom == flat_out(zones[done], failed)
+    }
+
     plans.push(
       if failed.has(zone.name) {
         failed_zone(zone, hundredths_reaching(zone.name, zones, increases))
@@ -140,6 +144,19 @@ pub fn plan(zones: [Zone], failed: Set<Text>) -> List<ZonePlan> {
       at => increases[at] * measured(zones[at], zone.name),
       at => plans[at].increase * measured(zones[at], zone.name),
     )
+  }
+
+  prove every zone in zones {
+    (percent_counted(zone, plans) > 100) == is_shared(zone, zones, failed)
+  } by {
+    counted_from_zones(zone, zones, failed, plans)
+  }
+
+  prove every zone in zones {
+    reaching_at_best(zone.name, zones, failed, increases)
+      == unshared_air(zone.name, zones, plans) + shared_air(zone.name, zones, plans)
+  } by {
+    plans_at_best(zone.name, zones, failed, increases, plans)
   }
 
   plans
@@ -249,8 +266,8 @@ fn failed_zone(zone: Zone, hundredths: Int) -> ZonePlan {
 }
 
 // Starts with every surviving zone flat out, which is the best that any failed zone can get. Then
-// turns each down as far as the failed zones can bear, beginning with the one that helps them
-// least.
+// turns each down as far as the failed zones can bear. The shared zones go first, while the others
+// are still flat out. Within each group, it begins with the one that helps the failed zones least.
 fn choose_increases(zones: [Zone], failed: Set<Text>) -> List<Int> {
   require zones.size <= max_zones
   claim never panics
@@ -271,6 +288,12 @@ fn choose_increases(zones: [Zone], failed: Set<Text>) -> List<Int> {
     }
   }
 
+  claim every at, raised in zones {
+    result[at] == 0
+      or not is_shared(raised, zones, failed)
+      or is_last_resort(raised, zones, failed, result)
+  }
+
   var increases = zones.map(zone => most_increase(zone, failed))
   dead = zones.filter(zone => failed.has(zone.name))
 
@@ -279,9 +302,11 @@ fn choose_increases(zones: [Zone], failed: Set<Text>) -> List<Int> {
   var surpluses =
     dead.map(zone => hundredths_reaching(zone.name, zones, increases) - 100 * zone.required)
 
-  ranks = zones.map(zone => usefulness(zone, failed))
-  order = List.filled_by(zones.size, at => at).sorted_by(at => ranks[at])
+  ranks = zones.map(zone => usefulness(zone, dead))
+  order = List.filled_by(zones.size, at => at).sorted_by(at => (ranks[at] <= 100, ranks[at]))
   prove every at in 0..zones.size { order.has(at) }
+  prove every at, zone in zones { (ranks[at] > 100) == is_shared(zone, zones, failed) }
+  prove every turn in 1..order.size { ranks[order[turn]] <= 100 or ranks[order[turn - 1]] > 100 }
   for turn, at in order {
     invariant increases.size == zones.size and surpluses.size == dead.size
     invariant every other, zone in zones { 0 <= increases[other] <= most_increase(zone, failed) }
@@ -299,6 +324,18 @@ fn choose_increases(zones: [Zone], failed: Set<Text>) -> List<Int> {
         or any nth, zone in dead { needs_last_unit(zones[done], zone.name, surpluses[nth]) }
     }
 
+    invariant if turn < order.size and ranks[order[turn]] > 100 {
+      every other, zone in zones {
+        ranks[other] > 100 or increases[other] == flat_out(zone, failed)
+      }
+    }
+
+    invariant every done in order[..turn] {
+      increases[done] == 0
+        or ranks[done] <= 100
+        or is_last_resort(zones[done], zones, failed, increases)
+    }
+
     percents = dead.map(zone => zones[at].coupling_to(zone.name))
     cut = bearable_cut(increases[at], percents, surpluses)
     spec before = increases
@@ -310,6 +347,25 @@ fn choose_increases(zones: [Zone], failed: Set<Text>) -> List<Int> {
     } by {
       cut_lowers_reach(zone.name, zones, before, increases, at, cut)
     }
+
+    prove every zone in zones {
+      reaching_at_best(zone.name, zones, failed, increases)
+        <= reaching_at_best(zone.name, zones, failed, before)
+    } by {
+      cut_never_helps(zone.name, zones, failed, before, increases)
+    }
+
+    prove every zone in dead {
+      ranks[at] <= 100
+        or reaching_at_best(zone.name, zones, failed, increases)
+          == reaching(zone.name, zones, increases)
+    } by {
+      already_at_best(zone.name, zones, failed, increases)
+    }
+
+    prove increases[at] == 0
+      or ranks[at] <= 100
+      or is_last_resort(zones[at], zones, failed, increases)
   }
 
   increases
@@ -370,6 +426,116 @@ spec fn is_best_served(dead: Zone, zones: [Zone], failed: Set<Text>, increases: 
   }
 }
 
+spec fn is_shared(source: Zone, zones: [Zone], failed: Set<Text>) -> Bool {
+  zones.filter(zone => failed.has(zone.name)).sum(target => measured(source, target.name)) > 100
+}
+
+spec fn flat_out(zone: Zone, failed: Set<Text>) -> Int {
+  if failed.has(zone.name) { 0 } else { zone.fans.sum(fan => fan.rated_max) - zone.required }
+}
+
+// What one zone would deliver to `target`, if every unshared zone were flat out.
+spec fn best_from(at: Int, target: Str, zones: [Zone], failed: Set<Text>, increases: [Int]) -> Int {
+  require 0 <= at < zones.size and increases.size == zones.size
+
+  increase = if is_shared(zones[at], zones, failed) {
+    increases[at]
+  } else {
+    flat_out(zones[at], failed)
+  }
+
+  increase * measured(zones[at], target)
+}
+
+spec fn reaching_at_best(target: Str, zones: [Zone], failed: Set<Text>, increases: [Int]) -> Int {
+  require increases.size == zones.size
+
+  range_list(0, zones.size).sum(at => best_from(at, target, zones, failed, increases))
+}
+
+spec fn is_last_resort(raised: Zone, zones: [Zone], failed: Set<Text>, increases: [Int]) -> Bool {
+  require increases.size == zones.size
+
+  any zone in zones {
+    failed.has(zone.name)
+      and needs_last_unit(
+        raised,
+        zone.name,
+        reaching_at_best(zone.name, zones, failed, increases) - 100 * zone.required,
+      )
+  }
+}
+
+proof fn cut_never_helps(
+  target: Str,
+  zones: [Zone],
+  failed: Set<Text>,
+  before: [Int],
+  after: [Int],
+) {
+  require before.size == zones.size and after.size == zones.size
+  require every at, increase in after { increase <= before[at] }
+  claim reaching_at_best(target, zones, failed, after)
+    <= reaching_at_best(target, zones, failed, before)
+
+  sum_le(
+    range_list(0, zones.size),
+    at => best_from(at, target, zones, failed, after),
+    at => best_from(at, target, zones, failed, before),
+  )
+}
+
+proof fn already_at_best(target: Str, zones: [Zone], failed: Set<Text>, increases: [Int]) {
+  require increases.size == zones.size
+
+  spec is_flat_out = every at, zone in zones {
+    is_shared(zone, zones, failed) or increases[at] == flat_out(zone, failed)
+  }
+
+  claim if is_flat_out {
+    reaching_at_best(target, zones, failed, increases) == reaching(target, zones, increases)
+  }
+
+  if is_flat_out {
+    sum_same(
+      range_list(0, zones.size),
+      at => best_from(at, target, zones, failed, increases),
+      at => increases[at] * measured(zones[at], target),
+    )
+  }
+}
+
+// The plans say the same of shared zones as the increases that they were made from.
+proof fn plans_at_best(
+  target: Str,
+  zones: [Zone],
+  failed: Set<Text>,
+  increases: [Int],
+  plans: [ZonePlan],
+) {
+  require increases.size == zones.size and plans.size == zones.size
+  require every at, zone in zones {
+    plans[at].increase == increases[at]
+      and plans[at].increase + plans[at].headroom == flat_out(zone, failed)
+      and (percent_counted(zone, plans) > 100) == is_shared(zone, zones, failed)
+  }
+
+  claim reaching_at_best(target, zones, failed, increases)
+    == unshared_air(target, zones, plans) + shared_air(target, zones, plans)
+}
+
+proof fn counted_from_zones(source: Zone, zones: [Zone], failed: Set<Text>, plans: [ZonePlan]) {
+  require plans.size == zones.size
+  require every at, zone in zones {
+    plans[at].name == zone.name and plans[at].is_failed == failed.has(zone.name)
+  }
+
+  claim percent_counted(source, plans)
+    == zones.filter(zone => failed.has(zone.name)).sum(target => measured(source, target.name))
+
+  filter_sum(zones, zone => failed.has(zone.name), target => measured(source, target.name))
+}
+
 proof fn cut_lowers_reach(
   target: Str,
   zones: [Zone],
@@ -391,12 +557,11 @@ proof fn cut_lowers_reach(
   )
 }
 
-// The total of a zone's couplings to the failed zones.
-fn usefulness(zone: Zone, failed: Set<Text>) -> Int {
-  var total = 0
-  for neighbour, percent in zone.reaches {
-    if failed.has(neighbour) { total += percent }
-  }
+// The total of a zone's couplings to the failed zones. It's shared if that's over 100.
+fn usefulness(zone: Zone, dead: [Zone]) -> Int {
+  claim result == dead.sum(target => measured(zone, target.name))
 
+  var total = 0
+  for target in dead { total += zone.coupling_to(target.name) }
   total
 }
