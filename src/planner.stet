@@ -477,12 +477,6 @@ proof fn cut_never_helps(
   require every at, increase in after { increase <= before[at] }
   claim reaching_at_best(target, zones, failed, after)
     <= reaching_at_best(target, zones, failed, before)
-
-  sum_le(
-    range_list(0, zones.size),
-    at => best_from(at, target, zones, failed, after),
-    at => best_from(at, target, zones, failed, before),
-  )
 }
 
 proof fn already_at_best(target: Str, zones: [Zone], failed: Set<Text>, increases: [Int]) {
@@ -494,14 +488,6 @@ proof fn already_at_best(target: Str, zones: [Zone], failed: Set<Text>, increase
 
   claim if is_flat_out {
     reaching_at_best(target, zones, failed, increases) == reaching(target, zones, increases)
-  }
-
-  if is_flat_out {
-    sum_same(
-      range_list(0, zones.size),
-      at => best_from(at, target, zones, failed, increases),
-      at => increases[at] * measured(zones[at], target),
-    )
   }
 }
 
@@ -532,8 +518,6 @@ proof fn counted_from_zones(source: Zone, zones: [Zone], failed: Set<Text>, plan
 
   claim percent_counted(source, plans)
     == zones.filter(zone => failed.has(zone.name)).sum(target => measured(source, target.name))
-
-  filter_sum(zones, zone => failed.has(zone.name), target => measured(source, target.name))
 }
 
 proof fn cut_lowers_reach(
