@@ -453,6 +453,7 @@ spec fn reaching_at_best(target: Str, zones: [Zone], failed: Set<Text>, increase
   range_list(0, zones.size).sum(at => best_from(at, target, zones, failed, increases))
 }
 
+// One unit less would hurt a failed zone, even with every unshared zone flat out.
 spec fn is_last_resort(raised: Zone, zones: [Zone], failed: Set<Text>, increases: [Int]) -> Bool {
   require increases.size == zones.size
 
@@ -466,6 +467,7 @@ spec fn is_last_resort(raised: Zone, zones: [Zone], failed: Set<Text>, increases
   }
 }
 
+// So a shared zone that's needed at its own turn is still needed after the later ones.
 proof fn cut_never_helps(
   target: Str,
   zones: [Zone],
@@ -479,6 +481,7 @@ proof fn cut_never_helps(
     <= reaching_at_best(target, zones, failed, before)
 }
 
+// This applies at each shared zone's turn, since no unshared zone has had its own yet.
 proof fn already_at_best(target: Str, zones: [Zone], failed: Set<Text>, increases: [Int]) {
   require increases.size == zones.size
 
