@@ -644,6 +644,37 @@ test "if a failure and a layout without its zone arrive together, just one is ac
   })
 }
 
+// ## Layouts that have changed since they were read
+
+fn tag_of(reader: TestClient, hall: Str = "east") -> Text {
+  reader.get("/halls/{hall}/layout").header("etag")
+}
+
+fn save_if(engineer: TestClient, tag: Str, layout: Str, hall: Str = "east") -> Reply {
+  engineer.with_header("if-match", tag).put("/halls/{hall}/layout", layout)
+}
+
+fn is_outdated(reply: Reply) -> Bool {
+  reply.status() == 412 and reply.text_at("code") == "layout_changed"
+}
+
+test "a layout that was read before a rating was lowered can't put it back" {
+  with_pair((admin, controller) => {
+    first = tag_of(admin)
+    _ = report(controller, "a", "failure")
+    lowered = save_if(admin, first, pair.replace(`"rated_max":140`, `"rated_max":120`))
+    expect lowered.status() == 200 and lowered.header("etag") != first
+    expect settled_plan(controller).json_at("shortfall") == "86.50"
+
+    expect is_outdated(save_if(admin, first, pair)) and is_outdated(save_if(admin, first, b_alone))
+    expect settled_plan(controller).int_at("zones.1.fans.0.setting") == 120
+
+    expect save_if(admin, lowered.header("etag"), pair).status() == 200
+    expect settled_plan(controller).json_at("shortfall") == "77.50"
+    expect is_outdated(save_if(admin, first, pair))
+  })
+}
+
 // ## Reports that come while other work is slow
 
 // Runs `scene` while another transaction holds the locks that `statement` takes.
