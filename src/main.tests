@@ -499,6 +499,7 @@ test "whatever fails, a new layout and its plan are saved together or not at all
   with_hall((admin, controller) => {
     _ = report(controller, "b", "failure")
     _ = settled_plan(controller)
+    old_tag = tag_of(admin)
     retrying = admin.with_header("idempotency-key", "refit")
     reply = simulate(() => retrying.put("/halls/east/layout", refitted))
 
@@ -507,6 +508,7 @@ test "whatever fails, a new layout and its plan are saved together or not at all
     is_saved = reply.end is :status(200) or plan.revision != 2
     layout = if is_saved { refitted } else { row_of_three }
     expect admin.get("/halls/east/layout").body == compact(layout) and not plan.is_stale
+    expect (tag_of(admin) != old_tag) == is_saved
     audit.expect_right(plan, hall_of(layout, ["b"]))
 
     expect retrying.put("/halls/east/layout", refitted).int_at("revision") == 3
@@ -532,6 +534,7 @@ test "a layout or a plan that's read while it's replaced is all old or all new" 
     _ = settled_plan(controller)
     paths: List<Text> = ["/halls/east/layout", "/halls/east/plan", "/zones", "/fans"]
     before = paths.map(path => admin.get(path).body)
+    old_tag = tag_of(admin)
 
     seen = simulate(only: [], () => tasks.map_index(paths.size + 1, at => {
       if at < paths.size { return reads_until(admin, paths[at], `"d"`) }
@@ -543,6 +546,9 @@ test "a layout or a plan that's read while it's replaced is all old or all new" 
       bodies = seen[at].map(reply => reply.body)
       expect bodies == List.filled(bodies.size - 1, before[at]) + [admin.get(path).body]
     }
+
+    tags = seen[0].map(reply => reply.header("etag"))
+    expect tags == List.filled(tags.size - 1, old_tag) + [tag_of(admin)]
   })
 }
 
@@ -589,11 +595,12 @@ fn is_refused_for(reply: Reply, zone: Str) -> Bool {
 test "a failed zone can't be renamed or dropped until it's repaired" {
   with_pair((admin, controller) => {
     renamed = pair.replace(`"a"`, `"a2"`)
+    tag = tag_of(admin)
     _ = report(controller, "a", "failure")
     expect is_refused_for(admin.put("/halls/east/layout", renamed), "a")
     expect is_refused_for(admin.put("/halls/east/layout", b_alone), "a")
 
-    expect admin.get("/halls/east/layout").body == compact(pair)
+    expect admin.get("/halls/east/layout").body == compact(pair) and tag_of(admin) == tag
     plan = settled_plan(controller)
     expect plan.int_at("zones.1.airflow") == 140 and plan.json_at("shortfall") == "77.50"
 
@@ -672,6 +679,87 @@ test "a layout that was read before a rating was lowered can't put it back" {
     expect save_if(admin, lowered.header("etag"), pair).status() == 200
     expect settled_plan(controller).json_at("shortfall") == "77.50"
     expect is_outdated(save_if(admin, first, pair))
+  })
+}
+
+test "a layout that's sent with a tag replaces only that tag's" (seed: sim.Seed) {
+  set_time_limit(5m)
+  with_server(() => {
+    var rng = random.new(seed)
+    admin = log_in("admin")
+    controller = new_controller(admin)
+    for hall in hall_names { _ = add_hall(admin, hall) }
+
+    // Every tag that either hall has had, and each one's tag and layout now.
+    var seen = hall_names.map(hall => tag_of(admin, hall))
+    var tags = copy seen, layouts: List<Text> = List.filled(2, `{"zones":[]}`)
+    for _ in 0..30 {
+      at = rng.below(2)
+      hall = hall_names[at]
+      layout = [pair, row_of_three][rng.below(2)]
+      sent: List<Text?> = [none, "*", tags[at], tags[1 - at], seen[rng.below(seen.size)]]
+      choice = rng.below(sent.size)
+      reply = if sent[choice] is some(tag) {
+        save_if(admin, tag, layout, hall)
+      } else {
+        admin.put("/halls/{hall}/layout", layout)
+      }
+
+      if choice < 2 or sent[choice] == some(tags[at]) {
+        expect reply.status() == 200 and not seen.has(reply.header("etag"))
+        tags[at] = reply.header("etag")
+        layouts[at] = compact(layout)
+        seen.push(tags[at])
+      } else {
+        expect is_outdated(reply)
+      }
+
+      _ = report(controller, "a", ["failure", "repair"][rng.below(2)], hall)
+      for other, name in hall_names {
+        read = admin.get("/halls/{name}/layout")
+        expect read.header("etag") == tags[other] and read.body == layouts[other]
+      }
+    }
+  })
+}
+
+test "an if-match that's only like the tag is refused, and a new hall's tag fits no other hall" {
+  with_server(() => {
+    admin = log_in("admin")
+    for hall in hall_names { _ = add_hall(admin, hall) }
+    tag = tag_of(admin)
+    odd: List<Text> = ["", "W/{tag}", tag.trim_chars("\""), "\"*\"", tag_of(admin, "west")]
+    for sent in odd { expect is_outdated(save_if(admin, sent, pair)) }
+    expect save_if(admin, tag, pair, "north").status() == 404
+    expect save_if(admin, tag, `{"zones":[]}`).header("etag") != tag
+  })
+}
+
+test "of two saves with the same tag, just one succeeds" {
+  set_time_limit(5m)
+  with_server(() => {
+    admin = log_in("admin")
+    _ = add_hall(admin, "east")
+    tag = tag_of(admin)
+    layouts: List<Text> = [pair, row_of_three]
+    replies = simulate(only: [], () => tasks.map_index(2, at => save_if(admin, tag, layouts[at])))
+
+    won = if replies[0].status() == 200 { 0 } else { 1 }
+    expect replies[won].status() == 200 and is_outdated(replies[1 - won])
+    read = admin.get("/halls/east/layout")
+    expect read.body == compact(layouts[won]) and read.header("etag") == replies[won].header("etag")
+  })
+}
+
+test "a save that's retried gets its first reply and tag, and doesn't undo a later one" {
+  with_pair((admin, _) => {
+    retrying = admin.with_header("idempotency-key", "refit")
+    tag = tag_of(admin)
+    first = save_if(retrying, tag, refitted)
+    _ = admin.put("/halls/east/layout", pair)
+    retried = save_if(retrying, tag, refitted)
+    expect retried.body == first.body and retried.header("etag") == first.header("etag")
+    expect admin.get("/halls/east/layout").body == compact(pair)
   })
 }
 

@@ -10,14 +10,19 @@ PORTS = [int(os.environ["PORT"]), int(os.environ["PORT"]) + 1]
 PASSWORD = "a password for this test"
 
 
-def call(method, path, token=None, body=None, copy=0):
-    request = urllib.request.Request(f"http://127.0.0.1:{PORTS[copy]}{path}", method=method)
+def send(method, path, token=None, body=None, copy=0, headers={}):
+    url = f"http://127.0.0.1:{PORTS[copy]}{path}"
+    request = urllib.request.Request(url, method=method, headers=headers)
     if token:
         request.add_header("authorization", f"Bearer {token}")
     if body is not None:
         request.add_header("content-type", "application/json")
         request.data = json.dumps(body).encode()
-    with urllib.request.urlopen(request, timeout=60) as reply:
+    return urllib.request.urlopen(request, timeout=60)
+
+
+def call(method, path, token=None, body=None, copy=0):
+    with send(method, path, token, body, copy) as reply:
         return json.loads(reply.read() or "null", parse_float=Decimal)
 
 
