@@ -2,7 +2,6 @@
 
 ## Open questions about the spec
 - **Should an admin be removable?** None is, so one who leaves, or whose password is stolen, keeps their access until someone edits the database. Changing `ADMIN_PASSWORD` doesn't reset it.
-- **Should a layout be refused if the hall's has changed since it was read?** The later one wins, so an engineer can put back a rating that another has just lowered.
 
 ## Rules that must always hold
 1. No fan is ever set above its rated maximum.
@@ -14,6 +13,7 @@
 7. Only the building controller reports failures and repairs, and its key can do nothing else but read the current plan.
 8. A failed zone stays in its hall's plan until it's repaired.
 9. A plan never overcounts if the unshared zones alone could leave the same shortfalls.
+10. A layout sent with a tag never replaces any layout but that tag's.
 
 ## Other rules
 - Requirements, ratings, settings and percentages are whole numbers. What's delivered and the shortfall have two exact decimal places, so nothing is rounded.
@@ -26,6 +26,8 @@
 - An increase is a whole number, so a failed zone may get a fraction of a unit more than it requires. With several failures it may get much more, from a neighbour that's raised for another.
 - A coupling has one direction, and is a whole percentage from 0 to 100. It only joins zones of one hall, and air isn't passed on through a third zone.
 - A layout is refused if a zone's own fans can't meet its requirement.
+- Every accepted layout gets a new tag, even if it's the same as the last, and no two halls share one. Reports don't change it. An `if-match` has to be exactly the current tag, with its quotes, or `*`, so a weak tag or a list of tags gets 412.
+- A layout's refusals come in this order: 400 if it's invalid, 404 for an unknown hall, 412 `layout_changed`, and 409 `zone_failed`.
 - Headroom is rated airflow that isn't in use. A failed zone and its fans have none. A fan is listed with its zone's shortfall.
 - A zone fails or is repaired as a whole. Only a repair ends a failure, and a zone with a new name counts as working.
 - A layout that leaves out a failed zone is refused once the failure is acknowledged, planned or not. If the two arrive together, either the layout is refused or the failure gets 404. Other edits to a failed zone are allowed.

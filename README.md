@@ -32,6 +32,14 @@ The plan raises b1 from 90 to 140, which delivers 22.50 to a, and reports a shor
 
 **The controller must never resend a report once it has sent a later one for that zone.** Reports count in the order that they arrive, so an old repair that's sent again would show a dead zone as working. An `idempotency-key` doesn't prevent that if the first try was lost or refused.
 
+To edit a layout without undoing someone else's change, send back the `etag` that came with it:
+
+    tag=$(curl -s $api/halls/east/layout -H "$admin" -o layout.json -w '%header{etag}')
+    sed 's/"rated_max":140/"rated_max":120/' layout.json |
+      curl -i $api/halls/east/layout -H "$admin" -H "if-match: $tag" -X PUT --json @-
+
+The reply has the new layout's `etag`. If another layout has been saved since, it's 412 `layout_changed` and nothing changes, so read the layout again and redo the edit. With no `if-match`, or with `*`, the later save wins.
+
 ## Routes
 
 An admin can do all that an engineer can. A *reader* is an engineer, or a member of that hall's staff.
@@ -45,10 +53,10 @@ An admin can do all that an engineer can. A *reader* is an engineer, or a member
 | `POST /controller-keys` | admin | Takes a `label` and the admin's `password`, and shows the `key` once |
 | `GET /controller-keys`, `DELETE /controller-keys/:id` | admin | |
 | `POST /halls` | engineer | Takes a `name` |
-| `PUT /halls/:hall/layout` | engineer | Replaces all of the hall's zones, fans and couplings, and publishes a plan at once. If that would leave out a failed zone, it gets 409 `zone_failed`, whose `field` is the first such zone's name |
+| `PUT /halls/:hall/layout` | engineer | Replaces all of the hall's zones, fans and couplings, and publishes a plan at once. It takes an `if-match`, and returns an `etag`. If it would leave out a failed zone, it gets 409 `zone_failed`, whose `field` is the first such zone's name |
 | `POST /halls/:hall/zones/:zone/failure`, `…/repair` | controller | Answers 202 with a `revision`. Each plan from that revision on has the report |
 | `GET /halls/:hall/plan` | controller, reader | The current plan, with every fan's setting. It `is_stale` while a report waits to be planned |
-| `GET /halls`, `GET /halls/:hall/layout`, `GET /halls/:hall/plans/:revision` | reader | |
+| `GET /halls`, `GET /halls/:hall/layout`, `GET /halls/:hall/plans/:revision` | reader | A layout comes with its `etag`, even if it's empty |
 | `GET /zones`, `GET /fans`, `GET /plans` | reader | Browses the current plans' zones and fans, or every plan so far |
 | `GET /healthz` | anyone | |
 
@@ -86,6 +94,7 @@ The three browsing routes take a `filter` and a `sort` on any field that they sh
 - How a zone's airflow is divided among its fans, and that one failure is covered with the least extra airflow in all.
 - That an acknowledged failure, repair or layout reaches the plan, through races, crashes and database faults.
 - That a layout which leaves out a failed zone gets 409 and changes nothing, even if the failure arrives with it.
+- That a layout sent with a tag replaces only that tag's, and that just one of several saves with the same tag succeeds, even at two copies (test/layout_tags.py).
 - That a zone's reports count in the order that they arrive, even at two copies (test/report_order.py, which needs `psql`), and that a retry counts once, even with a new key.
 - That a report isn't held up by the building and saving of a plan in the background, by another hall's reports or by slow searches.
 - That a layout or a plan that's read while it's replaced is all old or all new.

@@ -131,6 +131,7 @@ pub fn Viewer.hall(self, edit tx: Tx, name: Str) -> Hall {
   Hall { name: error.found(tx.one<Text>("select name from {@halls()} where name = {name}")) }
 }
 
+pub fn Hall.row(self) -> sql.Rows<Halls> { Halls.rows().where("name = {@name}").read_only() }
 pub fn Hall.zones(self) -> sql.Rows<Zones> { Zones.rows().where("hall = {@name}").read_only() }
 pub fn Hall.fans(self) -> sql.Rows<Fans> { Fans.rows().where("hall = {@name}").read_only() }
 
@@ -195,10 +196,6 @@ pub fn LockedPlans.lock_hall(self, edit tx: Tx) -> LockedHall {
   claim if succeeds { result.hall.name == @hall.name }
 
   lock(edit tx, @hall.name)
-}
-
-pub fn LockedPlans.row(self) -> sql.Rows<Halls> {
-  Halls.rows().where("name = {@hall.name}").read_only()
 }
 
 pub fn LockedPlans.failures(self) -> sql.Rows<Failures> {

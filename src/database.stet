@@ -135,5 +135,11 @@ pub Migrations is db.Schema {
         """,
     ).ignorable(),
     plan_rules.failed_zone_stays,
+    // The revision at which a hall's layout was saved, which makes its tag. This isn't ignorable,
+    // since an earlier build would replace layouts and leave their tags as they were.
+    db.step(
+      "add_layout_revision",
+      "alter table hall add column layout_revision bigint not null default 0",
+    ),
   ]
 }

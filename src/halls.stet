@@ -3,12 +3,13 @@ import error
 import json { Json }
 import sql { Row }
 import server/db { Page, Tx }
-import server/http
+import server/http { Request }
 import server/owned
 import server/verbs { Verbs }
 import ./access { Engineer, LockedHall, Viewer }
 import ./layout { Layout, Problem }
 import ./layout_rows
+import ./layout_tags { Tagged }
 import ./name { Name }
 import ./publishing { Revision }
 
@@ -42,13 +43,20 @@ fn add_hall(engineer: Engineer, edit tx: Tx, new: NewHall) -> http.Response {
   http.empty(201)
 }
 
-fn show_layout(viewer: Viewer, edit tx: Tx, hall: Name) -> Layout {
-  layout_rows.load(edit tx, viewer.hall(edit tx, hall))
+fn show_layout(viewer: Viewer, edit tx: Tx, hall: Name) -> Tagged<Layout> {
+  found = viewer.hall(edit tx, hall)
+  Tagged { body: layout_rows.load(edit tx, found), tag: layout_tags.current(edit tx, found) }
 }
 
 // The new plan is published in the same transaction. Otherwise the old one could briefly set a fan
 // above a rating that has just been lowered.
-fn replace_layout(engineer: Engineer, edit tx: Tx, hall: Name, new: Layout) -> Revision {
+fn replace_layout(
+  engineer: Engineer,
+  edit tx: Tx,
+  request: Request,
+  hall: Name,
+  new: Layout,
+) -> Tagged<Revision> {
   claim if succeeds {
     after publishing.next_revision(_, changed) returned _ {
       any publishing.bring_up_to_date(_, planned) returned _ {
@@ -59,6 +67,7 @@ fn replace_layout(engineer: Engineer, edit tx: Tx, hall: Name, new: Layout) -> R
 
   if new.problem() is some(problem) { fail refusal(problem) }
   locked = access.lock_for_engineer(engineer, edit tx, hall)
+  layout_tags.check_if_match(edit tx, locked, request)
   dropped = layout_rows.left_out_of(edit tx, locked, new)
   layout_rows.replace(edit tx, locked, new)
 
@@ -67,7 +76,7 @@ fn replace_layout(engineer: Engineer, edit tx: Tx, hall: Name, new: Layout) -> R
   check_none_failed(edit tx, locked_hall, dropped)
   revision = publishing.next_revision(edit tx, locked_hall)
   publishing.bring_up_to_date(edit tx, locked)
-  revision
+  Tagged { body: revision, tag: layout_tags.renew(edit tx, locked_hall) }
 }
 
 fn check_none_failed(edit tx: Tx, locked: LockedHall, zones: [Text]) {

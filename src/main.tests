@@ -728,7 +728,9 @@ test "an if-match that's only like the tag is refused, and a new hall's tag fits
     admin = log_in("admin")
     for hall in hall_names { _ = add_hall(admin, hall) }
     tag = tag_of(admin)
-    odd: List<Text> = ["", "W/{tag}", tag.trim_chars("\""), "\"*\"", tag_of(admin, "west")]
+
+    // The first is sent as an empty header.
+    odd: List<Text> = [" ", "W/{tag}", tag.trim_chars("\""), "\"*\"", tag_of(admin, "west")]
     for sent in odd { expect is_outdated(save_if(admin, sent, pair)) }
     expect save_if(admin, tag, pair, "north").status() == 404
     expect save_if(admin, tag, `{"zones":[]}`).header("etag") != tag

@@ -33,7 +33,7 @@ pub fn bring_up_to_date(edit tx: Tx, locked: LockedPlans) {
   // This is one statement, so that no report can come between the revision and its failures.
   Unplanned { revision, failed } = tx.one<Unplanned>("""
     select revision, array(select zone from {locked.failures()}) as failed
-    from {locked.row()} where revision > planned_revision
+    from {locked.hall.row()} where revision > planned_revision
     """)
     else return
 
