@@ -479,6 +479,51 @@ test "whatever fails, an acknowledged repair reaches the plan" {
   })
 }
 
+// ## Removing an admin
+
+// Starts the server again with `name` in its settings.
+fn restart_with_admin(name: Str) {
+  start(["ADMIN_NAME={name}", "ADMIN_PASSWORD={password_of(name)}"])
+}
+
+fn new_admin(name: Str) -> TestClient {
+  restart_with_admin(name)
+  log_in(name)
+}
+
+fn account_path(admin: TestClient, name: Str) -> Text {
+  listing = admin.get("/accounts")
+  names = List.filled_by(listing.int_at("items.size"), nth => listing.text_at("items.{nth}.name"))
+  at = names.find(name) else panic("there's an account with that name")
+  "/accounts/{listing.text_at("items.{at}.id")}"
+}
+
+test "an admin removes another for good, and the keys that they made still work" {
+  with_hall((admin, _) => {
+    one = new_admin("one")
+    controller = new_controller(one)
+    two = new_admin("two")
+    path = account_path(two, "one")
+    expect two.delete(account_path(two, "two")).status() == 403
+    expect new_engineer(admin, "eve").delete(path).status() == 403
+
+    removed = two.delete(path)
+    expect removed.status() == 204 and removed.body == ""
+    expect one.get("/halls").status() == 401
+    expect try_log_in("one", password_of("one")).status() == 401
+    for name in ["one", "ONE"] {
+      restart_with_admin(name)
+      expect try_log_in(name, password_of(name)).status() == 401
+    }
+
+    expect report(controller, "a", "failure").status() == 202
+    expect settled_plan(controller).int_at("failed_zones") == 1
+    key = two.get("/controller-keys").text_at("1.id")
+    expect two.delete("/controller-keys/{key}").status() == 204
+    expect report(controller, "a", "repair").status() == 401
+  })
+}
+
 // ## Replacing a layout that's in use
 
 // Its zones, its fans and its couplings all differ from the row of three's.
