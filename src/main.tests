@@ -350,7 +350,7 @@ test "only the controller reports, on a zone that exists, and a repeat changes n
 
 test "a controller's key outlasts its maker's session and password, and never expires" {
   with_hall((admin, controller) => {
-    // An admin can't be removed, so no key is lost with an account.
+    // An admin can't remove themselves.
     expect admin.delete("/accounts/{admin.get("/accounts").text_at("items.0.id")}").status() == 403
 
     change =
@@ -521,6 +521,53 @@ test "an admin removes another for good, and the keys that they made still work"
     key = two.get("/controller-keys").text_at("1.id")
     expect two.delete("/controller-keys/{key}").status() == 204
     expect report(controller, "a", "repair").status() == 401
+  })
+}
+
+test "an admin can remove anyone else, whatever their role, and nobody else can remove anyone" {
+  set_time_limit(5m)
+  with_hall((admin, _) => {
+    people = [admin, new_admin("two"), new_engineer(admin, "eve"), new_staff(admin, "wes", "east")]
+    (by, whom) = (each(0..4), each(0..4))
+    sessions = people.map(person => log_in(person.name))
+    is_allowed = by < 2 and whom != by
+
+    reply = people[by].delete(account_path(admin, people[whom].name))
+    expect reply.status() == if is_allowed { 204 } else { 403 }
+    for at, person in people {
+      status = if is_allowed and at == whom { 401 } else { 200 }
+      expect person.get("/halls").status() == status
+        and sessions[at].get("/halls").status() == status
+      expect try_log_in(person.name, password_of(person.name)).status() == status
+    }
+  })
+}
+
+test "if admins each remove the next at once, one remains" {
+  set_time_limit(5m)
+  with_server(() => {
+    var admins: List<TestClient> = [log_in("admin"), new_admin("two")]
+    if each(false, true) { admins.push(new_admin("three")) }
+    paths = admins.map(admin => account_path(admin, admin.name))
+
+    // Each request is let in, and gets as far as it can, before any account is deleted.
+    (_, replies) = simulate(
+      only: [],
+      () => tasks.all(
+        () => while_locked("lock table st_member in share mode", () => wait(500ms)),
+        () => tasks.map_index(admins.size, at => {
+          wait(100ms)
+          admins[at].delete(paths[(at + 1) % admins.size])
+        }),
+      ),
+    )
+
+    expect admins.any(admin => admin.get("/accounts").status() == 200)
+    for at, reply in replies {
+      expect reply.status() is 204 | 401
+      next = admins[(at + 1) % admins.size]
+      expect next.get("/accounts").status() == if reply.status() == 204 { 401 } else { 200 }
+    }
   })
 }
 
