@@ -1,7 +1,7 @@
 # Notes
 
 ## Open questions about the spec
-- **Should an admin be removable?** None is, so one who leaves, or whose password is stolen, keeps their access until someone edits the database. Changing `ADMIN_PASSWORD` doesn't reset it.
+None.
 
 ## Rules that must always hold
 1. No fan is ever set above its rated maximum.
@@ -43,5 +43,7 @@
 - The name of a hall, a zone or a fan is 1 to 64 ASCII letters, digits, dots, hyphens or underscores, and begins with a letter or a digit. Case matters.
 - Each copy of the server runs four searches of zones, fans or plans at a time, and two for one person. One that has waited 5 s for its turn gets 503, and one that isn't done in 10 s gets 504. Other requests have no such limit, so many large layouts at once can delay a report by seconds.
 - Another hall's layout or plan gets 404, as if it didn't exist.
-- A controller's key covers every hall, and works until it's revoked.
-- An admin only comes from `ADMIN_NAME` and `ADMIN_PASSWORD`, once for each name, and can't be removed. An admin chooses each person's first password. To move someone to another hall, or if they forget their password, remove the account and add it again.
+- A controller's key covers every hall, and works until it's revoked, even if the admin who made it is removed.
+- An admin only comes from `ADMIN_NAME` and `ADMIN_PASSWORD`, once for each name. So a restart doesn't reset their password, or bring back one who was removed.
+- An admin can remove anyone but themselves, which ends that person's sessions at once. If two admins remove each other at once, one remains, and the other gets 401.
+- An admin chooses each person's first password. To move someone to another hall, or if they forget their password, remove the account and add it again.

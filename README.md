@@ -49,7 +49,7 @@ An admin can do all that an engineer can. A *reader* is an engineer, or a member
 | `POST /login` | anyone | Takes `name` and `password`, and returns a bearer `token` |
 | `POST /logout`, `POST /password` | any person | The second takes `old_password` and `new_password`, and returns a new token |
 | `POST /accounts` | admin | Takes `name`, `password` and a `role`: `engineer`, or `hall_staff` with a `hall` |
-| `GET /accounts`, `DELETE /accounts/:id` | admin | |
+| `GET /accounts`, `DELETE /accounts/:id` | admin | Removes anyone but the caller, and ends their sessions. Controller keys that they made work until they're revoked, so check each key's `creator` |
 | `POST /controller-keys` | admin | Takes a `label` and the admin's `password`, and shows the `key` once |
 | `GET /controller-keys`, `DELETE /controller-keys/:id` | admin | |
 | `POST /halls` | engineer | Takes a `name` |
@@ -99,4 +99,5 @@ The three browsing routes take a `filter` and a `sort` on any field that they sh
 - That a report isn't held up by the building and saving of a plan in the background, by another hall's reports or by slow searches.
 - That a layout or a plan that's read while it's replaced is all old or all new.
 - Who may see and do what, on every route. A hall's staff get the same replies, orders, page cursors and refusals whatever other halls hold. How long a reply takes isn't compared.
+- That a removed admin stays out, even after a restart, and that one remains if admins remove each other at once.
 - That the largest hall allowed is planned and served in time, by two real copies of the server (test/largest_hall.py).

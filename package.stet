@@ -9,3 +9,6 @@ limits src/main.stet
   only src/access may use server/tables
   only src/reports may use src/access.lock_for_job
   nobody may use db.unchecked
+
+  // This permission covers every account, so only the route that removes one has it.
+  only src/accounts may use members.allowed_by_app

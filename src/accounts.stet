@@ -92,6 +92,17 @@ fn list_accounts(admin: Admin, edit tx: Tx, paging: owned.Wanted<100>) -> Page<A
   tx.page<Account>(rows, "name, id", paging.page())
 }
 
+// The library's own permission for staff doesn't cover another admin.
 fn remove_account(admin: Admin, edit tx: Tx, id: Str) {
-  members.remove_account(edit tx, id, members.as_staff(admin), accounts)
+  if id == admin.id {
+    fail error.forbidden("an admin can't remove themselves", code: "outranked")
+  }
+
+  // Removals take turns, and each is made by an admin who's still there, so one always remains.
+  // If two remove each other, each holds a session that the other has to end. Postgres breaks that
+  // deadlock after a second, and the one that's run again gets 401.
+  tx.execute("select pg_advisory_xact_lock(hashtextextended(current_schema() || ' removals', 0))")
+  _ = tx.one<Text>("select id from {members_sql.member_names()} person where id = {admin.id}")
+    else fail error.new(401, code: "session_ended")
+  members.remove_account(edit tx, id, members.allowed_by_app(), accounts)
 }
