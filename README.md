@@ -74,7 +74,7 @@ The three browsing routes take a `filter` and a `sort` on any field that they sh
 - Each zone's reported airflow, increase and headroom agree with its fans' settings.
 - The hall's shortfall, headroom and count of failed zones are the totals of its zones. Its shortfall is 0 just if every failed zone gets its requirement.
 - A plan says `overcounts` just if a raised zone's couplings to the failed zones total over 100%. One that doesn't say so never delivers more air in all than its fans add.
-- Such a zone is called *shared*. It's only raised if one unit less would leave a failed zone short, or shorter, even with every unshared zone flat out and the other shared zones as planned.
+- A *shared* zone, whose couplings to the failed zones total over 100%, is only raised if one unit less would leave a failed zone short, or shorter, even with every unshared zone flat out and the other shared zones as planned.
 - A plan never overcounts if the unshared zones alone could leave the same shortfalls.
 
 **Proved,** of the code around it. These proofs know which functions are called, and not what a SQL statement does:
