@@ -1,4 +1,3 @@
-import arrays
 import random
 import ./layout { Airflow, Fan }
 
@@ -124,18 +123,23 @@ test "one failure is covered with the least extra airflow in all" (drawn: [Sketc
   }
 }
 
+// This draws evenly, since few generated sketches would have two failures and a choice of cover.
+fn draw(edit rng: random.Rng, is_failed: Bool) -> Sketch {
+  var percents: [Percent; 4] = [0; 4]
+  for edit percent in percents { percent = [0, 50, rng.below(101)][rng.below(3)] }
+  Sketch { required: rng.below(7), spare: rng.below(13), is_failed, percents }
+}
+
 test "a shared zone is only raised if the unshared ones, flat out, couldn't take its last unit" (
   seed: u64,
 ) {
-  // This draws evenly, since few generated sketches would have two failures and a choice.
   var rng = random.new(seed)
-  sketches: [Sketch; 4] = arrays.map([true, true, false, false], is_failed => Sketch {
-    required: rng.below(7),
-    spare: rng.below(13),
-    is_failed,
-    percents: arrays.map([0; 4], _ => [0, 50, rng.below(101)][rng.below(3)]),
-  })
-
+  sketches = [
+    draw(edit rng, true),
+    draw(edit rng, true),
+    draw(edit rng, false),
+    draw(edit rng, false),
+  ]
   plans = plan_sketches(sketches)
   is_shared = sketches.map(sketch => sketch.percents[0] + sketch.percents[1] > 100)
   for raised in 2..4 {
