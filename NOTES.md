@@ -5,35 +5,41 @@ None.
 
 ## Rules that must always hold
 1. No fan is ever set above its rated maximum.
-2. Every surviving zone still gets at least its own required airflow.
-3. A failed zone is delivered the sum of each neighbour's increase times its coupling, and the plan reports exactly what's still missing.
-4. A failed zone is never left short while a neighbour that reaches it has airflow to spare, and a plan asks nothing of a failed zone's fans.
+2. Every surviving zone, which is one that's neither failed nor weak, still gets at least its own required airflow.
+3. A failed or weak zone is delivered the sum of each neighbour's increase times its coupling. A zone's airflow plus what it's delivered meets its requirement, or the plan reports exactly what's missing.
+4. No zone is short while one of its working fans, or a surviving neighbour that reaches it, has headroom, and a plan asks nothing of a failed zone's fans.
 5. A failure or a repair that was acknowledged always reaches the published plan, and an older plan never replaces a newer one.
 6. A hall's staff see only their own hall.
 7. Only the building controller reports failures and repairs, and its key can do nothing else but read the current plan.
 8. A failed zone stays in its hall's plan until it's repaired.
 9. A plan never overcounts if the unshared zones alone could leave the same shortfalls.
 10. A layout sent with a tag never replaces any layout but that tag's.
+11. A dead fan is asked for no air, and stays in its hall's plan until its own repair.
 
 ## Other rules
 - Requirements, ratings, settings and percentages are whole numbers. What's delivered and the shortfall have two exact decimal places, so nothing is rounded.
 - An engineer sees every hall. A member of a hall's staff belongs to one hall, and only reads.
-- With no failure, a zone's fans move exactly its requirement, divided in proportion to their ratings. An increase is divided in proportion to what each has left, so no fan slows down when its zone is raised.
-- One failure is covered with the least extra airflow in all, by raising the best-coupled neighbours first. With several, no zone could be turned down without hurting a failed one, but the total may not be the least.
-- One increase counts toward every failed zone that it reaches, at each one's own coupling. A surviving zone is *shared* if its couplings to the failed zones total over 100%, so that more air is counted than it adds. A plan that raises one says `overcounts: true`, and its shortfall may be too low.
-- A shared zone is the last resort. It's only raised if one unit less would leave a failed zone short, or shorter, even with every unshared zone flat out and the other shared zones as planned.
-- A published plan is never rewritten, so one from an earlier build may overcount needlessly until the hall's next failure, repair or layout.
-- An increase is a whole number, so a failed zone may get a fraction of a unit more than it requires. With several failures it may get much more, from a neighbour that's raised for another.
+- A fan that's reported failed is *dead* until its own repair, and keeps its rating. Reports on a fan and on its zone are independent, so neither ends or overrides the other, and a fan can be reported while its zone is failed.
+- A zone that hasn't failed is *weak* if its working fans' ratings total less than its requirement, even if every fan is dead. They run at their ratings, and it gives nothing to others. Neighbours cover its *need*, which is its requirement less its airflow, as they do a failed zone's requirement.
+- A failed zone is planned the same whatever its fans, and is never weak. Its dead fans still count in `dead_fans`.
+- A surviving zone that isn't raised moves exactly its requirement, divided among its working fans in proportion to their ratings. An increase is divided in proportion to what each has left, so no fan slows down when its zone is raised.
+- One failed or weak zone is covered with the least extra airflow in all, by raising the best-coupled neighbours first. With several, no zone could be turned down without hurting one of them, but the total may not be the least.
+- One increase counts toward every failed or weak zone that it reaches, at each one's own coupling. A surviving zone is *shared* if its couplings to those zones total over 100%, so that more air is counted than it adds. A plan that raises one says `overcounts: true`, and its shortfall may be too low.
+- A shared zone is the last resort. It's only raised if one unit less would leave a zone short, or shorter, even with every unshared zone flat out and the other shared zones as planned.
+- A published plan is never rewritten, so one from an earlier build may overcount needlessly until the hall's next failure, repair or layout. One from before fans could be reported shows no dead fan or weak zone.
+- An increase is a whole number, so a failed or weak zone may get a fraction of a unit more than it needs. With several such zones it may get much more, from a neighbour that's raised for another.
 - A coupling has one direction, and is a whole percentage from 0 to 100. It only joins zones of one hall, and air isn't passed on through a third zone.
-- A layout is refused if a zone's own fans can't meet its requirement.
+- A layout is refused if a zone's own fans, dead ones included, can't meet its requirement.
 - Every accepted layout gets a new tag, even if it's the same as the last, and no two halls share one. Reports don't change it. An `if-match` has to be exactly the current tag, with its quotes, or `*`, so a weak tag or a list of tags gets 412.
-- A layout's refusals come in this order: 400 if it's invalid, 404 for an unknown hall, 412 `layout_changed`, and 409 `zone_failed`.
-- Headroom is rated airflow that isn't in use. A failed zone and its fans have none. A fan is listed with its zone's shortfall.
-- A zone fails or is repaired as a whole. Only a repair ends a failure, and a zone with a new name counts as working.
+- A layout's refusals come in this order: 400 if it's invalid, 404 for an unknown hall, 412 `layout_changed`, 409 `zone_failed`, and 409 `fan_failed`.
+- Headroom is rated airflow that isn't in use. A dead fan has none, and nor do a failed or weak zone and its fans. A fan is listed with its zone's shortfall.
+- A fan `is_failed` if it's dead or its zone is failed. A zone `is_failed` only if the whole zone was reported.
+- Only a repair ends a failure, and a zone or a fan with a new name counts as working.
 - A layout that leaves out a failed zone is refused once the failure is acknowledged, planned or not. If the two arrive together, either the layout is refused or the failure gets 404. Other edits to a failed zone are allowed.
-- A failure that an earlier build left outside the layout blocks nothing. It can be repaired, and until then it counts again if a zone of that name is added.
-- A zone's reports count in the order that they arrive, at whichever copy of the server. One that's saved after a later one is acknowledged and changes nothing. Two that are sent within moments of each other may arrive either way round, so the controller should wait for a zone's reply before it sends that zone's next report.
-- The controller doesn't number its reports, so one that's resent after a later one for its zone can undo that one.
+- The same goes for a layout that leaves a dead fan out of its zone, by renaming, moving or removing the fan or the zone. The refusal names the first by zone name and then fan name, in the order that `GET /halls/:hall/layout` lists them. A dead fan's rating may be edited, and it stays dead.
+- A zone's failure that an earlier build left outside the layout blocks nothing. It can be repaired, and until then it counts again if a zone of that name is added.
+- A zone's reports count in the order that they arrive, at whichever copy of the server, and so do a fan's. One that's saved after a later one is acknowledged and changes nothing. Two that are sent within moments of each other may arrive either way round, so the controller should wait for the reply before it sends the next report on that zone or fan.
+- The controller doesn't number its reports, so one that's resent after a later one for its zone or fan can undo that one.
 - A report that changes nothing makes no new plan, and reports that arrive together may share one. A report that has queued for 25 s gets 503, and isn't saved.
 - To keep a late retry of a saved report from undoing a later one, the controller should send an `idempotency-key` header. That's remembered for a day, whichever of the controller's keys sent it, so each report needs a value of its own.
 - A report is acknowledged without waiting for a rebuild. It does wait while a plan is checked and committed, and while a new layout's plan is saved, which takes about a second for the largest hall.
