@@ -16,12 +16,14 @@ pub data Hall { layout: Layout = Layout {}, failed: Set<Text> = Set() }
 
 pub type Amount = Decimal(2)
 
-pub data FanPlan { name: Text, rated_max: Int, setting: Int }
+pub data FanPlan { name: Text, rated_max: Int, setting: Int, is_dead: Bool, is_failed: Bool }
 
 pub data ZonePlan {
   name: Text,
   required: Int,
   is_failed: Bool,
+  is_weak: Bool,
+  dead_fans: Int,
   fans: List<FanPlan> = [],
   airflow: Int,
   increase: Int,
@@ -38,6 +40,8 @@ pub data Plan {
   is_current: Bool,
   is_stale: Bool,
   failed_zones: Int,
+  weak_zones: Int,
+  dead_fans: Int,
   headroom: Int,
   shortfall: Amount,
   overcounts: Bool,
@@ -61,6 +65,8 @@ pub fn expect_right(plan: Plan, hall: Hall) {
       == zone.fans.sorted_by(fan => fan.name[..])
     expect shown.fans.all(fan => 0 <= fan.setting <= fan.rated_max)
     expect shown.airflow == shown.fans.sum(fan => fan.setting)
+    expect shown.fans.all(fan => not fan.is_dead and fan.is_failed == shown.is_failed)
+    expect not shown.is_weak and shown.dead_fans == 0
     if shown.is_failed {
       expect_covered(shown, zones, plan)
     } else {
@@ -73,6 +79,8 @@ pub fn expect_right(plan: Plan, hall: Hall) {
   }
 
   expect plan.failed_zones == plan.zones.count(zone => zone.is_failed)
+  expect plan.weak_zones == plan.zones.count(zone => zone.is_weak)
+  expect plan.dead_fans == plan.zones.sum(zone => zone.dead_fans)
   expect plan.headroom == plan.zones.sum(zone => zone.headroom)
   expect plan.shortfall == plan.zones.sum(zone => zone.shortfall)
   expect plan.overcounts == overcounts
@@ -133,6 +141,7 @@ pub data ListedFan {
   rated_max: Int,
   setting: Int,
   headroom: Int,
+  is_dead: Bool,
   is_failed: Bool,
   shortfall: Amount,
 }
@@ -147,8 +156,9 @@ pub fn expect_listed(plan: Plan, zones: [ZonePlan], fans: [ListedFan]) {
     name: fan.name,
     rated_max: fan.rated_max,
     setting: fan.setting,
-    headroom: if zone.is_failed { 0 } else { fan.rated_max - fan.setting },
-    is_failed: zone.is_failed,
+    headroom: if fan.is_failed { 0 } else { fan.rated_max - fan.setting },
+    is_dead: fan.is_dead,
+    is_failed: fan.is_failed,
     shortfall: zone.shortfall,
   }))
 }

@@ -62,6 +62,8 @@ data ListedZone is Json, Row {
   name: Text,
   required: Int,
   is_failed: Bool,
+  is_weak: Bool,
+  dead_fans: Int,
   airflow: Int,
   increase: Int,
   headroom: Int,
@@ -85,6 +87,8 @@ fn zone_table(viewer: Viewer) -> Table {
       column("name", :text),
       column("required", :int),
       column("is_failed", :bool),
+      column("is_weak", :bool),
+      column("dead_fans", :int),
       column("airflow", :int),
       column("increase", :int),
       column("headroom", :int),
@@ -104,6 +108,7 @@ data ListedFan is Json, Row {
   rated_max: Int,
   setting: Int,
   headroom: Int,
+  is_dead: Bool,
   is_failed: Bool,
   shortfall: CoupledAirflow,  // its zone's
   is_stale: Bool,
@@ -113,8 +118,9 @@ fn fan_table(viewer: Viewer) -> Table {
   from constants
 
   rows: sql.Rows<ListedFan> = """
-    select plan_fan.*, plan_zone.is_failed, plan_zone.shortfall,
-      case when plan_zone.is_failed then 0 else plan_fan.rated_max - plan_fan.setting end as headroom,
+    select plan_fan.*, plan_fan.is_dead or plan_zone.is_failed as is_failed, plan_zone.shortfall,
+      case when plan_fan.is_dead or plan_zone.is_failed then 0
+        else plan_fan.rated_max - plan_fan.setting end as headroom,
       hall.planned_revision < hall.revision as is_stale
     from {viewer.plan_fans()}
     join {viewer.halls()} on hall.name = plan_fan.hall and hall.planned_revision = plan_fan.revision
@@ -130,6 +136,7 @@ fn fan_table(viewer: Viewer) -> Table {
       column("rated_max", :int),
       column("setting", :int),
       column("headroom", :int),
+      column("is_dead", :bool),
       column("is_failed", :bool),
       column("shortfall", :decimal),
       column("is_stale", :bool),
@@ -151,6 +158,8 @@ fn plan_table(viewer: Viewer) -> Table {
       column("is_current", :bool),
       column("is_stale", :bool),
       column("failed_zones", :int),
+      column("weak_zones", :int),
+      column("dead_fans", :int),
       column("headroom", :int),
       column("shortfall", :decimal),
       column("overcounts", :bool),

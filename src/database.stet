@@ -141,5 +141,26 @@ pub Migrations is db.Schema {
       "add_layout_revision",
       "alter table hall add column layout_revision bigint not null default 0",
     ),
+    // The defaults are what earlier plans show.
+    db.step(
+      "add_plan_dead_fans",
+      """
+        alter table plan
+          add column weak_zones bigint not null default 0,
+          add column dead_fans bigint not null default 0
+        """,
+    ),
+    db.step(
+      "add_plan_zone_dead_fans",
+      """
+        alter table plan_zone
+          add column is_weak boolean not null default false,
+          add column dead_fans bigint not null default 0
+        """,
+    ),
+    db.step(
+      "add_plan_fan_is_dead",
+      "alter table plan_fan add column is_dead boolean not null default false",
+    ),
   ]
 }

@@ -5,6 +5,8 @@ import ./planner { CoupledAirflow, ZonePlan, measured, percent_counted, shared_a
 
 pub data Totals {
   failed_zones: Int,
+  weak_zones: Int,
+  dead_fans: Int,
   headroom: Int,
   shortfall: CoupledAirflow,
   overcounts: Bool,  // Some zone is counted as giving more air than it adds.
@@ -50,6 +52,8 @@ pub fn build(hall: Layout, failed: Set<Text>) -> HallPlan {
   zones = planner.plan(hall.zones, failed)
   totals = Totals {
     failed_zones: zones.count(zone => zone.is_failed),
+    weak_zones: zones.count(zone => zone.is_weak),
+    dead_fans: zones.sum(zone => zone.dead_fans),
     headroom: zones.sum(zone => zone.headroom),
     shortfall: zones.sum(zone => zone.shortfall),
     overcounts: overcounts(hall.zones, zones),

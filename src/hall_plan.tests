@@ -58,6 +58,12 @@ test "one zone's surplus doesn't offset another's shortfall, and only the layout
     zone("c", 4, 4),
     zone("d", 2, 9),
   ]
-  expect totals_for(zones, ["a", "c", "gone"])
-    == Totals { failed_zones: 2, headroom: 7, shortfall: 3.5, overcounts: false }
+  expect totals_for(zones, ["a", "c", "gone"]) == Totals {
+    failed_zones: 2,
+    weak_zones: 0,
+    dead_fans: 0,
+    headroom: 7,
+    shortfall: 3.5,
+    overcounts: false,
+  }
 }

@@ -212,6 +212,35 @@ test "staff read only their own hall's plans" {
   })
 }
 
+// What the build before fan reports saved for a hall whose only zone has failed. It's one
+// statement, since the database checks the hall at each commit.
+const earlier_rows: Sql = """
+  do $$ begin
+  insert into hall values ('east', 2, 2, 1);
+  insert into zone values ('east', 'a', 100);
+  insert into fan values ('east', 'a', 'a1', 180);
+  insert into failure values ('east', 'a');
+  insert into plan values ('east', 1, now(), 0, 80, 0, false), ('east', 2, now(), 1, 0, 100, false);
+  insert into plan_zone values
+    ('east', 1, 'a', 100, false, 100, 0, 80, 0, 0), ('east', 2, 'a', 100, true, 0, 0, 0, 0, 100);
+  insert into plan_fan values ('east', 1, 'a', 'a1', 180, 100), ('east', 2, 'a', 'a1', 180, 0);
+  end $$
+  """
+
+test "plans from before fan reports keep their numbers, and show no dead fan or weak zone" {
+  test_db.run(
+    main,
+    database.Migrations.steps[..18],
+    settings: ["ADMIN_NAME=admin", "ADMIN_PASSWORD={password_of("admin")}"],
+    inserts: [earlier_rows],
+    () => {
+      admin = log_in("admin")
+      layout = `{"zones":[{"name":"a","required":100,"fans":[{"name":"a1","rated_max":180}]}]}`
+      audit_hall(admin, "east", [audit.Hall {}, hall_of(layout, []), hall_of(layout, ["a"])])
+    },
+  )
+}
+
 // ## The building controller
 
 fn add_key(client: TestClient, password: Str) -> Reply {

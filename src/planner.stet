@@ -10,14 +10,25 @@ import ./layout { Percent, Zone, max_airflow, max_capacity, max_zones }
 // Airflow that has passed through a coupling.
 pub type CoupledAirflow = Decimal(2)
 
-pub data FanPlan { name: Text, rated_max: Int, setting: Int }
+pub data FanPlan {
+  name: Text,
+  rated_max: Int,
+  setting: Int,
+  is_dead: Bool,
+  is_failed: Bool = false,  // It's dead, or its zone has failed.
+}
+
 pub FanPlan is Json
-pub FanPlan is Row
+
+// Its zone's row says the rest, so plans from before fans could be reported need no rewriting.
+pub FanPlan is Row { skip is_failed }
 
 pub data ZonePlan {
   name: Text,
   required: Int,
-  is_failed: Bool,
+  is_failed: Bool,  // The whole zone was reported.
+  is_weak: Bool,    // It wasn't, but its working fans can't meet its requirement.
+  dead_fans: Int,
   fans: List<FanPlan> = [],
   airflow: Int,               // what its own fans move
   increase: Int,              // the part of that which is above its requirement
@@ -236,11 +247,14 @@ fn surviving_zone(zone: Zone, increase: Int) -> ZonePlan {
     name: zone.name,
     required: zone.required,
     is_failed: false,
+    is_weak: false,
+    dead_fans: 0,
     fans: List.filled_by(zone.fans.size, at => {
       FanPlan {
         name: zone.fans[at].name,
         rated_max: zone.fans[at].rated_max,
         setting: settings[at],
+        is_dead: false,
       }
     }),
     airflow: zone.required + increase,
@@ -256,7 +270,15 @@ fn failed_zone(zone: Zone, hundredths: Int) -> ZonePlan {
     name: zone.name,
     required: zone.required,
     is_failed: true,
-    fans: zone.fans.map(fan => FanPlan { name: fan.name, rated_max: fan.rated_max, setting: 0 }),
+    is_weak: false,
+    dead_fans: 0,
+    fans: zone.fans.map(fan => FanPlan {
+      name: fan.name,
+      rated_max: fan.rated_max,
+      setting: 0,
+      is_dead: false,
+      is_failed: true,
+    }),
     airflow: 0,
     increase: 0,
     headroom: 0,

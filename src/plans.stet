@@ -27,6 +27,8 @@ pub data Summary {
   is_current: Bool,  // It's the hall's latest.
   is_stale: Bool,    // The hall has changed since it was built.
   failed_zones: Int,
+  weak_zones: Int,
+  dead_fans: Int,
   headroom: Int,
   shortfall: CoupledAirflow,
   overcounts: Bool,
@@ -69,17 +71,25 @@ fn show_revision(viewer: Viewer, edit tx: Tx, hall: Name, revision: Int) -> Plan
   Plan { summary: format.Flat(summary), zones: with_fans(zones, fans) }
 }
 
-// Each zone is shown as it was read, with all of its own fans and no other's.
+// Each zone is shown as it was read, with all of its own fans and no other's. A fan is failed if
+// it's dead or its zone is.
 fn with_fans(zones: [ZonePlan], fans: [FanRow]) -> List<ZonePlan> {
   claim result.size == zones.size
   claim every at, zone in zones {
     result[at] == ZonePlan { ..zone, fans: result[at].fans }
-      and result[at].fans == fans.filter(fan => fan.zone == zone.name).map(fan => fan.plan)
+      and result[at].fans == fans.filter(fan => fan.zone == zone.name).map(fan => {
+        FanPlan { ..fan.plan, is_failed: fan.plan.is_dead or zone.is_failed }
+      })
   }
 
   by_zone = fans.group_by(fan => fan.zone)
   zones.map(zone => {
-    own = if by_zone.get(zone.name) is some(rows) { rows.map(fan => fan.plan) } else { [] }
+    own = if by_zone.get(zone.name) is some(rows) {
+      rows.map(fan => FanPlan { ..copy fan.plan, is_failed: fan.plan.is_dead or zone.is_failed })
+    } else {
+      []
+    }
+
     ZonePlan { ..copy zone, fans: own }
   })
 }
