@@ -1,19 +1,20 @@
 // Divides a zone's airflow among its fans.
-import ./layout { Zone, max_airflow, max_capacity, max_fans_per_zone }
+import ./layout { max_airflow, max_capacity, max_fans_per_zone }
 
-// Returns a setting for each fan, so that together they move the zone's requirement plus
-// `increase`. The two are shared out separately, so that no fan slows down when its zone is raised.
-pub fn for_zone(zone: Zone, increase: Int) -> List<Int> {
-  require 0 <= increase <= zone.spare()
+// Returns a setting for each fan, given the most that each can move, so that together they move
+// `required` plus `increase`. The two are shared out separately, so that no fan slows down when its
+// zone is raised.
+pub fn for_zone(limits: [Int], required: Int, increase: Int) -> List<Int> {
+  require limits.size <= max_fans_per_zone and limits.all(limit => 0 <= limit <= max_airflow)
+  require 0 <= required <= limits.sum() and 0 <= increase <= limits.sum() - required
   claim never panics
-  claim result.size == zone.fans.size
-  claim every at, setting in result { 0 <= setting <= zone.fans[at].rated_max }
-  claim result.sum() == zone.required + increase
+  claim result.size == limits.size
+  claim every at, setting in result { 0 <= setting <= limits[at] }
+  claim result.sum() == required + increase
 
-  ratings: List<Int> = zone.fans.map(fan => fan.rated_max)
-  normal = share(zone.required, ratings)
-  extra = share(increase, List.filled_by(ratings.size, at => ratings[at] - normal[at]))
-  List.filled_by(ratings.size, at => normal[at] + extra[at])
+  normal = share(required, limits)
+  extra = share(increase, List.filled_by(limits.size, at => limits[at] - normal[at]))
+  List.filled_by(limits.size, at => normal[at] + extra[at])
 }
 
 // Splits `total` into whole parts in proportion to `limits`, none of them over its limit. What a

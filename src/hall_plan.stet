@@ -1,7 +1,10 @@
 // A whole hall's plan: each zone's, and the totals that an engineer reads first.
 import sql { Row }
+import ./faults { Faults }
 import ./layout { Layout, Zone }
-import ./planner { CoupledAirflow, ZonePlan, measured, percent_counted, shared_air, unshared_air }
+import ./planner {
+  CoupledAirflow, ZonePlan, lacking, measured, percent_counted, shared_air, unshared_air,
+}
 
 pub data Totals {
   failed_zones: Int,
@@ -17,22 +20,24 @@ pub Totals is Row
 // Other modules can't make or change one, so its totals are always those of its zones.
 pub type HallPlan { pub readonly zones: List<ZonePlan>, pub readonly totals: Totals }
 
-pub fn build(hall: Layout, failed: Set<Text>) -> HallPlan {
+pub fn build(hall: Layout, faults: Faults) -> HallPlan {
   // A rebuild is retried until it works, so a panic here would leave the plan stale for good.
   claim never panics
   claim terminates
 
-  claim result.zones == planner.plan(hall.zones, failed)
-  claim result.totals.failed_zones == hall.zones.count(zone => failed.has(zone.name))
+  claim result.zones == planner.plan(hall.zones, faults)
+  claim result.totals.failed_zones == hall.zones.count(zone => faults.failed.has(zone.name))
+  claim result.totals.weak_zones == result.zones.count(zone => zone.is_weak)
+  claim result.totals.dead_fans == result.zones.sum(zone => zone.dead_fans)
   claim result.totals.headroom == result.zones.sum(zone => zone.headroom)
   claim result.totals.shortfall.units == result.zones.sum(zone => zone.shortfall.units)
 
   // One zone's surplus never hides another's shortfall.
   claim (result.totals.shortfall.units == 0) == every zone in result.zones {
-    if zone.is_failed { zone.delivered.units >= 100 * zone.required }
+    100 * zone.airflow + zone.delivered.units >= 100 * zone.required
   }
 
-  // It overcounts just if a raised zone's couplings to the failed zones total over 100%.
+  // It overcounts just if a raised zone's couplings to the needy zones total over 100%.
   claim result.totals.overcounts == any at, zone in hall.zones {
     result.zones[at].increase > 0 and percent_counted(zone, result.zones) > 100
   }
@@ -43,13 +48,13 @@ pub fn build(hall: Layout, failed: Set<Text>) -> HallPlan {
       <= 100 * result.zones.sum(zone => zone.increase)
 
   // It never overcounts if the unshared zones alone could leave the same shortfalls.
-  claim not result.totals.overcounts or any dead in result.zones {
-    dead.is_failed
-      and dead.shortfall.units
-        < 100 * dead.required - unshared_air(dead.name, hall.zones, result.zones)
+  claim not result.totals.overcounts or any needy in result.zones {
+    needy.is_needy()
+      and needy.shortfall.units
+        < 100 * lacking(needy) - unshared_air(needy.name, hall.zones, result.zones)
   }
 
-  zones = planner.plan(hall.zones, failed)
+  zones = planner.plan(hall.zones, faults)
   totals = Totals {
     failed_zones: zones.count(zone => zone.is_failed),
     weak_zones: zones.count(zone => zone.is_weak),
@@ -82,18 +87,18 @@ fn overcounts(zones: [Zone], plans: [ZonePlan]) -> Bool {
   }
 
   for at, zone in zones {
-    if plans[at].increase > 0 and percent_to_failed(zone, plans) > 100 { return true }
+    if plans[at].increase > 0 and percent_to_needy(zone, plans) > 100 { return true }
   }
 
   false
 }
 
-fn percent_to_failed(source: Zone, plans: [ZonePlan]) -> Int {
+fn percent_to_needy(source: Zone, plans: [ZonePlan]) -> Int {
   claim result == percent_counted(source, plans)
 
   var total = 0
   for target in plans {
-    if target.is_failed { total += source.coupling_to(target.name) }
+    if target.is_needy() { total += source.coupling_to(target.name) }
   }
 
   total
@@ -103,14 +108,14 @@ fn percent_to_failed(source: Zone, plans: [ZonePlan]) -> Int {
 spec fn received(target: ZonePlan, zones: [Zone], plans: [ZonePlan], count: Int) -> Int {
   require 0 <= count <= zones.size and plans.size == zones.size
 
-  if target.is_failed {
+  if target.is_needy() {
     range_list(0, count).sum(at => plans[at].increase * measured(zones[at], target.name))
   } else {
     0
   }
 }
 
-// Adds the zones one at a time. None delivers more, to all failed zones together, than it adds.
+// Adds the zones one at a time. None delivers more, to all needy zones together, than it adds.
 proof fn no_air_is_made_up(zones: [Zone], plans: [ZonePlan], count: Int) {
   require 0 <= count <= zones.size and plans.size == zones.size
   require every at, zone in zones {
@@ -126,52 +131,52 @@ proof fn no_air_is_made_up(zones: [Zone], plans: [ZonePlan], count: Int) {
     sum_scaled(
       plans,
       plans[last].increase,
-      target => if target.is_failed { measured(zones[last], target.name) } else { 0 },
+      target => if target.is_needy() { measured(zones[last], target.name) } else { 0 },
       target => received(target, zones, plans, count) - received(target, zones, plans, last),
     )
   }
 }
 
-// A shared zone that's the last resort leaves some failed zone better off than the unshared ones
+// A shared zone that's the last resort leaves some needy zone better off than the unshared ones
 // could.
 proof fn overcounting_helps(zones: [Zone], plans: [ZonePlan]) {
   require plans.size == zones.size
   require every planned in plans { planned.increase >= 0 }
-  require every dead in plans {
-    if dead.is_failed and dead.shortfall.units > 0 {
-      dead.shortfall.units == 100 * dead.required - received(dead, zones, plans, zones.size)
-        and every at, zone in zones { measured(zone, dead.name) == 0 or plans[at].headroom == 0 }
+  require every needy in plans {
+    if needy.is_needy() and needy.shortfall.units > 0 {
+      needy.shortfall.units == 100 * lacking(needy) - received(needy, zones, plans, zones.size)
+        and every at, zone in zones { measured(zone, needy.name) == 0 or plans[at].headroom == 0 }
     }
   }
 
   require any at, raised in zones {
-    plans[at].increase > 0 and percent_counted(raised, plans) > 100 and any dead in plans {
-      dead.is_failed
-        and measured(raised, dead.name) > max(
-          unshared_air(dead.name, zones, plans)
-            + shared_air(dead.name, zones, plans)
-            - 100 * dead.required,
+    plans[at].increase > 0 and percent_counted(raised, plans) > 100 and any needy in plans {
+      needy.is_needy()
+        and measured(raised, needy.name) > max(
+          unshared_air(needy.name, zones, plans)
+            + shared_air(needy.name, zones, plans)
+            - 100 * lacking(needy),
           0,
         )
     }
   }
 
-  claim any dead in plans {
-    dead.is_failed
-      and dead.shortfall.units < 100 * dead.required - unshared_air(dead.name, zones, plans)
+  claim any needy in plans {
+    needy.is_needy()
+      and needy.shortfall.units < 100 * lacking(needy) - unshared_air(needy.name, zones, plans)
   }
 
-  prove every dead in plans {
-    if dead.is_failed and dead.shortfall.units > 0 {
-      received(dead, zones, plans, zones.size)
-        == unshared_air(dead.name, zones, plans) + shared_air(dead.name, zones, plans)
+  prove every needy in plans {
+    if needy.is_needy() and needy.shortfall.units > 0 {
+      received(needy, zones, plans, zones.size)
+        == unshared_air(needy.name, zones, plans) + shared_air(needy.name, zones, plans)
     }
   }
 
-  prove every dead in plans {
+  prove every needy in plans {
     every at, raised in zones {
       if plans[at].increase > 0 and percent_counted(raised, plans) > 100 {
-        shared_air(dead.name, zones, plans) >= measured(raised, dead.name)
+        shared_air(needy.name, zones, plans) >= measured(raised, needy.name)
       }
     }
   }

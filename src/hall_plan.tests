@@ -6,7 +6,7 @@ fn zone(name: Str, required: Airflow, rated_max: Airflow, reaches: [(Text, Perce
 }
 
 fn totals_for(zones: [Zone], failed: [Text]) -> Totals {
-  build(Layout { zones }, Set.of(failed)).totals
+  build(Layout { zones }, Faults { failed: Set.of(failed) }).totals
 }
 
 test "a plan overcounts if a raised zone's couplings to the failed ones are over 100%" {
@@ -25,7 +25,7 @@ fn plan_around_m(p_rating: Airflow, failed: [Text]) -> HallPlan {
     zone("p", 100, p_rating, [("a", 50)]),
     zone("q", 100, 300, [("b", 50)]),
   ]
-  build(Layout { zones }, Set.of(failed))
+  build(Layout { zones }, Faults { failed: Set.of(failed) })
 }
 
 fn increases_in(built: HallPlan) -> List<Int> { built.zones.map(planned => planned.increase) }

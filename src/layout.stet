@@ -29,16 +29,6 @@ pub data Zone {
 
 pub Zone is Json
 
-pub fn Zone.capacity(self) -> Int {
-  claim never panics
-  claim @required <= result <= max_capacity
-
-  @fans.sum(fan => fan.rated_max)
-}
-
-// What its fans can add to its own requirement.
-pub fn Zone.spare(self) -> Int { @capacity() - @required }
-
 pub fn Zone.coupling_to(self, neighbour: Str) -> Percent { @reaches.get(neighbour) else 0 }
 
 pub data Layout { zones: List<Zone> } where zones.size <= max_zones, "has too many zones"

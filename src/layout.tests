@@ -1,3 +1,5 @@
+import ./faults { Faults }
+
 fn layout_of(zones: Str) -> Layout { json.decode<Layout>("\{\"zones\":[{zones}]}") }
 
 const fan: Str = `{"name":"f","rated_max":10}`
@@ -7,8 +9,8 @@ fn zone(name: Str, required: Int = 10, fans: Str = fan, reaches: Str = "") -> Te
 }
 
 test "a zone's own fans have to meet its requirement" {
-  expect layout_of(zone("a", required: 10)).zones[0].spare() == 0
-  expect layout_of(zone("a", required: 3)).zones[0].spare() == 7
+  expect Faults {}.spare(layout_of(zone("a", required: 10)).zones[0]) == 0
+  expect Faults {}.spare(layout_of(zone("a", required: 3)).zones[0]) == 7
   expect layout_of(zone("a", required: each(-1, 11))) fails json.Error { .. }
   expect layout_of(zone("a", required: 1, fans: "")) fails json.Error { .. }
 }

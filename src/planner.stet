@@ -1,11 +1,13 @@
-// Decides how far each zone is raised to cover the failed ones, and reports what that achieves.
+// Decides how far each zone is raised to cover the needy ones, which are those that are failed or
+// weak, and reports what that achieves.
 //
 // An increase times a percentage is a whole number of hundredths of a unit. So the sums here are in
 // hundredths, and nothing is ever rounded.
 import json { Json }
 import sql { Row }
 import ./fan_settings
-import ./layout { Percent, Zone, max_airflow, max_capacity, max_zones }
+import ./faults { Faults }
+import ./layout { Fan, Percent, Zone, max_airflow, max_capacity, max_fans_per_zone, max_zones }
 
 // Airflow that has passed through a coupling.
 pub type CoupledAirflow = Decimal(2)
@@ -33,40 +35,55 @@ pub data ZonePlan {
   airflow: Int,               // what its own fans move
   increase: Int,              // the part of that which is above its requirement
   headroom: Int,              // how much more its fans could move
-  delivered: CoupledAirflow,  // what a failed zone gets from its neighbours
-  shortfall: CoupledAirflow,  // what a failed zone still lacks
+  delivered: CoupledAirflow,  // what a needy zone gets from its neighbours
+  shortfall: CoupledAirflow,  // what a needy zone still lacks
 }
 
 pub ZonePlan is Json
 pub ZonePlan is Row { skip fans }
 
-// Returns a plan for each of `zones`, in order, given the names of those whose fans are dead.
-pub fn plan(zones: [Zone], failed: Set<Text>) -> List<ZonePlan> {
+pub fn ZonePlan.is_needy(self) -> Bool { @is_failed or @is_weak }
+
+// Returns a plan for each of `zones`, in order.
+pub fn plan(zones: [Zone], faults: Faults) -> List<ZonePlan> {
   require zones.size <= max_zones
   claim never panics
   claim result.size == zones.size
-  claim every at, zone in zones { is_plan_of(result[at], zone, failed) }
+  claim every at, zone in zones { is_plan_of(result[at], zone, faults) }
 
   // No fan is set above its rated maximum.
   claim every zone in result {
     every fan in zone.fans { 0 <= fan.setting <= fan.rated_max }
   }
 
-  // A surviving zone's fans move at least what it requires, and a dead fan is asked for nothing.
+  // A dead fan is asked for nothing, and nor is any fan of a failed zone.
   claim every zone in result {
-    if zone.is_failed {
-      zone.fans.all(fan => fan.setting == 0)
-    } else {
-      moved(zone) >= zone.required
+    every fan in zone.fans {
+      if fan.is_dead or zone.is_failed { fan.setting == 0 }
+    }
+  }
+
+  // A zone is weak just if it hasn't failed, and its working fans can't meet its requirement.
+  claim every zone in result {
+    zone.is_weak == (not zone.is_failed and working_ratings(zone) < zone.required)
+  }
+
+  // A surviving zone's fans move at least what it requires.
+  claim every zone in result { zone.is_needy() or moved(zone) >= zone.required }
+
+  // A weak zone's working fans run at their ratings.
+  claim every zone in result {
+    every fan in zone.fans {
+      if zone.is_weak and not fan.is_dead { fan.setting == fan.rated_max }
     }
   }
 
   // What's reported of a zone is what its fans are set to do.
   claim every zone in result { reports_its_fans(zone) }
 
-  // A failed zone is delivered the sum of each increase times its coupling, and no other has any.
+  // A needy zone is delivered the sum of each increase times its coupling, and no other has any.
   claim every zone in result {
-    if zone.is_failed {
+    if zone.is_needy() {
       zone.delivered.units
         == range_list(0, zones.size).sum(at => result[at].increase * measured(zones[at], zone.name))
     } else {
@@ -74,10 +91,16 @@ pub fn plan(zones: [Zone], failed: Set<Text>) -> List<ZonePlan> {
     }
   }
 
-  // Whatever that leaves of its requirement is its shortfall.
+  // Whatever that and its own fans leave of a zone's requirement is its shortfall.
   claim every zone in result {
-    zone.shortfall.units
-      == if zone.is_failed { max(100 * zone.required - zone.delivered.units, 0) } else { 0 }
+    zone.shortfall.units == max(100 * lacking(zone) - zone.delivered.units, 0)
+  }
+
+  // No zone goes short while one of its own working fans could give more.
+  claim every zone in result {
+    every fan in zone.fans {
+      if zone.shortfall.units > 0 { fan.is_failed or fan.setting == fan.rated_max }
+    }
   }
 
   // No zone goes short while a neighbour that reaches it could give more.
@@ -89,12 +112,12 @@ pub fn plan(zones: [Zone], failed: Set<Text>) -> List<ZonePlan> {
     }
   }
 
-  // A zone is only raised if one unit less would leave a failed zone short, or shorter. So with no
+  // A zone is only raised if one unit less would leave a needy zone short, or shorter. So with no
   // failure, none is.
   claim every at, raised in zones {
     result[at].increase == 0 or any needy in result {
-      needy.is_failed
-        and needs_last_unit(raised, needy.name, needy.delivered.units - 100 * needy.required)
+      needy.is_needy()
+        and needs_last_unit(raised, needy.name, needy.delivered.units - 100 * lacking(needy))
     }
   }
 
@@ -102,46 +125,48 @@ pub fn plan(zones: [Zone], failed: Set<Text>) -> List<ZonePlan> {
   // unshared zone flat out, and the other shared zones as planned.
   claim every at, raised in zones {
     result[at].increase == 0 or percent_counted(raised, result) <= 100 or any needy in result {
-      needy.is_failed
+      needy.is_needy()
         and needs_last_unit(
           raised,
           needy.name,
           unshared_air(needy.name, zones, result)
             + shared_air(needy.name, zones, result)
-            - 100 * needy.required,
+            - 100 * lacking(needy),
         )
     }
   }
 
   // So the whole hall's totals can't overflow.
   claim every zone in result {
-    0 <= zone.headroom <= max_capacity and 0 <= zone.shortfall.units <= 100 * max_airflow
+    0 <= zone.headroom <= max_capacity
+      and 0 <= zone.shortfall.units <= 100 * max_airflow
+      and 0 <= zone.dead_fans <= max_fans_per_zone
   }
 
-  increases = choose_increases(zones, failed)
+  increases = choose_increases(zones, faults)
   var plans = List<ZonePlan>()
   for at, zone in zones {
     invariant plans.size == at
     invariant every done, planned in plans {
       planned.increase == increases[done]
-        and if planned.is_failed {
+        and if planned.is_needy() {
           planned.delivered.units == reaching(planned.name, zones, increases)
         }
     }
 
     invariant every done, planned in plans {
-      if increases[done] == most_increase(zones[done], failed) { planned.headroom == 0 }
+      if increases[done] == faults.spare(zones[done]) { planned.headroom == 0 }
     }
 
     invariant every done, planned in plans {
-      planned.increase + planned.headroom == flat_out(zones[done], failed)
+      planned.increase + planned.headroom == faults.spare(zones[done])
     }
 
     plans.push(
-      if failed.has(zone.name) {
-        failed_zone(zone, hundredths_reaching(zone.name, zones, increases))
+      if faults.is_needy(zone) {
+        needy_zone(zone, faults, hundredths_reaching(zone.name, zones, increases))
       } else {
-        surviving_zone(zone, increases[at])
+        surviving_zone(zone, faults, increases[at])
       }
     )
   }
@@ -158,41 +183,56 @@ pub fn plan(zones: [Zone], failed: Set<Text>) -> List<ZonePlan> {
   }
 
   prove every zone in zones {
-    (percent_counted(zone, plans) > 100) == is_shared(zone, zones, failed)
+    (percent_counted(zone, plans) > 100) == is_shared(zone, zones, faults)
   } by {
-    counted_from_zones(zone, zones, failed, plans)
+    counted_from_zones(zone, zones, faults, plans)
   }
 
   prove every zone in zones {
-    reaching_at_best(zone.name, zones, failed, increases)
+    reaching_at_best(zone.name, zones, faults, increases)
       == unshared_air(zone.name, zones, plans) + shared_air(zone.name, zones, plans)
   } by {
-    plans_at_best(zone.name, zones, failed, increases, plans)
+    plans_at_best(zone.name, zones, faults, increases, plans)
   }
 
   plans
 }
 
-// The plan has the zone's own name, requirement and fans.
-spec fn is_plan_of(planned: ZonePlan, zone: Zone, failed: Set<Text>) -> Bool {
+// The plan has the zone's own name, requirement and fans, and just the faults that were reported.
+spec fn is_plan_of(planned: ZonePlan, zone: Zone, faults: Faults) -> Bool {
   planned.name == zone.name
     and planned.required == zone.required
-    and planned.is_failed == failed.has(zone.name)
+    and planned.is_failed == faults.failed.has(zone.name)
     and planned.fans.size == zone.fans.size
     and every at, fan in zone.fans {
-      planned.fans[at].name == fan.name and planned.fans[at].rated_max == fan.rated_max
+      planned.fans[at].name == fan.name
+        and planned.fans[at].rated_max == fan.rated_max
+        and planned.fans[at].is_dead == was_reported(fan, zone, faults)
+        and planned.fans[at].is_failed == (planned.fans[at].is_dead or planned.is_failed)
     }
+}
+
+spec fn was_reported(fan: Fan, zone: Zone, faults: Faults) -> Bool {
+  if faults.dead.get(zone.name) is some(names) { names.has(fan.name) } else { false }
 }
 
 spec fn moved(zone: ZonePlan) -> Int { zone.fans.sum(fan => fan.setting) }
 
+spec fn working_ratings(zone: ZonePlan) -> Int {
+  zone.fans.sum(fan => if fan.is_dead { 0 } else { fan.rated_max })
+}
+
+// A zone's requirement less its airflow.
+pub spec fn lacking(zone: ZonePlan) -> Int { zone.required - zone.airflow }
+
 spec fn reports_its_fans(zone: ZonePlan) -> Bool {
   zone.airflow == moved(zone)
-    and if zone.is_failed {
+    and zone.dead_fans == zone.fans.count(fan => fan.is_dead)
+    and if zone.is_needy() {
       zone.increase == 0 and zone.headroom == 0
     } else {
       zone.increase == moved(zone) - zone.required
-        and zone.headroom == zone.fans.sum(fan => fan.rated_max) - moved(zone)
+        and zone.headroom == working_ratings(zone) - moved(zone)
     }
 }
 
@@ -201,15 +241,15 @@ pub spec fn measured(source: Zone, target: Str) -> Int {
   if source.reaches.get(target) is some(percent) { percent } else { 0 }
 }
 
-// One unit less from `source` would take more from `target` than it has over its requirement.
+// One unit less from `source` would take more from `target` than it has over its need.
 spec fn needs_last_unit(source: Zone, target: Str, surplus: Int) -> Bool {
   measured(source, target) > max(surplus, 0)
 }
 
-// How much of a zone's increase is counted as reaching one failed zone or another. If that's over
+// How much of a zone's increase is counted as reaching one needy zone or another. If that's over
 // 100%, the zone is shared.
 pub spec fn percent_counted(source: Zone, plans: [ZonePlan]) -> Int {
-  plans.sum(target => if target.is_failed { measured(source, target.name) } else { 0 })
+  plans.sum(target => if target.is_needy() { measured(source, target.name) } else { 0 })
 }
 
 // What the unshared zones would deliver to `target` if they were flat out, in hundredths.
@@ -238,132 +278,136 @@ pub spec fn shared_air(target: Str, zones: [Zone], plans: [ZonePlan]) -> Int {
   })
 }
 
-fn surviving_zone(zone: Zone, increase: Int) -> ZonePlan {
-  require 0 <= increase <= zone.spare()
+fn surviving_zone(zone: Zone, faults: Faults, increase: Int) -> ZonePlan {
+  require not faults.is_needy(zone) and 0 <= increase <= faults.spare(zone)
   claim never panics
 
-  settings = fan_settings.for_zone(zone, increase)
+  fans =
+    fan_plans(zone, faults, fan_settings.for_zone(faults.limits(zone), zone.required, increase))
   ZonePlan {
     name: zone.name,
     required: zone.required,
     is_failed: false,
     is_weak: false,
-    dead_fans: 0,
-    fans: List.filled_by(zone.fans.size, at => {
-      FanPlan {
-        name: zone.fans[at].name,
-        rated_max: zone.fans[at].rated_max,
-        setting: settings[at],
-        is_dead: false,
-      }
-    }),
+    dead_fans: fans.count(fan => fan.is_dead),
+    fans,
     airflow: zone.required + increase,
     increase,
-    headroom: zone.spare() - increase,
+    headroom: faults.spare(zone) - increase,
     delivered: 0,
     shortfall: 0,
   }
 }
 
-fn failed_zone(zone: Zone, hundredths: Int) -> ZonePlan {
+// Its fans move all that they can, which in a failed zone is nothing.
+fn needy_zone(zone: Zone, faults: Faults, hundredths: Int) -> ZonePlan {
+  fans = fan_plans(zone, faults, faults.limits(zone))
+  is_failed = faults.failed.has(zone.name)
   ZonePlan {
     name: zone.name,
     required: zone.required,
-    is_failed: true,
-    is_weak: false,
-    dead_fans: 0,
-    fans: zone.fans.map(fan => FanPlan {
-      name: fan.name,
-      rated_max: fan.rated_max,
-      setting: 0,
-      is_dead: false,
-      is_failed: true,
-    }),
-    airflow: 0,
+    is_failed,
+    is_weak: not is_failed,
+    dead_fans: fans.count(fan => fan.is_dead),
+    fans,
+    airflow: faults.capacity(zone),
     increase: 0,
     headroom: 0,
     delivered: CoupledAirflow.units(hundredths),
-    shortfall: CoupledAirflow.units(max(100 * zone.required - hundredths, 0)),
+    shortfall: CoupledAirflow.units(max(100 * faults.need(zone) - hundredths, 0)),
   }
 }
 
-// Starts with every surviving zone flat out, which is the best that any failed zone can get. Then
-// turns each down as far as the failed zones can bear. The shared zones go first, while the others
-// are still flat out. Within each group, it begins with the one that helps the failed zones least.
-fn choose_increases(zones: [Zone], failed: Set<Text>) -> List<Int> {
+fn fan_plans(zone: Zone, faults: Faults, settings: [Int]) -> List<FanPlan> {
+  require settings.size == zone.fans.size
+
+  List.filled_by(zone.fans.size, at => {
+    fan = zone.fans[at]
+    is_dead = faults.is_dead(zone, fan)
+    FanPlan {
+      name: fan.name,
+      rated_max: fan.rated_max,
+      setting: settings[at],
+      is_dead,
+      is_failed: is_dead or faults.failed.has(zone.name),
+    }
+  })
+}
+
+// Starts with every surviving zone flat out, which is the best that any needy zone can get. Then
+// turns each down as far as the needy zones can bear. The shared zones go first, while the others
+// are still flat out. Within each group, it begins with the one that helps the needy zones least.
+fn choose_increases(zones: [Zone], faults: Faults) -> List<Int> {
   require zones.size <= max_zones
   claim never panics
   claim result.size == zones.size
-  claim every at, zone in zones { 0 <= result[at] <= most_increase(zone, failed) }
+  claim every at, zone in zones { 0 <= result[at] <= faults.spare(zone) }
   claim every zone in zones {
-    if failed.has(zone.name) { is_best_served(zone, zones, failed, result) }
+    if faults.is_needy(zone) { is_best_served(zone, zones, faults, result) }
   }
 
   claim every at, raised in zones {
     result[at] == 0 or any zone in zones {
-      failed.has(zone.name)
+      faults.is_needy(zone)
         and needs_last_unit(
           raised,
           zone.name,
-          reaching(zone.name, zones, result) - 100 * zone.required,
+          reaching(zone.name, zones, result) - 100 * faults.need(zone),
         )
     }
   }
 
   claim every at, raised in zones {
     result[at] == 0
-      or not is_shared(raised, zones, failed)
-      or is_last_resort(raised, zones, failed, result)
+      or not is_shared(raised, zones, faults)
+      or is_last_resort(raised, zones, faults, result)
   }
 
-  var increases = zones.map(zone => most_increase(zone, failed))
-  dead = zones.filter(zone => failed.has(zone.name))
+  var increases = zones.map(zone => faults.spare(zone))
+  needy = zones.filter(zone => faults.is_needy(zone))
 
-  // How many hundredths more than its requirement reach each dead zone. It's negative if it's
-  // short.
+  // How many hundredths more than its need reach each needy zone. It's negative if it's short.
   var surpluses =
-    dead.map(zone => hundredths_reaching(zone.name, zones, increases) - 100 * zone.required)
+    needy.map(zone => hundredths_reaching(zone.name, zones, increases) - 100 * faults.need(zone))
 
-  ranks = zones.map(zone => usefulness(zone, dead))
+  ranks = zones.map(zone => usefulness(zone, needy))
   order = List.filled_by(zones.size, at => at).sorted_by(at => (ranks[at] <= 100, ranks[at]))
   prove every at in 0..zones.size { order.has(at) }
-  prove every at, zone in zones { (ranks[at] > 100) == is_shared(zone, zones, failed) }
+  prove every at, zone in zones { (ranks[at] > 100) == is_shared(zone, zones, faults) }
   prove every turn in 1..order.size { ranks[order[turn]] <= 100 or ranks[order[turn - 1]] > 100 }
   for turn, at in order {
-    invariant increases.size == zones.size and surpluses.size == dead.size
-    invariant every other, zone in zones { 0 <= increases[other] <= most_increase(zone, failed) }
-    invariant every nth, zone in dead {
-      surpluses[nth] == reaching(zone.name, zones, increases) - 100 * zone.required
+    invariant increases.size == zones.size and surpluses.size == needy.size
+    invariant every other, zone in zones { 0 <= increases[other] <= faults.spare(zone) }
+    invariant every nth, zone in needy {
+      surpluses[nth] == reaching(zone.name, zones, increases) - 100 * faults.need(zone)
     }
 
     invariant every surplus in surpluses {
       -100 * max_airflow <= surplus <= max_zones * max_capacity * 100
     }
 
-    invariant every zone in dead { is_best_served(zone, zones, failed, increases) }
+    invariant every zone in needy { is_best_served(zone, zones, faults, increases) }
     invariant every done in order[..turn] {
       increases[done] == 0
-        or any nth, zone in dead { needs_last_unit(zones[done], zone.name, surpluses[nth]) }
+        or any nth, zone in needy { needs_last_unit(zones[done], zone.name, surpluses[nth]) }
     }
 
     invariant if turn < order.size and ranks[order[turn]] > 100 {
-      every other, zone in zones {
-        ranks[other] > 100 or increases[other] == flat_out(zone, failed)
-      }
+      every other, zone in zones { ranks[other] > 100 or increases[other] == faults.spare(zone) }
     }
 
     invariant every done in order[..turn] {
       increases[done] == 0
         or ranks[done] <= 100
-        or is_last_resort(zones[done], zones, failed, increases)
+        or is_last_resort(zones[done], zones, faults, increases)
     }
 
-    percents = dead.map(zone => zones[at].coupling_to(zone.name))
+    percents = needy.map(zone => zones[at].coupling_to(zone.name))
     cut = bearable_cut(increases[at], percents, surpluses)
     spec before = increases
     increases[at] -= cut
-    surpluses = List.filled_by(dead.size, nth => surpluses[nth] - cut * percents[nth])
-    prove every zone in dead {
+    surpluses = List.filled_by(needy.size, nth => surpluses[nth] - cut * percents[nth])
+    prove every zone in needy {
       reaching(zone.name, zones, increases)
         == reaching(zone.name, zones, before) - cut * measured(zones[at], zone.name)
     } by {
@@ -371,36 +415,30 @@ fn choose_increases(zones: [Zone], failed: Set<Text>) -> List<Int> {
     }
 
     prove every zone in zones {
-      reaching_at_best(zone.name, zones, failed, increases)
-        <= reaching_at_best(zone.name, zones, failed, before)
+      reaching_at_best(zone.name, zones, faults, increases)
+        <= reaching_at_best(zone.name, zones, faults, before)
     } by {
-      cut_never_helps(zone.name, zones, failed, before, increases)
+      cut_never_helps(zone.name, zones, faults, before, increases)
     }
 
-    prove every zone in dead {
+    prove every zone in needy {
       ranks[at] <= 100
-        or reaching_at_best(zone.name, zones, failed, increases)
+        or reaching_at_best(zone.name, zones, faults, increases)
           == reaching(zone.name, zones, increases)
     } by {
-      already_at_best(zone.name, zones, failed, increases)
+      already_at_best(zone.name, zones, faults, increases)
     }
 
     prove increases[at] == 0
       or ranks[at] <= 100
-      or is_last_resort(zones[at], zones, failed, increases)
+      or is_last_resort(zones[at], zones, faults, increases)
   }
 
   increases
 }
 
-fn most_increase(zone: Zone, failed: Set<Text>) -> Int {
-  claim 0 <= result <= max_capacity
-
-  if failed.has(zone.name) { 0 } else { zone.spare() }
-}
-
-// How much of a zone's increase can go, without any dead zone becoming short, or shorter. The lists
-// have its coupling to each of those, and their surpluses.
+// How much of a zone's increase can go, without any needy zone becoming short, or shorter. The
+// lists have its coupling to each of those, and their surpluses.
 fn bearable_cut(increase: Int, percents: [Percent], surpluses: [Int]) -> Int {
   require increase >= 0 and percents.size == surpluses.size
   claim 0 <= result <= increase
@@ -441,78 +479,68 @@ spec fn reaching(target: Str, zones: [Zone], increases: [Int]) -> Int {
   range_list(0, zones.size).sum(at => increases[at] * measured(zones[at], target))
 }
 
-// A failed zone is either covered, or has every neighbour that reaches it flat out.
-spec fn is_best_served(dead: Zone, zones: [Zone], failed: Set<Text>, increases: [Int]) -> Bool {
-  reaching(dead.name, zones, increases) >= 100 * dead.required or every at, zone in zones {
-    measured(zone, dead.name) == 0 or increases[at] == most_increase(zone, failed)
+// A needy zone is either covered, or has every neighbour that reaches it flat out.
+spec fn is_best_served(needy: Zone, zones: [Zone], faults: Faults, increases: [Int]) -> Bool {
+  reaching(needy.name, zones, increases) >= 100 * faults.need(needy) or every at, zone in zones {
+    measured(zone, needy.name) == 0 or increases[at] == faults.spare(zone)
   }
 }
 
-spec fn is_shared(source: Zone, zones: [Zone], failed: Set<Text>) -> Bool {
-  zones.filter(zone => failed.has(zone.name)).sum(target => measured(source, target.name)) > 100
-}
-
-spec fn flat_out(zone: Zone, failed: Set<Text>) -> Int {
-  if failed.has(zone.name) { 0 } else { zone.fans.sum(fan => fan.rated_max) - zone.required }
+spec fn is_shared(source: Zone, zones: [Zone], faults: Faults) -> Bool {
+  zones.filter(zone => faults.is_needy(zone)).sum(target => measured(source, target.name)) > 100
 }
 
 // What one zone would deliver to `target`, if every unshared zone were flat out.
-spec fn best_from(at: Int, target: Str, zones: [Zone], failed: Set<Text>, increases: [Int]) -> Int {
+spec fn best_from(at: Int, target: Str, zones: [Zone], faults: Faults, increases: [Int]) -> Int {
   require 0 <= at < zones.size and increases.size == zones.size
 
-  increase = if is_shared(zones[at], zones, failed) {
+  increase = if is_shared(zones[at], zones, faults) {
     increases[at]
   } else {
-    flat_out(zones[at], failed)
+    faults.spare(zones[at])
   }
 
   increase * measured(zones[at], target)
 }
 
-spec fn reaching_at_best(target: Str, zones: [Zone], failed: Set<Text>, increases: [Int]) -> Int {
+spec fn reaching_at_best(target: Str, zones: [Zone], faults: Faults, increases: [Int]) -> Int {
   require increases.size == zones.size
 
-  range_list(0, zones.size).sum(at => best_from(at, target, zones, failed, increases))
+  range_list(0, zones.size).sum(at => best_from(at, target, zones, faults, increases))
 }
 
-// One unit less would hurt a failed zone, even with every unshared zone flat out.
-spec fn is_last_resort(raised: Zone, zones: [Zone], failed: Set<Text>, increases: [Int]) -> Bool {
+// One unit less would hurt a needy zone, even with every unshared zone flat out.
+spec fn is_last_resort(raised: Zone, zones: [Zone], faults: Faults, increases: [Int]) -> Bool {
   require increases.size == zones.size
 
   any zone in zones {
-    failed.has(zone.name)
+    faults.is_needy(zone)
       and needs_last_unit(
         raised,
         zone.name,
-        reaching_at_best(zone.name, zones, failed, increases) - 100 * zone.required,
+        reaching_at_best(zone.name, zones, faults, increases) - 100 * faults.need(zone),
       )
   }
 }
 
 // So a shared zone that's needed at its own turn is still needed after the later ones.
-proof fn cut_never_helps(
-  target: Str,
-  zones: [Zone],
-  failed: Set<Text>,
-  before: [Int],
-  after: [Int],
-) {
+proof fn cut_never_helps(target: Str, zones: [Zone], faults: Faults, before: [Int], after: [Int]) {
   require before.size == zones.size and after.size == zones.size
   require every at, increase in after { increase <= before[at] }
-  claim reaching_at_best(target, zones, failed, after)
-    <= reaching_at_best(target, zones, failed, before)
+  claim reaching_at_best(target, zones, faults, after)
+    <= reaching_at_best(target, zones, faults, before)
 }
 
 // This applies at each shared zone's turn, since no unshared zone has had its own yet.
-proof fn already_at_best(target: Str, zones: [Zone], failed: Set<Text>, increases: [Int]) {
+proof fn already_at_best(target: Str, zones: [Zone], faults: Faults, increases: [Int]) {
   require increases.size == zones.size
 
   spec is_flat_out = every at, zone in zones {
-    is_shared(zone, zones, failed) or increases[at] == flat_out(zone, failed)
+    is_shared(zone, zones, faults) or increases[at] == faults.spare(zone)
   }
 
   claim if is_flat_out {
-    reaching_at_best(target, zones, failed, increases) == reaching(target, zones, increases)
+    reaching_at_best(target, zones, faults, increases) == reaching(target, zones, increases)
   }
 }
 
@@ -520,29 +548,29 @@ proof fn already_at_best(target: Str, zones: [Zone], failed: Set<Text>, increase
 proof fn plans_at_best(
   target: Str,
   zones: [Zone],
-  failed: Set<Text>,
+  faults: Faults,
   increases: [Int],
   plans: [ZonePlan],
 ) {
   require increases.size == zones.size and plans.size == zones.size
   require every at, zone in zones {
     plans[at].increase == increases[at]
-      and plans[at].increase + plans[at].headroom == flat_out(zone, failed)
-      and (percent_counted(zone, plans) > 100) == is_shared(zone, zones, failed)
+      and plans[at].increase + plans[at].headroom == faults.spare(zone)
+      and (percent_counted(zone, plans) > 100) == is_shared(zone, zones, faults)
   }
 
-  claim reaching_at_best(target, zones, failed, increases)
+  claim reaching_at_best(target, zones, faults, increases)
     == unshared_air(target, zones, plans) + shared_air(target, zones, plans)
 }
 
-proof fn counted_from_zones(source: Zone, zones: [Zone], failed: Set<Text>, plans: [ZonePlan]) {
+proof fn counted_from_zones(source: Zone, zones: [Zone], faults: Faults, plans: [ZonePlan]) {
   require plans.size == zones.size
   require every at, zone in zones {
-    plans[at].name == zone.name and plans[at].is_failed == failed.has(zone.name)
+    plans[at].name == zone.name and plans[at].is_needy() == faults.is_needy(zone)
   }
 
   claim percent_counted(source, plans)
-    == zones.filter(zone => failed.has(zone.name)).sum(target => measured(source, target.name))
+    == zones.filter(zone => faults.is_needy(zone)).sum(target => measured(source, target.name))
 }
 
 proof fn cut_lowers_reach(
@@ -566,11 +594,11 @@ proof fn cut_lowers_reach(
   )
 }
 
-// The total of a zone's couplings to the failed zones. It's shared if that's over 100.
-fn usefulness(zone: Zone, dead: [Zone]) -> Int {
-  claim result == dead.sum(target => measured(zone, target.name))
+// The total of a zone's couplings to the needy zones. It's shared if that's over 100.
+fn usefulness(zone: Zone, needy: [Zone]) -> Int {
+  claim result == needy.sum(target => measured(zone, target.name))
 
   var total = 0
-  for target in dead { total += zone.coupling_to(target.name) }
+  for target in needy { total += zone.coupling_to(target.name) }
   total
 }

@@ -6,7 +6,9 @@ fn zone(name: Str, required: Airflow, rated_max: Airflow, reaches: [(Text, Perce
   Zone { name, required, fans: [Fan { name: "f", rated_max }], reaches: Map.of_pairs(reaches) }
 }
 
-fn plan_for(zones: [Zone], failed: [Text]) -> List<ZonePlan> { plan(zones, Set.of(failed)) }
+fn plan_for(zones: [Zone], failed: [Text]) -> List<ZonePlan> {
+  plan(zones, Faults { failed: Set.of(failed) })
+}
 
 fn airflows(plans: [ZonePlan]) -> List<Int> { plans.map(each_plan => each_plan.airflow) }
 
@@ -50,6 +52,77 @@ test "one increase reaches two failed zones" {
   zones = [zone("a", 30, 30), zone("b", 0, 500, [("a", 60), ("c", to_c)]), zone("c", 4, 4)]
   plans = plan_for(zones, ["a", "c"])
   expect airflows(plans) == [0, 50, 0] and plans[2].delivered.units == 50 * to_c
+}
+
+// ## Dead fans
+
+// Its fans are named by their positions.
+fn zone_of_fans(
+  name: Str,
+  required: Airflow,
+  ratings: [Airflow],
+  reaches: [(Text, Percent)] = [],
+) -> Zone {
+  fans = List.filled_by(ratings.size, at => Fan { name: "{at}", rated_max: ratings[at] })
+  Zone { name, required, fans, reaches: Map.of_pairs(reaches) }
+}
+
+fn dead_in_a(fans: [Text]) -> Faults { Faults { dead: Map.of_pairs([("a", Set.of(fans))]) } }
+
+fn settings_of(planned: ZonePlan) -> List<Int> { planned.fans.map(fan => fan.setting) }
+
+test "a zone survives just while its working fans can meet its requirement" {
+  required: Airflow = each(120, 121)
+  zones = [zone_of_fans("a", required, [60, 60, 60]), zone_of_fans("b", 0, [9], [("a", 50)])]
+  plans = plan(zones, dead_in_a(["0"]))
+  expect settings_of(plans[0]) == [0, 60, 60] and plans[0].headroom == 0
+  expect plans[0].is_weak == (required == 121) and plans[1].increase == 2 * (required - 120)
+  expect plans[1].dead_fans == 0
+}
+
+test "a zone with no working fan is weak, unless it requires nothing" {
+  required: Airflow = each(0, 1)
+  [planned] = plan([zone_of_fans("a", required, [5])], dead_in_a(["0"])) else panic("one zone")
+  expect planned.is_weak == (required == 1) and not planned.is_failed
+  expect planned.shortfall.units == 100 * required
+}
+
+test "a surviving zone's working fans are set as if the dead one weren't there" {
+  ratings: List<Airflow> = [each(1, 7), each(0, 4, 9), each(2, 5)]
+  for required in 0..=ratings.sum() {
+    for dead_at in 0..=3 {
+      var with_dead = copy ratings
+      with_dead.insert(dead_at, 50)
+      plans = plan([zone_of_fans("a", required, with_dead, [("b", 100)]), zone("b", 3, 3)], Faults {
+        ..dead_in_a(["{dead_at}"]),
+        failed: Set.of(["b"]),
+      })
+
+      without =
+        plan_for([zone_of_fans("a", required, ratings, [("b", 100)]), zone("b", 3, 3)], ["b"])
+      var settings = settings_of(without[0])
+      settings.insert(dead_at, 0)
+      expect settings_of(plans[0]) == settings and plans[1] == without[1]
+    }
+  }
+}
+
+test "a weak zone's neighbours are planned as for a failed zone that requires just its need" {
+  need: Airflow = each(1, 30, 80)
+  others: List<Zone> = [
+    zone("b", 100, 100),
+    zone("m", 100, 200, [("a", 80), ("b", 80)]),
+    zone("p", 100, each(100, 200), [("a", 50)]),
+    zone("q", 100, each(100, 300), [("b", 50)]),
+  ]
+  weak = plan([zone_of_fans("a", need + 20, [100, 20], [("b", 90)])] + others, Faults {
+    ..dead_in_a(["0"]),
+    failed: Set.of(["b"]),
+  })
+
+  failed = plan_for([zone("a", need, need)] + others, ["a", "b"])
+  expect weak[1..] == failed[1..] and settings_of(weak[0]) == [0, 20]
+  expect weak[0].delivered == failed[0].delivered and weak[0].shortfall == failed[0].shortfall
 }
 
 // ## Any hall of four zones, against the spec's own words

@@ -4,6 +4,7 @@ import sql { Row }
 import server/db { Tx }
 import server/row
 import ./access { LockedHall, LockedPlans }
+import ./faults { Faults }
 import ./hall_plan { HallPlan, Totals }
 import ./layout_rows
 import ./planner { FanPlan, ZonePlan }
@@ -38,7 +39,7 @@ pub fn bring_up_to_date(edit tx: Tx, locked: LockedPlans) {
     else return
 
   layout = layout_rows.load(edit tx, locked.hall)
-  save(edit tx, locked, revision, hall_plan.build(layout, Set.of(failed)))
+  save(edit tx, locked, revision, hall_plan.build(layout, Faults { failed: Set.of(failed) }))
   hall = locked.lock_hall(edit tx)
   tx.must_change("update {hall.row()} set planned_revision = {revision} where true")
 }
