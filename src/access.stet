@@ -83,6 +83,9 @@ Couplings is tables.Shared { name = "coupling" }
 pub type Failures {}
 Failures is tables.Shared { name = "failure" }
 
+pub type DeadFans {}
+DeadFans is tables.Shared { name = "dead_fan" }
+
 pub type LastReports {}
 LastReports is tables.Shared { name = "last_report" }
 
@@ -165,6 +168,10 @@ pub fn LockedHall.failures(self) -> sql.Writable<Failures, sql.Everyone> {
   Failures.rows().restrict_to("hall = {@hall.name}")
 }
 
+pub fn LockedHall.dead_fans(self) -> sql.Writable<DeadFans, sql.Everyone> {
+  DeadFans.rows().restrict_to("hall = {@hall.name}")
+}
+
 pub fn LockedHall.last_reports(self) -> sql.Writable<LastReports, sql.Everyone> {
   LastReports.rows().restrict_to("hall = {@hall.name}")
 }
@@ -200,6 +207,10 @@ pub fn LockedPlans.lock_hall(self, edit tx: Tx) -> LockedHall {
 
 pub fn LockedPlans.failures(self) -> sql.Rows<Failures> {
   Failures.rows().where("hall = {@hall.name}").read_only()
+}
+
+pub fn LockedPlans.dead_fans(self) -> sql.Rows<DeadFans> {
+  DeadFans.rows().where("hall = {@hall.name}").read_only()
 }
 
 pub fn LockedPlans.zones(self) -> sql.Writable<Zones, sql.Everyone> {

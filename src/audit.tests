@@ -9,8 +9,12 @@ pub data Zone { name: Text, required: Int, fans: List<Fan>, reaches: Map<Text, I
 pub data Layout { zones: List<Zone> = [] }
 pub Layout is Json
 
-// A hall at one revision.
-pub data Hall { layout: Layout = Layout {}, failed: Set<Text> = Set() }
+// A hall at one revision. `dead` has each dead fan's zone and name.
+pub data Hall {
+  layout: Layout = Layout {},
+  failed: Set<Text> = Set(),
+  dead: Set<(Text, Text)> = Set(),
+}
 
 // ## What it shows
 
@@ -65,9 +69,16 @@ pub fn expect_right(plan: Plan, hall: Hall) {
       == zone.fans.sorted_by(fan => fan.name[..])
     expect shown.fans.all(fan => 0 <= fan.setting <= fan.rated_max)
     expect shown.airflow == shown.fans.sum(fan => fan.setting)
-    expect shown.fans.all(fan => not fan.is_dead and fan.is_failed == shown.is_failed)
-    expect not shown.is_weak and shown.dead_fans == 0
-    if shown.is_failed {
+    for fan in shown.fans {
+      expect fan.is_dead == hall.dead.has((zone.name, fan.name))
+      expect fan.is_failed == (fan.is_dead or shown.is_failed)
+      if fan.is_failed { expect fan.setting == 0 }
+    }
+
+    expect shown.dead_fans == shown.fans.count(fan => fan.is_dead)
+    expect shown.is_weak
+      == (not shown.is_failed and shown.working().sum(fan => fan.rated_max) < zone.required)
+    if not shown.survives() {
       expect_covered(shown, zones, plan)
     } else {
       expect_supplied(shown, zone, plan)
@@ -86,51 +97,58 @@ pub fn expect_right(plan: Plan, hall: Hall) {
   expect plan.overcounts == overcounts
 }
 
+fn ZonePlan.survives(self) -> Bool { not @is_failed and not @is_weak }
+fn ZonePlan.working(self) -> List<FanPlan> { @fans.filter(fan => not fan.is_failed) }
+fn ZonePlan.need(self) -> Int { @required - @airflow }
+
 fn coupling(source: Zone, target: ZonePlan) -> Int { source.reaches.get(target.name) else 0 }
 
 fn is_shared(zone: Zone, plan: Plan) -> Bool {
-  plan.zones.filter(other => other.is_failed).sum(other => coupling(zone, other)) > 100
+  plan.zones.filter(other => not other.survives()).sum(other => coupling(zone, other)) > 100
 }
 
-// With one unit less, some failed zone would be worse off, even with every unshared zone flat out.
+// With one unit less, some zone would be worse off, even with every unshared zone flat out.
 fn expect_last_resort(raised: Zone, zones: [Zone], plan: Plan) {
-  expect plan.zones.any(dead => {
-    var hundredths = dead.delivered.units - coupling(raised, dead)
+  expect plan.zones.any(covered => {
+    var hundredths = covered.delivered.units - coupling(raised, covered)
     for at, other in zones {
       if not is_shared(other, plan) {
-        hundredths += plan.zones[at].headroom * coupling(other, dead)
+        hundredths += plan.zones[at].headroom * coupling(other, covered)
       }
     }
 
-    dead.is_failed and 100 * dead.required - hundredths > dead.shortfall.units
+    not covered.survives() and 100 * covered.need() - hundredths > covered.shortfall.units
   })
 }
 
 fn expect_supplied(survivor: ZonePlan, zone: Zone, plan: Plan) {
   expect survivor.airflow >= zone.required
   expect survivor.increase == survivor.airflow - zone.required
-  expect survivor.headroom == survivor.fans.sum(fan => fan.rated_max - fan.setting)
+  expect survivor.headroom == survivor.working().sum(fan => fan.rated_max - fan.setting)
   expect survivor.delivered == 0 and survivor.shortfall == 0
 
-  // With one unit less, some failed zone would be worse off.
+  // With one unit less, some zone would be worse off.
   expect survivor.increase == 0 or plan.zones.any(other => {
-    other.is_failed
+    not other.survives()
       and coupling(zone, other) > 0
-      and other.delivered.units - coupling(zone, other) < 100 * other.required
+      and other.delivered.units - coupling(zone, other) < 100 * other.need()
   })
 }
 
-fn expect_covered(dead: ZonePlan, zones: [Zone], plan: Plan) {
-  expect dead.airflow == 0 and dead.increase == 0 and dead.headroom == 0
+fn expect_covered(covered: ZonePlan, zones: [Zone], plan: Plan) {
+  expect covered.working().all(fan => fan.setting == fan.rated_max)
+  expect covered.increase == 0 and covered.headroom == 0
 
   var hundredths = 0
   for at, neighbour in zones {
-    hundredths += plan.zones[at].increase * coupling(neighbour, dead)
-    if dead.shortfall > 0 and coupling(neighbour, dead) > 0 { expect plan.zones[at].headroom == 0 }
+    hundredths += plan.zones[at].increase * coupling(neighbour, covered)
+    if covered.shortfall > 0 and coupling(neighbour, covered) > 0 {
+      expect plan.zones[at].headroom == 0
+    }
   }
 
-  expect dead.delivered.units == hundredths
-  expect dead.shortfall.units == max(100 * dead.required - hundredths, 0)
+  expect covered.delivered.units == hundredths
+  expect covered.shortfall.units == max(100 * covered.need() - hundredths, 0)
 }
 
 // ## Browsing

@@ -122,7 +122,8 @@ pub Migrations is db.Schema {
     plan_rules.create_plan_fault.ignorable(),
     plan_rules.check_current_plans.ignorable(),
     plan_rules.fresh_plan_has_every_report.ignorable(),
-    // Reports are numbered as they arrive, and each zone keeps the highest that it's had.
+    // Reports are numbered as they arrive, and each zone keeps the highest that it's had. So does
+    // each fan, whose row has `zone/fan` for its zone.
     db.step(
       "create_last_report",
       """
@@ -162,5 +163,37 @@ pub Migrations is db.Schema {
       "add_plan_fan_is_dead",
       "alter table plan_fan add column is_dead boolean not null default false",
     ),
+    // It has no key to fan, since a report would then wait for a layout that's being written.
+    db.step(
+      "create_dead_fan",
+      """
+        create table dead_fan (
+          hall text not null references hall,
+          zone text not null,
+          fan text not null,
+          primary key (hall, zone, fan))
+        """,
+    ),
+    // No earlier row is weak or dead, so each keeps these two steps' rules. With `not valid`, the
+    // plans aren't locked while they're all read to find that out.
+    db.step(
+      "allow_weak_zones",
+      """
+        alter table plan_zone
+          drop constraint survivor_is_supplied,
+          add constraint survivor_is_supplied check (
+            is_failed or is_weak or airflow >= required) not valid,
+          drop constraint shortfall_is_exact,
+          add constraint shortfall_is_exact check (shortfall = case
+            when is_failed then greatest(required - delivered, 0)
+            when is_weak then greatest(required - airflow - delivered, 0)
+            else 0 end) not valid
+        """,
+    ),
+    db.step(
+      "dead_fan_is_off",
+      "alter table plan_fan add constraint dead_fan_is_off check (not is_dead or setting = 0) not valid",
+    ),
+    plan_rules.plan_fault_with_dead_fans,
   ]
 }

@@ -611,8 +611,12 @@ const refitted: Str = `
   {"name":"d","required":10,"fans":[{"name":"d1","rated_max":40}],"reaches":{"b":99}}]}
   `
 
-fn hall_of(layout: Str, failed: [Text]) -> audit.Hall {
-  audit.Hall { layout: json.decode<audit.Layout>(layout), failed: Set.of(failed) }
+fn hall_of(layout: Str, failed: [Text], dead: [(Text, Text)] = []) -> audit.Hall {
+  audit.Hall {
+    layout: json.decode<audit.Layout>(layout),
+    failed: Set.of(failed),
+    dead: Set.of(dead),
+  }
 }
 
 test "whatever fails, a new layout and its plan are saved together or not at all" {
@@ -769,6 +773,218 @@ test "if a failure and a layout without its zone arrive together, just one is ac
       plan_in(settled_plan(controller)),
       if is_saved { hall_of(b_alone, []) } else { hall_of(pair, ["a"]) },
     )
+  })
+}
+
+// ## Dead fans
+
+fn report_fan(
+  controller: TestClient,
+  zone: Str,
+  fan: Str,
+  event: Str,
+  hall: Str = "east",
+) -> Reply {
+  controller.post("/halls/{hall}/zones/{zone}/fans/{fan}/{event}", "")
+}
+
+// `a` can do without one of its fans.
+const five_fans: Str = `
+  {"zones":[
+  {"name":"a","required":120,"fans":[{"name":"a1","rated_max":60},{"name":"a2","rated_max":60},
+    {"name":"a3","rated_max":60}],"reaches":{"b":50}},
+  {"name":"b","required":90,"fans":[{"name":"b1","rated_max":70},{"name":"b2","rated_max":70}],
+    "reaches":{"a":45}}]}
+  `
+
+// The scene gets an admin and the controller, and the hall "east" has five fans.
+fn with_five_fans(scene: fn(TestClient, TestClient)) {
+  with_hall((admin, controller) => {
+    expect admin.put("/halls/east/layout", five_fans).status() == 200
+    scene(admin, controller)
+  })
+}
+
+fn fail_in_a(controller: TestClient, fans: [Text]) {
+  for fan in fans {
+    expect report_fan(controller, "a", fan, "failure").status() == 202
+  }
+}
+
+fn settled(client: TestClient) -> audit.Plan { plan_in(settled_plan(client)) }
+
+fn all_settings(plan: audit.Plan) -> List<Int> {
+  plan.zones.flat_map(zone => zone.fans.map(fan => fan.setting))
+}
+
+test "a zone absorbs one dead fan, until it's repaired" {
+  with_five_fans((_, controller) => {
+    before = settled(controller)
+    expect all_settings(before) == [40, 40, 40, 45, 45]
+    reply = report_fan(controller, "a", "a1", "failure")
+    expect reply.status() == 202 and reply.int_at("revision") == 3
+
+    plan = settled(controller)
+    a = plan.zones[0]
+    expect all_settings(plan) == [0, 60, 60, 45, 45] and a.fans[0].is_dead and a.fans[0].is_failed
+    expect not a.is_failed
+      and not a.is_weak
+      and a.headroom == 0
+      and plan.zones[1] == before.zones[1]
+    expect (plan.dead_fans, plan.weak_zones, plan.failed_zones) == (1, 0, 0)
+    expect plan.headroom == 50 and plan.shortfall == 0
+    expect report_fan(controller, "a", "a1", "failure").body == reply.body
+
+    expect report_fan(controller, "a", "a1", "repair").int_at("revision") == 4
+    expect settled(controller).zones == before.zones
+  })
+}
+
+test "a zone that can't meet its requirement is weak, even with every fan dead" {
+  with_five_fans((_, controller) => {
+    fail_in_a(controller, ["a1", "a2"])
+    two = settled(controller)
+    expect two.zones[0].is_weak and two.zones[0].airflow == 60
+    expect all_settings(two) == [0, 0, 60, 70, 70] and two.zones[0].delivered == 22.5
+    expect two.zones[0].shortfall == 37.5 and two.shortfall == 37.5
+
+    fail_in_a(controller, ["a3"])
+    all = settled(controller)
+    expect all.shortfall == 97.5 and all.zones[0].is_weak and not all.zones[0].is_failed
+    expect (all.dead_fans, all.weak_zones, all.failed_zones) == (3, 1, 0)
+  })
+}
+
+test "a fan stays dead through new layouts, and its failure doesn't change the tag" {
+  with_five_fans((admin, controller) => {
+    tag = tag_of(admin)
+    fail_in_a(controller, ["a1"])
+    raised = five_fans.replace(`"required":120`, `"required":130`)
+    expect save_if(admin, tag, raised).status() == 200
+    plan = plan_in(controller.get("/halls/east/plan"))
+    expect plan.zones[0].is_weak and plan.zones[0].airflow == 120 and plan.zones[1].increase == 23
+    expect plan.zones[0].delivered == 10.35 and plan.shortfall == 0
+
+    rerated = raised.replace(`"a1","rated_max":60`, `"a1","rated_max":500`)
+    expect admin.put("/halls/east/layout", rerated).status() == 200
+    a = plan_in(controller.get("/halls/east/plan")).zones[0]
+    expect a.fans[0].rated_max == 500 and a.fans[0].setting == 0 and a.headroom == 0
+  })
+}
+
+test "a zone with dead fans has less to spare for a failed neighbour" {
+  with_five_fans((_, controller) => {
+    _ = report(controller, "b", "failure")
+    whole = settled(controller)
+    expect whole.zones[0].increase == 60 and whole.zones[1].shortfall == 60
+
+    fail_in_a(controller, ["a1"])
+    one = settled(controller)
+    expect one.zones[0].increase == 0 and one.zones[1].shortfall == 90
+
+    fail_in_a(controller, ["a2"])
+    two = settled(controller)
+    expect two.zones[0].shortfall == 60 and two.shortfall == 150
+  })
+}
+
+test "reports on a fan and on its zone don't end each other" {
+  with_five_fans((_, controller) => {
+    fail_in_a(controller, ["a1"])
+    one_dead = settled(controller)
+    _ = report(controller, "a", "failure")
+    a = settled(controller).zones[0]
+    expect a.fans.all(fan => fan.setting == 0 and fan.is_failed)
+    expect a.fans.map(fan => fan.is_dead) == [true, false, false]
+    expect not a.is_weak and a.dead_fans == 1 and a.shortfall == 97.5
+
+    _ = report(controller, "a", "repair")
+    expect settled(controller) == audit.Plan { ..one_dead, revision: 5 }
+
+    _ = report(controller, "a", "failure")
+    _ = report_fan(controller, "a", "a1", "repair")
+    plan = settled(controller)
+    expect plan.zones[0].is_failed and plan.zones[0].dead_fans == 0 and plan.dead_fans == 0
+  })
+}
+
+// `m` reaches both `a` and `b`, and `p` and `q` reach one each.
+const around_m: Str = `
+  {"zones":[
+  {"name":"a","required":100,"fans":[{"name":"big","rated_max":100},{"name":"small","rated_max":20}]},
+  {"name":"b","required":100,"fans":[{"name":"f","rated_max":100}]},
+  {"name":"m","required":100,"fans":[{"name":"f","rated_max":200}],"reaches":{"a":80,"b":80}},
+  {"name":"p","required":100,"fans":[{"name":"f","rated_max":200}],"reaches":{"a":50}},
+  {"name":"q","required":100,"fans":[{"name":"f","rated_max":300}],"reaches":{"b":50}}]}
+  `
+
+test "a coupling to a weak zone counts toward being shared" {
+  with_hall((admin, controller) => {
+    _ = admin.put("/halls/east/layout", around_m)
+    fail_in_a(controller, ["big"])
+    weak = settled(controller)
+    expect all_settings(weak) == [0, 20, 100, 200, 100, 100] and weak.zones[0].delivered == 80
+
+    _ = report(controller, "b", "failure")
+    both = settled(controller)
+    expect both.zones.map(zone => zone.increase) == [0, 0, 38, 100, 140]
+    expect both.zones[0].delivered == 80.4 and both.zones[1].delivered == 100.4
+    expect both.shortfall == 0 and both.overcounts
+  })
+}
+
+test "only the controller reports, on a fan that's in the zone, and once for each idempotency key" {
+  with_five_fans((admin, controller) => {
+    eve = new_engineer(admin, "eve")
+    for event in ["failure", "repair"] {
+      expect report_fan(eve, "a", "a3", event).status() == 401
+      expect report_fan(controller, "a", "b1", event).status() == 404
+      expect report_fan(controller, "d", "a1", event).status() == 404
+      expect report_fan(controller, "a", "a1", event, hall: "north").status() == 404
+      expect report(controller, "a%2Fa1", event).text_at("code") == "odd_path"
+    }
+
+    expect report_fan(controller, "a", "a1", "repair").int_at("revision") == 2
+    retrying = controller.with_header("idempotency-key", "event 1")
+    _ = report_fan(retrying, "a", "a1", "failure")
+    for reused in [report(retrying, "a", "failure"), report_fan(retrying, "a", "a2", "failure")] {
+      expect reused.status() == 409 and reused.text_at("code") == "key_reused"
+    }
+
+    _ = report_fan(controller, "a", "a1", "repair")
+    expect report_fan(retrying, "a", "a1", "failure").int_at("revision") == 3
+    audit.expect_right(settled(controller), hall_of(five_fans, []))
+  })
+}
+
+test "only a hall's own staff find its dead fans and weak zones, by a filter or a sort" {
+  with_five_fans((admin, controller) => {
+    set_up_hall(admin, "west")
+    (eli, wes) = (new_staff(admin, "eli", "east"), new_staff(admin, "wes", "west"))
+    fail_in_a(controller, ["a1", "a2"])
+    _ = settled(controller)
+
+    dead = search(eli, "/fans", "is_dead = true")
+    for at in 0..2 {
+      expect dead.int_at("items.{at}.headroom") == 0
+        and dead.json_at("items.{at}.shortfall") == "37.50"
+    }
+
+    for (path, filter, field, found) in [
+      ("/fans", "is_dead = true", "name", "east/a1 east/a2"),
+      ("/fans", "is_failed = true", "name", "east/a1 east/a2"),
+      ("/zones", "is_weak = true", "name", "east/a"),
+      ("/zones", "dead_fans = 2", "name", "east/a"),
+      ("/plans", "weak_zones = 1", "revision", "east/4"),
+      ("/plans", "dead_fans = 2", "revision", "east/4"),
+    ] {
+      expect listed(search(eli, path, filter), field) == found
+      expect listed(search(wes, path, filter), field) == ""
+
+      // What was found comes last, though it's east's.
+      (sort, _) = filter.cut(' ')
+      expect listed(search(admin, path, "", sort), field).ends_with(found)
+    }
   })
 }
 
@@ -1427,7 +1643,14 @@ fn fill_other_halls(admin: TestClient, controller: TestClient, layout: Str, fail
 // This finds each route by itself, including any that's added later.
 test "no route tells staff that another hall exists" {
   set_time_limit(5m)
-  two_worlds.run(with_server, worlds => {
+
+  // It would try each of the scene's 55 words in each of a fan report's three names, which is over
+  // 160,000 requests in each world. So Wes sends those reports in the scene.
+  fan_reports: List<Text> = [
+    "POST /halls/:hall/zones/:zone/fans/:fan/failure",
+    "POST /halls/:hall/zones/:zone/fans/:fan/repair",
+  ]
+  two_worlds.run(with_server, except: fan_reports, worlds => {
     admin = log_in("admin")
     controller = new_controller(admin)
     set_up_hall(admin, "west")
@@ -1441,6 +1664,13 @@ test "no route tells staff that another hall exists" {
     // His own hall changes afterward, in case its revisions share a counter with the other's.
     _ = report(controller, "c", "failure", "west")
     wait(2s)
+    for hall in ["east", "west", "north"] {
+      for (zone, fan) in [("a", "a1"), ("a", "b1"), ("d", "a1")] {
+        for event in ["failure", "repair"] {
+          expect report_fan(wes, zone, fan, event, hall).status() == 401
+        }
+      }
+    }
   })
 }
 
@@ -1454,7 +1684,11 @@ fn pry(wes: TestClient, stolen: Map<Text, Text>) -> List<(Int, Text)> {
     }
 
     for body in [row_of_three, "\{}"] { replies.push(wes.put("/halls/{hall}/layout", body)) }
-    for event in ["failure", "repair"] { replies.push(report(wes, "a", event, hall)) }
+    for event in ["failure", "repair"] {
+      replies.push(report(wes, "a", event, hall))
+      replies.push(report_fan(wes, "a", "a1", event, hall))
+    }
+
     replies.push(add_hall(wes, hall))
   }
 
@@ -1510,6 +1744,7 @@ test "staff get the same pages, cursors and refusals, whatever other halls hold"
     expect pry(wes, stolen) == before
 
     fill_other_halls(admin, controller, row_of_three, ["a", "b"])
+    expect report_fan(controller, "a", "a1", "failure", "east").status() == 202
     _ = report(controller, "c", "repair", "north")
     expect admin.put("/halls/north/layout", `{"zones":[]}`).status() == 200
     expect pry(wes, stolen) == before
@@ -1529,6 +1764,14 @@ fn set_up_customer(name: Str) -> Customer {
   controller = new_controller(admin)
   for (zone, event) in [("a", "failure"), ("c", "failure"), ("c", "repair")] {
     _ = report(controller, zone, event, hall: name)
+  }
+
+  for (zone, fan, event) in [
+    ("a", "a2", "failure"),
+    ("c", "c1", "failure"),
+    ("c", "c1", "repair"),
+  ] {
+    _ = report_fan(controller, zone, fan, event, hall: name)
   }
 
   engineer = new_engineer(admin, "{name}-engineer")
@@ -1567,6 +1810,7 @@ fn set_up_customer(name: Str) -> Customer {
     never_changes: [
       ([staff], "select * from hall"),
       ([staff, admin, engineer], "select * from failure"),
+      ([staff, admin, engineer], "select * from dead_fan"),
       ([staff, controller], "select * from zone"),
       ([staff, controller], "select * from fan"),
       ([staff, controller], "select * from coupling"),
@@ -1589,7 +1833,11 @@ fn set_up_writers(name: Str) -> Customer {
   admin = log_in("admin")
   set_up_hall(admin, name)
   controller = new_controller(admin)
-  for event in ["failure", "repair"] { _ = report(controller, "a", event, hall: name) }
+  for event in ["failure", "repair"] {
+    _ = report(controller, "a", event, hall: name)
+    _ = report_fan(controller, "a", "a1", event, hall: name)
+  }
+
   Customer { people: [admin, controller, new_staff(admin, name, name)] }
 }
 
@@ -1603,12 +1851,16 @@ fn with_audited_server(scene: fn()) {
     start(["ADMIN_NAME=auditor", "ADMIN_PASSWORD={password_of("auditor")}"])
     auditor = log_in("auditor")
     failures = test_db.rows("select hall, zone from failure")
+    dead_fans = test_db.rows("select hall, zone, fan from dead_fan")
     for row in test_db.rows("select name from hall where revision > 0") {
       [some(hall)] = row else panic("a hall has a name")
       audit.expect_right(plan_in(settled_plan(auditor, hall)), audit.Hall {
         layout: json.decode<audit.Layout>(auditor.get("/halls/{hall}/layout").body),
         failed: Set.of(
           failures.filter(failure => failure[0] == row[0]).filter_map(failure => failure[1])
+        ),
+        dead: Set.of(
+          dead_fans.filter(dead => dead[0] == row[0]).filter_map(dead => (try dead[1], try dead[2]))
         ),
       })
     }

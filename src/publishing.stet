@@ -27,19 +27,24 @@ pub fn next_revision(edit tx: Tx, locked: LockedHall) -> Revision {
   )
 }
 
-data Unplanned is Row { revision: Int, failed: List<Text> }
+data Unplanned is Row { revision: Int, failed: List<Text>, dead: json.AsText<Map<Text, Set<Text>>> }
 
 // Does nothing if the published plan already has every change.
 pub fn bring_up_to_date(edit tx: Tx, locked: LockedPlans) {
   // This is one statement, so that no report can come between the revision and its failures.
-  Unplanned { revision, failed } = tx.one<Unplanned>("""
-    select revision, array(select zone from {locked.failures()}) as failed
+  Unplanned { revision, failed, dead } = tx.one<Unplanned>("""
+    select revision, array(select zone from {locked.failures()}) as failed,
+      coalesce((
+        select json_object_agg(zone, fans)
+        from (select zone, json_agg(fan) as fans from {locked.dead_fans()} group by zone) by_zone
+      ), json_build_object()) as dead
     from {locked.hall.row()} where revision > planned_revision
     """)
     else return
 
   layout = layout_rows.load(edit tx, locked.hall)
-  save(edit tx, locked, revision, hall_plan.build(layout, Faults { failed: Set.of(failed) }))
+  faults = Faults { failed: Set.of(failed), dead: dead.value }
+  save(edit tx, locked, revision, hall_plan.build(layout, faults))
   hall = locked.lock_hall(edit tx)
   tx.must_change("update {hall.row()} set planned_revision = {revision} where true")
 }

@@ -16,13 +16,22 @@ pub fn add_routes(edit router: http.Router<Text>) {
   router.with(access.controller_only, group => {
     group.write("POST /halls/:hall/zones/:zone/failure", report_failure)
     group.write("POST /halls/:hall/zones/:zone/repair", report_repair)
+    group.write("POST /halls/:hall/zones/:zone/fans/:fan/failure", report_fan_failure)
+    group.write("POST /halls/:hall/zones/:zone/fans/:fan/repair", report_fan_repair)
   })
 
   router.background(run_rebuilds)
 }
 
 type Event = failure | repair
-data Report { hall: Name, zone: Name, event: Event }
+
+// With no fan, it's about the whole zone.
+data Report { hall: Name, zone: Name, fan: Name? = none, event: Event }
+
+// No name has a slash, so a fan's subject is never a zone's.
+fn Report.subject(self) -> Text {
+  if @fan is some(fan) { "{@zone}/{fan}" } else { @zone }
+}
 
 fn report_failure(
   controller: Controller,
@@ -40,6 +49,26 @@ fn report_repair(
   zone: Name,
 ) -> Accepted<Revision> {
   receive(controller, request, Report { hall, zone, event: :repair })
+}
+
+fn report_fan_failure(
+  controller: Controller,
+  request: Request,
+  hall: Name,
+  zone: Name,
+  fan: Name,
+) -> Accepted<Revision> {
+  receive(controller, request, Report { hall, zone, fan, event: :failure })
+}
+
+fn report_fan_repair(
+  controller: Controller,
+  request: Request,
+  hall: Name,
+  zone: Name,
+  fan: Name,
+) -> Accepted<Revision> {
+  receive(controller, request, Report { hall, zone, fan, event: :repair })
 }
 
 fn receive(controller: Controller, request: Request, report: Report) -> Accepted<Revision> {
@@ -78,25 +107,28 @@ fn idempotency_key(request: Request) -> repeats.Key? {
 
 fn save(controller: Controller, edit tx: Tx, report: Report, number: Int) -> Revision {
   locked = access.lock_for_controller(controller, edit tx, report.hall)
-  is_news = mark_as_last(edit tx, locked, report.zone, number) and match report.event {
-    :failure => add_failure(edit tx, locked, report.zone)
-    :repair => remove_failure(edit tx, locked, report.zone)
-  }
+  is_news = mark_as_last(edit tx, locked, report.subject(), number)
+    and match (report.event, report.fan) {
+      (:failure, none) => add_failure(edit tx, locked, report.zone)
+      (:repair, none) => remove_failure(edit tx, locked, report.zone)
+      (:failure, some(fan)) => add_dead_fan(edit tx, locked, report.zone, fan)
+      (:repair, some(fan)) => remove_dead_fan(edit tx, locked, report.zone, fan)
+    }
 
   acknowledge(edit tx, locked, is_news)
 }
 
-// Returns false if a later report on the zone got here first, as it can from another copy.
-fn mark_as_last(edit tx: Tx, locked: LockedHall, zone: Str, number: Int) -> Bool {
+// Returns false if a later report on the subject got here first, as it can from another copy.
+fn mark_as_last(edit tx: Tx, locked: LockedHall, subject: Str, number: Int) -> Bool {
   // A number that's ahead of the sequence isn't a later report's. The sequence has been set back.
   later = tx.one<Int>("""
     select number from {locked.last_reports()}
-    where zone = {zone} and number > {number} and number <= (select last_value from report_number)
+    where zone = {subject} and number > {number} and number <= (select last_value from report_number)
     """)
   if later is not none { return false }
 
   tx.execute("""
-    insert into {locked.last_reports()} (hall, zone, number) values ({locked.hall.name}, {zone}, {number})
+    insert into {locked.last_reports()} (hall, zone, number) values ({locked.hall.name}, {subject}, {number})
     on conflict (hall, zone) do update set number = excluded.number
     """)
   true
@@ -120,6 +152,28 @@ fn remove_failure(edit tx: Tx, locked: LockedHall, zone: Str) -> Bool {
 
 fn check_zone_exists(edit tx: Tx, locked: LockedHall, zone: Str) {
   _ = error.found(tx.one<Text>("select name from {locked.hall.zones()} where name = {zone}"))
+}
+
+// Returns whether the fan was working.
+fn add_dead_fan(edit tx: Tx, locked: LockedHall, zone: Str, fan: Str) -> Bool {
+  check_fan_exists(edit tx, locked, zone, fan)
+  added = tx.execute_and_count("""
+    insert into {locked.dead_fans()} (hall, zone, fan) values ({locked.hall.name}, {zone}, {fan})
+    on conflict do nothing
+    """)
+  added > 0
+}
+
+// Returns whether the fan was dead.
+fn remove_dead_fan(edit tx: Tx, locked: LockedHall, zone: Str, fan: Str) -> Bool {
+  check_fan_exists(edit tx, locked, zone, fan)
+  tx.execute_and_count("delete from {locked.dead_fans()} where zone = {zone} and fan = {fan}") > 0
+}
+
+fn check_fan_exists(edit tx: Tx, locked: LockedHall, zone: Str, fan: Str) {
+  _ = error.found(
+    tx.one<Text>("select name from {locked.hall.fans()} where zone = {zone} and name = {fan}")
+  )
 }
 
 // The job is saved with the report, so neither can be lost without the other.
