@@ -1,6 +1,7 @@
 // The fan zone failover planner: an HTTP service on Postgres. Any number of copies can share the
 // database. NOTES.md lists the rules that must always hold, and README.md says what checks each.
 
+import backoff
 import cores
 import settings
 import system
@@ -55,8 +56,11 @@ fn main() {
   var opened = db.open_from_settings(db.all_read_committed())
   opened.migrate<database.Migrations>()
 
+  // A lost connection mustn't end the server. Each name is only used once, so a repeat is safe.
   with Db = opened {
-    members.add_admin_from_env("ADMIN_NAME", "ADMIN_PASSWORD", database.accounts, Int(Role.admin))
+    backoff.retry(should_retry: e => e.status >= 500, () => {
+      members.add_admin_from_env("ADMIN_NAME", "ADMIN_PASSWORD", database.accounts, Int(Role.admin))
+    })
   }
 
   cores.each(config.core_count(port), _ => {

@@ -508,6 +508,25 @@ test "whatever fails, an acknowledged repair reaches the plan" {
   })
 }
 
+test "a server that loses its database for a moment while it starts still comes up" {
+  set_time_limit(5m)
+  with_server(() => {
+    lag = 1ms * each(0..120)
+    kill()
+    _ = tasks.all(
+      () => start([]),
+      () => {
+        wait(lag)
+        set_peer("sql", :down)
+        wait(50ms)
+        set_peer("sql", :ok)
+      },
+    )
+
+    expect becomes_true(1m, () => try_log_in("admin", password_of("admin")).end is :status(200))
+  })
+}
+
 // ## Removing an admin
 
 // Starts the server again with `name` in its settings.
