@@ -74,6 +74,7 @@ fn replace_layout(
   // A failure is either saved before this lock is taken, or sees the new layout after the commit.
   locked_hall = locked.lock_hall(edit tx)
   check_none_failed(edit tx, locked_hall, dropped)
+  check_dead_fans_kept(edit tx, locked_hall)
   revision = publishing.next_revision(edit tx, locked_hall)
   publishing.bring_up_to_date(edit tx, locked)
   Tagged { body: revision, tag: layout_tags.renew(edit tx, locked_hall) }
@@ -86,6 +87,21 @@ fn check_none_failed(edit tx: Tx, locked: LockedHall, zones: [Text]) {
 
   reason: error.Sentence = "this zone has failed, and has to stay in the layout until it's repaired"
   fail error.with_field(error.conflict(reason, code: "zone_failed"), first)
+}
+
+data DeadFan is Row { zone: Text, fan: Text }
+
+// Call this once the new layout is written. It has `except` and not a join, which Postgres might
+// run as nested loops, since it has no statistics on those rows yet.
+fn check_dead_fans_kept(edit tx: Tx, locked: LockedHall) {
+  first = tx.one<DeadFan>("""
+    select zone, fan from {locked.dead_fans()} except select zone, name from {locked.hall.fans()}
+    order by zone, fan limit 1
+    """)
+    else return
+
+  reason: error.Sentence = "this fan is dead, and has to stay in its zone until it's repaired"
+  fail error.with_field(error.conflict(reason, code: "fan_failed"), "{first.zone}/{first.fan}")
 }
 
 fn refusal(problem: Problem) -> error.Error {

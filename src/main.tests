@@ -1007,6 +1007,82 @@ test "only a hall's own staff find its dead fans and weak zones, by a filter or 
   })
 }
 
+// ## Layouts that leave out a dead fan
+
+fn is_refused_for_fan(reply: Reply, field: Str) -> Bool {
+  reply.status() == 409
+    and reply.text_at("code") == "fan_failed"
+    and reply.text_at("field") == field
+}
+
+test "a dead fan can't be renamed, moved or dropped until it's repaired" {
+  with_five_fans((admin, controller) => {
+    a1 = `{"name":"a1","rated_max":60},`
+    renamed = five_fans.replace(`"a1"`, `"a9"`)
+    moved = five_fans.replace(a1, "").replace(`{"name":"b1"`, a1 + `{"name":"b1"`)
+    tag = tag_of(admin)
+    fail_in_a(controller, ["a1"])
+    layouts: List<Text> = [renamed, moved, b_alone, five_fans.replace(`"a"`, `"c"`)]
+    for layout in layouts {
+      expect is_refused_for_fan(admin.put("/halls/east/layout", layout), "a/a1")
+    }
+
+    expect admin.get("/halls/east/layout").body == compact(five_fans) and tag_of(admin) == tag
+
+    // Every other refusal comes first.
+    expect admin.put("/halls/east/layout", renamed.replace(`"b":50`, `"d":50`)).status() == 400
+    expect is_outdated(save_if(admin, `"east:0"`, renamed))
+    _ = report(controller, "a", "failure")
+    expect is_refused_for(admin.put("/halls/east/layout", b_alone), "a")
+    expect is_refused_for_fan(admin.put("/halls/east/layout", renamed), "a/a1")
+
+    _ = report(controller, "a", "repair")
+    _ = report_fan(controller, "a", "a1", "repair")
+    expect admin.put("/halls/east/layout", renamed).status() == 200
+  })
+}
+
+test "a refusal names the first dead fan that's left out, by its zone's name and then its own" {
+  with_hall((admin, controller) => {
+    // Joined by a slash, the longer zone's fans would sort first.
+    (short, long, last_fan) = ("a".repeat(62), "a".repeat(62) + ".1", "z".repeat(64))
+    layout = five_fans
+      .replace(`"a"`, "\"{long}\"")
+      .replace(`"b"`, "\"{short}\"")
+      .replace(`"b2"`, "\"{last_fan}\"")
+    expect admin.put("/halls/east/layout", layout).status() == 200
+
+    dead: List<(Text, Text)> = [(long, "a1"), (short, last_fan), (short, "b1")]
+    for (zone, fan) in dead {
+      _ = report_fan(controller, zone, fan, "failure")
+      expect is_refused_for_fan(admin.put("/halls/east/layout", `{"zones":[]}`), "{zone}/{fan}")
+    }
+  })
+}
+
+test "if a fan's failure and a layout without it arrive together, just one is accepted" {
+  set_time_limit(5m)
+  with_five_fans((admin, controller) => {
+    renamed = five_fans.replace(`"a1"`, `"a9"`)
+    lag = 1ms * each(0..20)
+    (failure, saved) = tasks.all(
+      () => report_fan(controller, "a", "a1", "failure"),
+      () => {
+        wait(lag)
+        admin.put("/halls/east/layout", renamed)
+      },
+    )
+
+    is_saved = saved.status() == 200
+    expect is_saved or is_refused_for_fan(saved, "a/a1")
+    expect failure.status() == if is_saved { 404 } else { 202 }
+    audit.expect_right(
+      settled(controller),
+      if is_saved { hall_of(renamed, []) } else { hall_of(five_fans, [], [("a", "a1")]) },
+    )
+  })
+}
+
 // ## Layouts that have changed since they were read
 
 fn tag_of(reader: TestClient, hall: Str = "east") -> Text {
@@ -1159,8 +1235,9 @@ test "a report is acknowledged wherever a rebuild is held up, and each plan is r
   })
 }
 
-// Saves the refitted layout, and has `zone` fail at each step of writing it.
-fn refit_while_failing(admin: TestClient, controller: TestClient, zone: Str) -> Reply {
+// Saves the refitted layout, and has something fail at each step of writing it. `what` is the part
+// of the report's path that follows "zones/".
+fn refit_while_failing(admin: TestClient, controller: TestClient, what: Str) -> Reply {
   slow_step: sql.Statement = each(
     "lock table coupling in exclusive mode",
     "lock table fan in exclusive mode",
@@ -1170,7 +1247,7 @@ fn refit_while_failing(admin: TestClient, controller: TestClient, zone: Str) -> 
   (_, replaced) = tasks.all(
     () => while_locked(slow_step, () => {
       wait(2s)
-      expect report(controller.with_timeout(2s), zone, "failure").int_at("revision") == 2
+      expect report(controller.with_timeout(2s), what, "failure").int_at("revision") == 2
     }),
     () => {
       wait(1s)
@@ -1192,6 +1269,16 @@ test "a layout is refused if a zone that it leaves out fails while it's being wr
   with_hall((admin, controller) => {
     expect is_refused_for(refit_while_failing(admin, controller, "c"), "c")
     audit.expect_right(plan_in(settled_plan(controller)), hall_of(row_of_three, ["c"]))
+  })
+}
+
+test "a fan that fails while a layout is being written is in its plan, or else has it refused" {
+  with_hall((admin, controller) => {
+    fan: Text = each("a1", "a2")  // The refitted layout only has the first.
+    reply = refit_while_failing(admin, controller, "a/fans/{fan}")
+    expect if fan == "a1" { reply.status() == 200 } else { is_refused_for_fan(reply, "a/a2") }
+    layout = if fan == "a1" { refitted } else { row_of_three }
+    audit.expect_right(settled(controller), hall_of(layout, [], [("a", fan)]))
   })
 }
 
