@@ -195,5 +195,6 @@ pub Migrations is db.Schema {
       "alter table plan_fan add constraint dead_fan_is_off check (not is_dead or setting = 0) not valid",
     ),
     plan_rules.plan_fault_with_dead_fans,
+    plan_rules.check_dead_fans,
   ]
 }

@@ -1489,6 +1489,75 @@ test "the database refuses to drop a failed zone, even if the plan agrees" {
   })
 }
 
+// `a1` is dead, so `a` is weak, and 17.50 short with `b` flat out. That's plan 2.
+fn with_weak_zone(scene: fn()) {
+  with_hall((_, controller) => {
+    fail_in_a(controller, ["a1"])
+    before = settled_plan(controller).body
+    scene()
+    expect controller.get("/halls/east/plan").body == before
+  })
+}
+
+test "the database refuses a plan that's wrong about a dead fan or a weak zone" {
+  with_weak_zone(() => {
+    expect violates("dead_fan_is_off", "update plan_fan set setting = 1 where is_dead")
+    expect violates("shortfall_is_exact", "update plan_zone set shortfall = 77.5 where is_weak")
+    expect violates(
+      "survivor_is_supplied",
+      "update plan_zone set is_weak = false, shortfall = 0 where is_weak",
+    )
+    expect breaks("zone_reports_its_fans", ["update plan_zone set dead_fans = 0 where is_weak"])
+    expect breaks("zone_reports_its_fans", ["update plan_zone set headroom = 120 where is_weak"])
+    expect breaks("zone_reports_its_fans", [
+      "update plan_fan set setting = 59 where name = 'a2' and revision = 2",
+      "update plan_zone set airflow = 59, shortfall = 18.5 where is_weak",
+    ])
+    expect breaks("weak_zone_lacks_air", [
+      "update plan_zone set is_weak = true, increase = 0 where name = 'b' and revision = 2",
+    ])
+    expect breaks("delivered_is_exact", [
+      "update plan_zone set delivered = 40, shortfall = 0 where is_weak",
+    ])
+    expect breaks("no_needless_shortfall", ["insert into coupling values ('east', 'c', 'a', 1)"])
+    expect breaks("totals_are_exact", ["update plan set weak_zones = 0 where true"])
+    expect breaks("totals_are_exact", ["update plan set dead_fans = 0 where true"])
+  })
+}
+
+test "the database refuses a fan's report that would leave a wrong plan looking fresh" {
+  with_weak_zone(() => {
+    rule = "fresh_plan_has_every_dead_fan"
+    expect breaks(rule, ["insert into dead_fan values ('east', 'a', 'a2')"])
+    expect breaks(rule, ["update dead_fan set fan = 'a2' where true"])
+    expect breaks(rule, ["delete from dead_fan where true"])
+  })
+}
+
+test "the database won't let a stale plan that lacks a dead fan be passed off as fresh" {
+  with_hall((_, _) => {
+    reported: List<sql.Statement> = [
+      "insert into dead_fan values ('east', 'a', 'a1')",
+      "update hall set revision = 2 where true",
+    ]
+    expect refusal_of(reported) is none
+    expect breaks("fresh_plan_has_every_dead_fan", ["update hall set revision = 1 where true"])
+  })
+}
+
+test "the database keeps each dead fan in the layout, even if the plan agrees or is stale" {
+  with_weak_zone(() => {
+    expect breaks("dead_fan_stays", [
+      "update fan set name = 'a9' where name = 'a1'",
+      "update plan_fan set name = 'a9' where name = 'a1'",
+    ])
+    expect breaks("dead_fan_stays", [
+      "insert into dead_fan values ('east', 'a', 'b1')",
+      "update hall set revision = 3 where true",
+    ])
+  })
+}
+
 // ## Browsing
 
 fn search(client: TestClient, path: Str, filter: Str, sort: Str = "") -> Reply {
@@ -1872,13 +1941,8 @@ fn set_up_customer(name: Str) -> Customer {
     _ = report(controller, zone, event, hall: name)
   }
 
-  for (zone, fan, event) in [
-    ("a", "a2", "failure"),
-    ("c", "c1", "failure"),
-    ("c", "c1", "repair"),
-  ] {
-    _ = report_fan(controller, zone, fan, event, hall: name)
-  }
+  // A fan that stayed dead here would have most generated layouts refused, so the annex has that.
+  for event in ["failure", "repair"] { _ = report_fan(controller, "c", "c1", event, hall: name) }
 
   engineer = new_engineer(admin, "{name}-engineer")
 
@@ -1887,7 +1951,9 @@ fn set_up_customer(name: Str) -> Customer {
     json.object().put("old_password", password_of(name)).put("new_password", password_of(name))
   staff = as_user(name).with_login(new_staff(admin, name, name).post("/password", renewal.finish()))
 
-  _ = add_hall(admin, "{name}-annex")
+  set_up_hall(admin, "{name}-annex")
+  _ = report_fan(controller, "a", "a1", "failure", hall: "{name}-annex")
+  _ = settled_plan(admin, "{name}-annex")
   _ = admin.get("/halls?after={admin.get("/halls?limit=1").text_at("next")}")
   _ = settled_plan(staff, name)
   for path in ["layout", "plans/1"] { _ = staff.get("/halls/{name}/{path}") }

@@ -215,3 +215,56 @@ pub const plan_fault_with_dead_fans = db.step(
     $$
     """,
 )
+
+// A dead fan can't leave its hall's layout, and so can't leave the plan, until it's repaired. And
+// unless a plan says that it's stale, its dead fans are just those that the controller reported.
+//
+// These are checked with plan_fault. A write to dead_fan only calls for that if it could break one,
+// so a report, which makes the plan stale, never waits for a rebuild's turn at hall_to_check.
+pub const check_dead_fans = db.step(
+  "check_dead_fans",
+  """
+    create function check_dead_fans() returns trigger language plpgsql set jit = off as $$
+    declare fault text := (
+      with
+        reported as (select zone, fan from dead_fan where hall = new.hall),
+        planned as (
+          select zone, name from plan_fan
+          where hall = new.hall and is_dead
+            and revision = (select planned_revision from hall where name = new.hall))
+      select case
+        when exists (table reported except select zone, name from fan where hall = new.hall)
+        then 'dead_fan_stays'
+
+        when (select revision = planned_revision from hall where name = new.hall)
+          and exists ((table reported except table planned) union all (table planned except table reported))
+        then 'fresh_plan_has_every_dead_fan'
+      end);
+    begin
+      if fault is not null then
+        raise 'the plan of hall % would break the rule %', new.hall, fault
+          using errcode = '23R01', constraint = fault;
+      end if;
+      return null;
+    end $$;
+
+    create constraint trigger check_dead_fans after insert on hall_to_check
+      deferrable initially deferred for each row execute function check_dead_fans();
+
+    create function note_changed_dead_fan() returns trigger language plpgsql as $$
+    begin
+      insert into hall_to_check
+        select name from hall
+        where name in (old.hall, new.hall) and (revision = planned_revision or tg_op <> 'DELETE'
+          and not exists (select from fan where (hall, zone, name) = (new.hall, new.zone, new.fan)))
+        on conflict do nothing;
+      return null;
+    end $$;
+
+    create constraint trigger note_changed after insert or update or delete on dead_fan
+      deferrable initially deferred for each row execute function note_changed_dead_fan();
+
+    create trigger note_set_back after update of revision on hall
+      for each row when (new.revision < old.revision) execute function note_changed_halls()
+    """,
+)
