@@ -508,6 +508,21 @@ test "whatever fails, an acknowledged repair reaches the plan" {
   })
 }
 
+test "whatever fails, a fan's acknowledged failure reaches the plan" {
+  set_time_limit(5m)
+  with_hall((_, controller) => {
+    reply = simulate(() => {
+      sent = report_fan(controller, "a", "a1", "failure")
+      wait(1s)  // The job runs in this time.
+      sent
+    })
+
+    if reply.end is not :status(202) { fail_in_a(controller, ["a1"]) }
+    plan = settled_plan(controller)
+    expect plan.int_at("revision") == 2 and settings_in(plan) == [0, 60, 140, 20]
+  })
+}
+
 test "a server that loses its database for a moment while it starts still comes up" {
   set_time_limit(5m)
   with_server(() => {
@@ -1214,17 +1229,21 @@ fn while_locked<T: Owned>(statement: sql.Statement, scene: fn() -> T) -> T {
 test "a report is acknowledged wherever a rebuild is held up, and each plan is right for its time" {
   with_hall((admin, controller) => {
     var history: List<audit.Hall> = [audit.Hall {}, hall_of(row_of_three, [])]
-    changes: List<Change> = [:failure("a"), :failure("b"), :repair("a")]
-    slow_step: sql.Statement = each(
+    var changes: List<Change> = [:failure("a"), :failure("b"), :repair("a")]
+    steps: List<sql.Statement> = [
       "lock table fan",
       "lock table coupling",
       "lock table plan in exclusive mode",
       "lock table plan_zone in exclusive mode",
       "lock table plan_fan in exclusive mode",
-    )
+    ]
+    at = each(0..steps.size)
+
+    // The first lock stands in for a slow read, but also keeps a report from looking its fan up.
+    if at > 0 { changes.push(:fan("a", "a1", "failure")) }
 
     while_locked(
-      slow_step,
+      steps[at],
       () => for change in changes {
         make_change(admin, controller.with_timeout(2s), "east", change, edit history)
         wait(1s)  // The job gets as far as it can.
@@ -1683,7 +1702,11 @@ fn draw_layout(edit rng: random.Rng) -> audit.Layout {
   audit.Layout { zones }
 }
 
-type Change = failure(Text) | repair(Text) | layout(audit.Layout)
+type Change =
+  | failure(Text)
+  | repair(Text)
+  | fan(zone: Text, name: Text, event: Text)
+  | layout(audit.Layout)
 
 fn draw_change(edit rng: random.Rng) -> Change {
   zone = zone_names[rng.below(zone_names.size)]
@@ -1692,6 +1715,25 @@ fn draw_change(edit rng: random.Rng) -> Change {
     2 | 3 => :repair(zone)
     else => :layout(draw_layout(edit rng))
   }
+}
+
+// Few new layouts would have every dead fan, so this often just changes the requirements.
+fn draw_fan_change(edit rng: random.Rng, layout: audit.Layout) -> Change {
+  (zone, fan) = (zone_names[rng.below(zone_names.size)], fan_names[rng.below(fan_names.size)])
+  match rng.below(10) {
+    0..=4 => :fan(zone, fan, "failure")
+    5 | 6 => :fan(zone, fan, "repair")
+    7 => {
+      var changed = copy layout
+      for edit each_zone in changed.zones { each_zone.required = rng.below(each_zone.required + 1) }
+      :layout(changed)
+    }
+    else => draw_change(edit rng)
+  }
+}
+
+fn has_fan(layout: audit.Layout, zone: Str, fan: Str) -> Bool {
+  layout.zones.any(found => found.name == zone and found.fans.any(own => own.name == fan))
 }
 
 // Sends `change`, and adds to `history` if the hall should now have a new revision.
@@ -1714,7 +1756,29 @@ fn make_change(
         return
       }
 
-      history.push(audit.Hall { layout, failed: before.failed })
+      lost_fans = before.dead.keys().filter(((zone, fan)) => not has_fan(layout, zone, fan))
+      if lost_fans.min() is some((zone, fan)) {
+        expect is_refused_for_fan(sent, "{zone}/{fan}")
+        return
+      }
+
+      history.push(audit.Hall { ..copy before, layout })
+      sent
+    }
+    :fan(zone, fan, event) => {
+      sent = report_fan(controller, zone, fan, event, hall)
+      is_known = has_fan(before.layout, zone, fan)
+      expect sent.status() == if is_known { 202 } else { 404 }
+      if not is_known { return }
+
+      var after = copy before
+      if event == "repair" {
+        _ = after.dead.swap_remove((zone, fan))
+      } else {
+        after.dead.add((zone, fan))
+      }
+
+      if after != before { history.push(after) }
       sent
     }
     :failure(zone) | :repair(zone) => {
@@ -1752,11 +1816,19 @@ test "every plan that's served is right, whatever the layouts and reports" (seed
       make_change(admin, controller, hall, :layout(draw_layout(edit rng)), edit histories[at])
     }
 
-    for _ in 0..24 {
+    for turn in 0..48 {
       at = rng.below(2)
       hall = hall_names[at]
       edit history = histories[at]
-      make_change(admin, controller, hall, draw_change(edit rng), edit history)
+
+      // Fans only begin to fail halfway, since they'd have most of the new layouts refused.
+      change = if turn < 24 {
+        draw_change(edit rng)
+      } else {
+        draw_fan_change(edit rng, history[history.size - 1].layout)
+      }
+
+      make_change(admin, controller, hall, change, edit history)
 
       // The plan may lag behind a report, but never behind the ratings.
       plan = plan_in(controller.get("/halls/{hall}/plan"))
@@ -1764,6 +1836,7 @@ test "every plan that's served is right, whatever the layouts and reports" (seed
       audit.expect_right(plan, audit.Hall {
         layout: history[history.size - 1].layout,
         failed: history[plan.revision].failed,
+        dead: history[plan.revision].dead,
       })
 
       if rng.below(2) == 0 { wait(1s) }
