@@ -1,6 +1,10 @@
 #!/usr/bin/env python3
 """Runs the largest hall that the quotas allow through two real copies of the server."""
+import json
+import os
+import subprocess
 import time
+import urllib.error
 import urllib.parse
 from concurrent.futures import ThreadPoolExecutor
 from decimal import Decimal
@@ -101,6 +105,67 @@ def report_while_searching(admin, key):
         assert not any(search.done() for search in searches), "it had to wait for a search"
 
 
+def check_dead_fans(plan, layout, count):
+    """The first `count` fans of each zone are dead, and no zone has failed."""
+    delivered = {zone["name"]: Decimal(0) for zone in layout["zones"]}
+    for zone, planned in zip(layout["zones"], plan["zones"], strict=True):
+        assert [fan["is_dead"] for fan in planned["fans"]] == [at < count for at in range(FANS)]
+        settings = [fan["setting"] for fan in planned["fans"]]
+        limits = [0] * count + [fan["rated_max"] for fan in zone["fans"][count:]]
+        assert planned["is_weak"] == (sum(limits) < MOST_AIRFLOW)
+        assert all(0 <= setting <= limit for setting, limit in zip(settings, limits))
+        assert settings == limits if planned["is_weak"] else sum(settings) >= MOST_AIRFLOW
+        for neighbour, percent in zone["reaches"].items():
+            delivered[neighbour] += Decimal(max(sum(settings) - MOST_AIRFLOW, 0) * percent) / 100
+
+    for planned in plan["zones"]:
+        airflow = sum(fan["setting"] for fan in planned["fans"])
+        assert planned["shortfall"] == max(MOST_AIRFLOW - airflow - delivered[planned["name"]], 0)
+    assert plan["dead_fans"] == ZONES * count and plan["shortfall"] > 0
+
+
+def lose_fans(admin, key, layout):
+    """Half of another largest hall's fans die, and then all of them."""
+    hall = "d" * 64
+    path = f"/halls/{hall}"
+    call("POST", "/halls", admin, {"name": hall})
+    call("PUT", f"{path}/layout", admin, layout)
+
+    def promptly(what, action):
+        began = time.monotonic()
+        result = timed(what, action)
+        assert time.monotonic() - began < 30, f"{what} took too long"
+        return result
+
+    def report_until_planned(fan):
+        revision = call("POST", f"{path}/zones/{name(0)}/fans/{name(fan)}/failure", key)["revision"]
+        wait_until(lambda: call("GET", "/halls", admin)["items"][0]["planned_revision"] == revision)
+
+    def refusal_of(new):
+        try:
+            call("PUT", f"{path}/layout", admin, new)
+        except urllib.error.HTTPError as refusal:
+            return json.load(refusal)["field"]
+
+    for count in [FANS // 2, FANS]:
+        # Reporting them all would take minutes, so all but the last are written directly.
+        insert = f"""
+            insert into dead_fan select hall, zone, name from fan
+            where hall = '{hall}' and name < '{name(count)}' and (zone, name) <> ('{name(0)}', '{name(count - 1)}')
+            on conflict do nothing;
+            update hall set revision = revision + 1 where name = '{hall}'"""
+        subprocess.run(["psql", "-Xq", "-c", insert, os.environ["DATABASE_URL"]], check=True)
+        promptly(f"{count} dead in each zone, until it's planned", lambda: report_until_planned(count - 1))
+        check_dead_fans(promptly("read the plan", lambda: call("GET", f"{path}/plan", key)), layout, count)
+        for search in ["/fans?filter=is_dead&sort=-shortfall", "/zones?filter=is_weak&sort=-dead_fans"]:
+            assert promptly(f"browse {search}", lambda: call("GET", search, admin))["items"][0]["hall"] == hall
+
+        promptly("save the layout again", lambda: call("PUT", f"{path}/layout", admin, layout))
+        last = layout["zones"][-1]
+        without_one = {"zones": layout["zones"][:-1] + [{**last, "fans": last["fans"][1:]}]}
+        assert promptly("refuse a layout", lambda: refusal_of(without_one)) == f"{last['name']}/{name(0)}"
+
+
 def run(servers, admin, key):
     call("POST", "/halls", admin, {"name": HALL})
 
@@ -146,6 +211,7 @@ def run(servers, admin, key):
     print(f"{len(items)} plans were published")
 
     timed("slow searches", lambda: report_while_searching(admin, key))
+    lose_fans(admin, key, layout)
 
 
 with_two_copies(run)
