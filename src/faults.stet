@@ -19,6 +19,7 @@ pub fn Faults.limits(self, zone: Zone) -> List<Int> {
 pub fn Faults.capacity(self, zone: Zone) -> Int {
   claim never panics
   claim 0 <= result <= max_capacity
+  claim if @failed.has(zone.name) { result == 0 }
 
   @limits(zone).sum()
 }

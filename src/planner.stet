@@ -147,6 +147,27 @@ pub fn plan(zones: [Zone], faults: Faults) -> List<ZonePlan> {
   var plans = List<ZonePlan>()
   for at, zone in zones {
     invariant plans.size == at
+    invariant every done, planned in plans { is_plan_of(planned, zones[done], faults) }
+    invariant every planned in plans { reports_its_fans(planned) and has_safe_settings(planned) }
+    invariant every planned in plans {
+      planned.shortfall.units == max(100 * lacking(planned) - planned.delivered.units, 0)
+        and 0 <= planned.shortfall.units <= 100 * max_airflow
+        and (planned.is_needy() or planned.delivered.units == 0)
+    }
+
+    invariant every planned in plans {
+      planned.is_weak == (not planned.is_failed and working_ratings(planned) < planned.required)
+    }
+
+    invariant every done, planned in plans {
+      planned.is_needy() == faults.is_needy(zones[done])
+        and if planned.is_needy() {
+          lacking(planned) == faults.need(zones[done])
+        } else {
+          lacking(planned) <= 0
+        }
+    }
+
     invariant every done, planned in plans {
       planned.increase == increases[done]
         and if planned.is_needy() {
@@ -195,6 +216,23 @@ pub fn plan(zones: [Zone], faults: Faults) -> List<ZonePlan> {
     plans_at_best(zone.name, zones, faults, increases, plans)
   }
 
+  prove every raised in zones {
+    if is_last_resort(raised, zones, faults, increases) {
+      any needy in plans {
+        needy.is_needy()
+          and needs_last_unit(
+            raised,
+            needy.name,
+            unshared_air(needy.name, zones, plans)
+              + shared_air(needy.name, zones, plans)
+              - 100 * lacking(needy),
+          )
+      }
+    }
+  } by {
+    last_resort_in_plans(raised, zones, faults, increases, plans)
+  }
+
   plans
 }
 
@@ -217,6 +255,18 @@ spec fn was_reported(fan: Fan, zone: Zone, faults: Faults) -> Bool {
 }
 
 spec fn moved(zone: ZonePlan) -> Int { zone.fans.sum(fan => fan.setting) }
+
+spec fn has_safe_settings(zone: ZonePlan) -> Bool {
+  every fan in zone.fans {
+    0 <= fan.setting <= fan.rated_max
+      and fan.is_failed == (fan.is_dead or zone.is_failed)
+      and if fan.is_failed {
+        fan.setting == 0
+      } else {
+        not zone.is_needy() or fan.setting == fan.rated_max
+      }
+  }
+}
 
 spec fn working_ratings(zone: ZonePlan) -> Int {
   zone.fans.sum(fan => if fan.is_dead { 0 } else { fan.rated_max })
@@ -281,6 +331,8 @@ pub spec fn shared_air(target: Str, zones: [Zone], plans: [ZonePlan]) -> Int {
 fn surviving_zone(zone: Zone, faults: Faults, increase: Int) -> ZonePlan {
   require not faults.is_needy(zone) and 0 <= increase <= faults.spare(zone)
   claim never panics
+  claim is_plan_of(result, zone, faults) and reports_its_fans(result) and has_safe_settings(result)
+  claim working_ratings(result) >= zone.required
 
   fans =
     fan_plans(zone, faults, fan_settings.for_zone(faults.limits(zone), zone.required, increase))
@@ -301,6 +353,11 @@ fn surviving_zone(zone: Zone, faults: Faults, increase: Int) -> ZonePlan {
 
 // Its fans move all that they can, which in a failed zone is nothing.
 fn needy_zone(zone: Zone, faults: Faults, hundredths: Int) -> ZonePlan {
+  require faults.is_needy(zone)
+  claim is_plan_of(result, zone, faults) and reports_its_fans(result) and has_safe_settings(result)
+  claim result.is_failed or working_ratings(result) < zone.required
+  claim lacking(result) == faults.need(zone)
+
   fans = fan_plans(zone, faults, faults.limits(zone))
   is_failed = faults.failed.has(zone.name)
   ZonePlan {
@@ -320,6 +377,9 @@ fn needy_zone(zone: Zone, faults: Faults, hundredths: Int) -> ZonePlan {
 
 fn fan_plans(zone: Zone, faults: Faults, settings: [Int]) -> List<FanPlan> {
   require settings.size == zone.fans.size
+  claim result.sum(fan => fan.setting) == settings.sum()
+  claim faults.failed.has(zone.name)
+    or result.sum(fan => if fan.is_dead { 0 } else { fan.rated_max }) == faults.capacity(zone)
 
   List.filled_by(zone.fans.size, at => {
     fan = zone.fans[at]
@@ -427,6 +487,14 @@ fn choose_increases(zones: [Zone], faults: Faults) -> List<Int> {
           == reaching(zone.name, zones, increases)
     } by {
       already_at_best(zone.name, zones, faults, increases)
+    }
+
+    prove increases[at] == 0 or any zone in needy {
+      needs_last_unit(
+        zones[at],
+        zone.name,
+        reaching(zone.name, zones, increases) - 100 * faults.need(zone),
+      )
     }
 
     prove increases[at] == 0
@@ -561,6 +629,41 @@ proof fn plans_at_best(
 
   claim reaching_at_best(target, zones, faults, increases)
     == unshared_air(target, zones, plans) + shared_air(target, zones, plans)
+}
+
+// So the zone for which a shared one is the last resort can be found among the plans.
+proof fn last_resort_in_plans(
+  raised: Zone,
+  zones: [Zone],
+  faults: Faults,
+  increases: [Int],
+  plans: [ZonePlan],
+) {
+  require increases.size == zones.size and plans.size == zones.size
+  require every at, zone in zones {
+    plans[at].name == zone.name
+      and if faults.is_needy(zone) {
+        plans[at].is_needy() and lacking(plans[at]) == faults.need(zone)
+      }
+  }
+
+  require every zone in zones {
+    reaching_at_best(zone.name, zones, faults, increases)
+      == unshared_air(zone.name, zones, plans) + shared_air(zone.name, zones, plans)
+  }
+
+  claim if is_last_resort(raised, zones, faults, increases) {
+    any needy in plans {
+      needy.is_needy()
+        and needs_last_unit(
+          raised,
+          needy.name,
+          unshared_air(needy.name, zones, plans)
+            + shared_air(needy.name, zones, plans)
+            - 100 * lacking(needy),
+        )
+    }
+  }
 }
 
 proof fn counted_from_zones(source: Zone, zones: [Zone], faults: Faults, plans: [ZonePlan]) {
