@@ -728,7 +728,7 @@ test "a plan that's read while it's rebuilt is whole, and says that it's stale u
 
 // ## Layouts that leave out a failed zone
 
-// README.md's example.
+// Two zones with one fan each.
 const pair: Str = `
   {"zones":[
   {"name":"a","required":100,"fans":[{"name":"a1","rated_max":180}],"reaches":{"b":50}},
