@@ -39,6 +39,17 @@ pub fn Faults.need(self, zone: Zone) -> Int {
 // What a zone's fans can add to its own requirement.
 pub fn Faults.spare(self, zone: Zone) -> Int {
   claim 0 <= result <= max_capacity
+  claim result == flat_out(zone, self)
 
   max(@capacity(zone) - zone.required, 0)
+}
+
+pub spec fn was_reported(fan: Fan, zone: Zone, faults: Faults) -> Bool {
+  if faults.dead.get(zone.name) is some(names) { names.has(fan.name) } else { false }
+}
+
+// A zone's increase when its working fans run at their ratings.
+pub spec fn flat_out(zone: Zone, faults: Faults) -> Int {
+  working = zone.fans.sum(fan => if was_reported(fan, zone, faults) { 0 } else { fan.rated_max })
+  if faults.failed.has(zone.name) or working < zone.required { 0 } else { working - zone.required }
 }

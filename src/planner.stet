@@ -6,8 +6,8 @@
 import json { Json }
 import sql { Row }
 import ./fan_settings
-import ./faults { Faults }
-import ./layout { Fan, Percent, Zone, max_airflow, max_capacity, max_fans_per_zone, max_zones }
+import ./faults { Faults, flat_out, was_reported }
+import ./layout { Percent, Zone, max_airflow, max_capacity, max_fans_per_zone, max_zones }
 
 // Airflow that has passed through a coupling.
 pub type CoupledAirflow = Decimal(2)
@@ -180,7 +180,7 @@ pub fn plan(zones: [Zone], faults: Faults) -> List<ZonePlan> {
     }
 
     invariant every done, planned in plans {
-      planned.increase + planned.headroom == faults.spare(zones[done])
+      planned.increase + planned.headroom == flat_out(zones[done], faults)
     }
 
     plans.push(
@@ -248,10 +248,6 @@ spec fn is_plan_of(planned: ZonePlan, zone: Zone, faults: Faults) -> Bool {
         and planned.fans[at].is_dead == was_reported(fan, zone, faults)
         and planned.fans[at].is_failed == (planned.fans[at].is_dead or planned.is_failed)
     }
-}
-
-spec fn was_reported(fan: Fan, zone: Zone, faults: Faults) -> Bool {
-  if faults.dead.get(zone.name) is some(names) { names.has(fan.name) } else { false }
 }
 
 spec fn moved(zone: ZonePlan) -> Int { zone.fans.sum(fan => fan.setting) }
@@ -453,7 +449,9 @@ fn choose_increases(zones: [Zone], faults: Faults) -> List<Int> {
     }
 
     invariant if turn < order.size and ranks[order[turn]] > 100 {
-      every other, zone in zones { ranks[other] > 100 or increases[other] == faults.spare(zone) }
+      every other, zone in zones {
+        ranks[other] > 100 or increases[other] == flat_out(zone, faults)
+      }
     }
 
     invariant every done in order[..turn] {
@@ -565,7 +563,7 @@ spec fn best_from(at: Int, target: Str, zones: [Zone], faults: Faults, increases
   increase = if is_shared(zones[at], zones, faults) {
     increases[at]
   } else {
-    faults.spare(zones[at])
+    flat_out(zones[at], faults)
   }
 
   increase * measured(zones[at], target)
@@ -604,7 +602,7 @@ proof fn already_at_best(target: Str, zones: [Zone], faults: Faults, increases: 
   require increases.size == zones.size
 
   spec is_flat_out = every at, zone in zones {
-    is_shared(zone, zones, faults) or increases[at] == faults.spare(zone)
+    is_shared(zone, zones, faults) or increases[at] == flat_out(zone, faults)
   }
 
   claim if is_flat_out {
@@ -623,7 +621,7 @@ proof fn plans_at_best(
   require increases.size == zones.size and plans.size == zones.size
   require every at, zone in zones {
     plans[at].increase == increases[at]
-      and plans[at].increase + plans[at].headroom == faults.spare(zone)
+      and plans[at].increase + plans[at].headroom == flat_out(zone, faults)
       and (percent_counted(zone, plans) > 100) == is_shared(zone, zones, faults)
   }
 
