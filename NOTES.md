@@ -1,7 +1,7 @@
 # Notes
 
 ## Open questions about the spec
-None.
+- Should clearing ever remove a hall's current plan? The ticket removes every plan that's earlier than `before`, and a quiet hall's current plan can be any age. But without it the controller would have no settings to read, and rules 5, 8 and 11 would break. So it's kept, even if it's stale, and isn't counted in `removed`.
 
 ## Rules that must always hold
 1. No fan is ever set above its rated maximum.
@@ -15,6 +15,8 @@ None.
 9. A plan never overcounts if the unshared zones alone could leave the same shortfalls.
 10. A layout sent with a tag never replaces any layout but that tag's.
 11. A dead fan is asked for no air, and stays in its hall's plan until its own repair.
+12. A plan that was created at or after a clearing's `before`, or that belongs to another hall, is never removed.
+13. A plan is served whole or not at all, even while it's being removed, or after a crash.
 
 ## Other rules
 - Requirements, ratings, settings and percentages are whole numbers. What's delivered and the shortfall have two exact decimal places, so nothing is rounded.
@@ -44,7 +46,10 @@ None.
 - To keep a late retry of a saved report from undoing a later one, the controller should send an `idempotency-key` header. That's remembered for a day, whichever of the controller's keys sent it, so each report needs a value of its own.
 - A report is acknowledged without waiting for a rebuild. It does wait while a plan is checked and committed, and while a new layout's plan is saved, which takes about a second for the largest hall.
 - A hall has no plan until it has a layout, and can't be renamed or removed.
-- Plans are kept for good. One of the largest hall takes about 15 MB.
+- A plan is kept until an engineer or an admin clears it. One of the largest hall takes about 15 MB. Clearing makes no new plan, and no revision is used twice.
+- A clearing's `before` is any RFC 3339 time, even a future one, and digits past the microsecond are dropped. A bad one gets 400 before an unknown hall gets 404.
+- A clearing removes a few plans at a time, lowest revision first, and has no time limit. If it's cut short, what it had removed stays removed, and sending it again removes the rest. `removed` counts only that request's, and an `idempotency-key` is ignored.
+- A report is acknowledged without waiting for a clearing. Its plan, or a new layout, waits only for the few plans that each copy of the server is removing just then.
 - A hall has at most 500 zones, and a zone 64 fans and 64 neighbours. A requirement or a rating is at most 100,000,000.
 - The name of a hall, a zone or a fan is 1 to 64 ASCII letters, digits, dots, hyphens or underscores, and begins with a letter or a digit. Case matters.
 - Each copy of the server runs four searches of zones, fans or plans at a time, and two for one person. One that has waited 5 s for its turn gets 503, and one that isn't done in 10 s gets 504. Other requests have no such limit, so many large layouts at once can delay a report by seconds.
