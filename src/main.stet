@@ -16,6 +16,7 @@ import server/slots
 import ./access { Role }
 import ./accounts
 import ./browse
+import ./clearing
 import ./controller_keys
 import ./database
 import ./halls
@@ -34,6 +35,7 @@ claim before db_query.Query.page inside slots.run_when_free { true }
 fn add_routes(edit router: http.Router<Text>) {
   accounts.add_routes(edit router)
   browse.add_routes(edit router)
+  clearing.add_routes(edit router)
   controller_keys.add_routes(edit router)
   halls.add_routes(edit router)
   plans.add_routes(edit router)

@@ -6,6 +6,7 @@ import random
 import sim
 import sql
 import tasks
+import time
 import server/access_test { Customer }
 import server/db { Schema }
 import server/request_search
@@ -1397,6 +1398,163 @@ test "reports that wait for one hall don't hold up another" {
   })
 }
 
+// ## Clearing out old plans
+
+fn clear(client: TestClient, before: Str, hall: Str = "east") -> Reply {
+  client.delete("/halls/{hall}/plans?before={before.percent_encode()}")
+}
+
+fn removed_by(reply: Reply) -> Int {
+  expect reply.status() == 200
+  reply.int_at("removed")
+}
+
+fn created_at(reader: TestClient, revision: Int, hall: Str = "east") -> Text {
+  reader.get("/halls/{hall}/plans/{revision}").text_at("created_at")
+}
+
+fn moment(text: Str) -> Moment { time.parse(text) else panic("it's a time") }
+
+const far_future: Str = "9999-12-31T23:59:59.999999Z"
+
+// Gives a new hall five fans, and four plans. Only `a1` is dead in the last.
+fn make_four_plans(admin: TestClient, controller: TestClient, hall: Str) {
+  _ = add_hall(admin, hall)
+  expect admin.put("/halls/{hall}/layout", five_fans).int_at("revision") == 1
+  for (fan, event) in [("a1", "failure"), ("a2", "failure"), ("a2", "repair")] {
+    _ = report_fan(controller, "a", fan, event, hall)
+    _ = settled_plan(controller, hall)
+  }
+}
+
+// The scene gets an admin and the controller, and the hall "east" has four plans.
+fn with_four_plans(scene: fn(TestClient, TestClient)) {
+  with_server(() => {
+    admin = log_in("admin")
+    controller = new_controller(admin)
+    make_four_plans(admin, controller, "east")
+    scene(admin, controller)
+  })
+}
+
+// Each plan that's listed for the hall, as it's served. Nothing of any other may be stored.
+fn kept_plans(reader: TestClient, hall: Str = "east") -> List<Text> {
+  revisions = items_of<audit.Plan>(reader, "/plans", hall).map(plan => plan.revision)
+  stored = test_db.rows("""
+    select hall, revision from plan union select hall, revision from plan_zone
+    union select hall, revision from plan_fan order by revision
+    """)
+  expect stored.filter(row => row[0] == some(hall)).filter_map(row => row[1]?.to_int()) == revisions
+  revisions.map(revision => reader.get("/halls/{hall}/plans/{revision}").body)
+}
+
+test "clearing removes the plans from before a time, and leaves the rest as they were" {
+  with_four_plans((admin, _) => {
+    eve = new_engineer(admin, "eve")
+    (plans, third) = (kept_plans(eve), created_at(eve, 3))
+    reply = clear(eve, third)
+    expect reply.status() == 200 and reply.body == `{"removed":2}`
+
+    for revision in [1, 2] {
+      expect eve.get("/halls/east/plans/{revision}").status() == 404
+    }
+
+    expect listed(eve.get("/plans"), "revision") == "east/3 east/4"
+    expect kept_plans(eve) == plans[2..]
+    plan = plan_in(eve.get("/halls/east/plans/3"))
+    expect plan.zones.size == 2 and all_settings(plan).size == 5 and plan.shortfall == 37.5
+    expect removed_by(clear(eve, third)) == 0
+  })
+}
+
+test "a plan is only cleared if it's earlier than the time, by as little as a microsecond" {
+  with_four_plans((admin, _) => {
+    (plans, first) = (kept_plans(admin), created_at(admin, 1))
+    times: List<Text> = [first, "2020-01-01T00:00:00Z", "0000-01-01T00:00:00Z"]
+    for before in times { expect removed_by(clear(admin, before)) == 0 }
+    expect kept_plans(admin) == plans
+
+    expect removed_by(clear(admin, "{moment(first) + 1us}")) == 1
+    expect kept_plans(admin) == plans[1..]
+  })
+}
+
+test "clearing leaves the layout and its tag, and revisions go on counting" {
+  with_four_plans((admin, controller) => {
+    tag = tag_of(admin)
+    expect removed_by(clear(admin, created_at(admin, 3))) == 2
+    expect admin.get("/halls/east/layout").body == compact(five_fans) and tag_of(admin) == tag
+    expect admin.get("/halls").json_at("items")
+      == `[{"name":"east","revision":4,"planned_revision":4}]`
+
+    expect report(controller, "b", "failure").int_at("revision") == 5
+    plan = settled(controller)
+    expect plan.revision == 5 and plan.dead_fans == 1 and plan.shortfall == 90
+  })
+}
+
+test "clearing one hall leaves another's earlier plans whole" {
+  with_server(() => {
+    admin = log_in("admin")
+    controller = new_controller(admin)
+    for hall in ["west", "east"] { make_four_plans(admin, controller, hall) }
+    west = kept_plans(admin, "west")
+    expect removed_by(clear(admin, created_at(admin, 3))) == 2
+    expect west.size == 4 and kept_plans(admin, "west") == west
+  })
+}
+
+test "clearing takes an engineer and a time" {
+  with_four_plans((admin, controller) => {
+    _ = add_hall(admin, "west")
+    (plans, third) = (kept_plans(admin), created_at(admin, 3))
+    for (client, status) in [
+      (anonymous(), 401),
+      (controller, 401),
+      (new_staff(admin, "eli", "east"), 403),
+      (new_staff(admin, "wes", "west"), 403),
+    ] {
+      (reply, saved) = (clear(client, third), client.put("/halls/east/layout", five_fans))
+      expect reply.status() == status and reply.body == saved.body
+    }
+
+    eve = new_engineer(admin, "eve")
+    expect eve.delete("/halls/east/plans").status() == 400
+    for before in ["", "yesterday", "2027-02-30T00:00:00Z", "2030-01-01", "2030-01-01T00:00:00"] {
+      expect clear(eve, before).status() == 400
+    }
+
+    expect plans.size == 4 and kept_plans(admin) == plans
+  })
+}
+
+test "clearing needs a hall, but not a layout" {
+  with_four_plans((admin, _) => {
+    _ = add_hall(admin, "west")
+    third = created_at(admin, 3)
+    expect clear(admin, third, "north").status() == 404
+    expect clear(admin, "yesterday", "north").status() == 400
+    expect removed_by(clear(admin, third, "west")) == 0
+  })
+}
+
+test "the current plan is never cleared, however old or stale it is" {
+  with_four_plans((admin, controller) => {
+    // This makes it stale as a report does, but with no job to replace it.
+    if each(false, true) {
+      expect refusal_of(["update hall set revision = 5 where true"]) is none
+    }
+
+    current = controller.get("/halls/east/plan").body
+    expect removed_by(clear(admin, far_future)) == 3
+    expect kept_plans(admin) == [current] and controller.get("/halls/east/plan").body == current
+
+    _ = report(controller, "b", "failure")
+    audit.expect_right(settled(controller), hall_of(five_fans, ["b"], [("a", "a1")]))
+    expect removed_by(clear(admin, far_future)) == 1
+  })
+}
+
 // ## The database's own rules
 
 // Sends the statements in one transaction, as another program might.
@@ -1938,6 +2096,7 @@ fn pry(wes: TestClient, stolen: Map<Text, Text>) -> List<(Int, Text)> {
     }
 
     replies.push(add_hall(wes, hall))
+    replies.push(clear(wes, far_future, hall))
   }
 
   for path, cursor in stolen { replies.push(wes.get("{path}?limit=1&after={cursor}")) }
@@ -2026,7 +2185,7 @@ fn set_up_customer(name: Str) -> Customer {
 
   set_up_hall(admin, "{name}-annex")
   _ = report_fan(controller, "a", "a1", "failure", hall: "{name}-annex")
-  _ = settled_plan(admin, "{name}-annex")
+  _ = clear(engineer, settled_plan(admin, "{name}-annex").text_at("created_at"), "{name}-annex")
   _ = admin.get("/halls?after={admin.get("/halls?limit=1").text_at("next")}")
   _ = settled_plan(staff, name)
   for path in ["layout", "plans/1"] { _ = staff.get("/halls/{name}/{path}") }
@@ -2043,6 +2202,7 @@ fn set_up_customer(name: Str) -> Customer {
       "/controller-keys/*",
       "POST /halls",
       "PUT /halls/:hall/layout",
+      "DELETE /halls/:hall/plans",
       "/halls/:hall/zones/*",
     ],
     refused: [
@@ -2083,6 +2243,7 @@ fn set_up_writers(name: Str) -> Customer {
     _ = report_fan(controller, "a", "a1", event, hall: name)
   }
 
+  _ = clear(admin, created_at(admin, 1, name), name)
   Customer { people: [admin, controller, new_staff(admin, name, name)] }
 }
 
