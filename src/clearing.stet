@@ -45,7 +45,11 @@ fn remove_batch(edit tx: Tx, locked: LockedPlans, before: Moment) -> Int {
     order by revision limit {batch_size}
     """)
 
-  tx.execute("delete from {locked.plan_fans()} where revision = any({revisions})")
-  tx.execute("delete from {locked.plan_zones()} where revision = any({revisions})")
-  tx.execute_and_count("delete from {locked.plans()} where revision = any({revisions})")
+  for revision in revisions {
+    tx.execute("delete from {locked.plan_fans()} where revision = {revision}")
+    tx.execute("delete from {locked.plan_zones()} where revision = {revision}")
+    tx.must_change("delete from {locked.plans()} where revision = {revision}")
+  }
+
+  revisions.size
 }
