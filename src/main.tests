@@ -1555,6 +1555,142 @@ test "the current plan is never cleared, however old or stale it is" {
   })
 }
 
+test "two engineers who clear at once remove each plan once, and a reader gets all of it or none" {
+  set_time_limit(5m)
+  with_four_plans((admin, _) => {
+    engineers = [new_engineer(admin, "eve"), new_engineer(admin, "ed")]
+    (plans, third) = (kept_plans(admin), created_at(admin, 3))
+    (cleared, reads) = simulate(
+      only: [],
+      () => tasks.all(
+        () => tasks.map_index(2, at => clear(engineers[at], third)),
+        // These begin a moment apart, so that one is at each of its steps when the plan goes.
+        () => tasks.map_index(10, at => {
+          wait(1ms * at)
+          reads_until(admin, "/halls/east/plans/2", "it wasn't found")
+        }),
+      ),
+    )
+
+    expect cleared.sum(removed_by) == 2 and kept_plans(admin) == plans[2..]
+    for replies in reads {
+      expect replies.all(read => read.status() == 404 or read.body == plans[1])
+    }
+  })
+}
+
+// Saves the five fans' layout again and again, which makes a plan each time.
+fn add_plans(admin: TestClient, count: Int, hall: Str = "east") {
+  for _ in 0..count {
+    expect admin.put("/halls/{hall}/layout", five_fans).status() == 200
+  }
+}
+
+// A plan's time is when its transaction began, so the times needn't be in order of revision.
+test "just a hall's earlier plans are cleared, in whatever order they came" (seed: sim.Seed) {
+  set_time_limit(5m)
+  with_server(() => {
+    var rng = random.new(seed)
+    admin = log_in("admin")
+    start_of_year = moment("2027-01-01T00:00:00Z")
+    for hall in hall_names {
+      _ = add_hall(admin, hall)
+      count = 1 + rng.below(18)
+      add_plans(admin, count, hall)
+      for revision in 1..=count {
+        made = start_of_year + 1us * rng.below(6)
+        expect refusal_of([
+          "update plan set created_at = {made} where hall = {hall} and revision = {revision}",
+        ]) is none
+      }
+    }
+
+    var kept = hall_names.map(hall => kept_plans(admin, hall))
+    for _ in 0..3 {
+      (at, before) = (rng.below(2), start_of_year + 1us * rng.below(7))
+      count = kept[at].size
+      kept[at].retain(body => {
+        plan = json.parse(body)
+        plan.at("is_current").bool() or moment(plan.at("created_at").text()) >= before
+      })
+
+      expect removed_by(clear(admin, "{before}", hall_names[at])) == count - kept[at].size
+      expect hall_names.map(hall => kept_plans(admin, hall)) == kept
+    }
+  })
+}
+
+test "whatever fails, a clearing leaves only whole plans, and can be sent again" {
+  set_time_limit(5m)
+  with_four_plans((admin, _) => {
+    add_plans(admin, 5)
+    (plans, eighth) = (kept_plans(admin), created_at(admin, 8))
+    reply = simulate(() => clear(admin, eighth))
+
+    // A clearing whose reply was lost may still be running.
+    wait(1m)
+    kept = kept_plans(admin)
+    expect kept.size >= 2 and kept == plans.last_items(kept.size)
+    if reply.end is :status(200) { expect kept.size == 2 }
+    expect removed_by(clear(admin, eighth)) == kept.size - 2 and kept_plans(admin) == plans[7..]
+  })
+}
+
+// Starts `count` clearings of all but the current plan, and runs `scene` while the first is held up
+// by `lock`. Returns their replies.
+fn while_clearing(admin: TestClient, count: Int, lock: sql.Statement, scene: fn()) -> List<Reply> {
+  (_, replies) = tasks.all(
+    () => while_locked(lock, () => {
+      wait(2s)
+      scene()
+    }),
+    () => tasks.map_index(count, _ => {
+      wait(1s)
+      clear(admin, far_future)
+    }),
+  )
+
+  replies
+}
+
+test "a plan is whole while it's half cleared, and after a crash just then" {
+  with_four_plans((admin, _) => {
+    plans = kept_plans(admin)
+    lock: sql.Statement =
+      each("lock table plan_zone in share mode", "lock table plan in share mode")
+    _ = while_clearing(admin, 1, lock, () => {
+      for at, plan in plans { expect admin.get("/halls/east/plans/{at + 1}").body == plan }
+      kill()
+    })
+
+    // A batch's commit is sent along with its deletes, so Postgres may still finish it.
+    start([])
+    kept = kept_plans(admin)
+    expect kept == plans or kept == plans[3..]
+    expect removed_by(clear(admin, far_future)) == kept.size - 1
+  })
+}
+
+test "a report doesn't wait for a clearing, however many there are, and its plan waits for one batch" {
+  with_four_plans((admin, controller) => {
+    set_up_hall(admin, "west")
+    add_plans(admin, 8)
+    hasty = controller.with_timeout(1s)
+    lock: sql.Statement = "select 1 from plan where hall = 'east' and revision = 2 for update"
+    replies = while_clearing(admin, each(1, 40), lock, () => {
+      expect report(hasty, "b", "failure").status() == 202
+      expect report_fan(hasty, "a", "a1", "repair").status() == 202
+      expect report(hasty, "b", "failure", "west").status() == 202
+      wait(2s)
+      expect hasty.get("/halls/west/plan").int_at("failed_zones") == 1
+    })
+
+    // The twelfth plan could only be removed if it was replaced before the last batch.
+    expect replies.sum(removed_by) == 12
+    audit.expect_right(settled(controller), hall_of(five_fans, ["b"]))
+  })
+}
+
 // ## The database's own rules
 
 // Sends the statements in one transaction, as another program might.
