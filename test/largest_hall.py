@@ -214,4 +214,5 @@ def run(servers, admin, key):
     lose_fans(admin, key, layout)
 
 
-with_two_copies(run)
+if __name__ == "__main__":
+    with_two_copies(run)
