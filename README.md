@@ -51,6 +51,13 @@ To edit a layout without undoing someone else's change, send back the `etag` tha
 
 The reply has the new layout's `etag`. If another layout has been saved since, it's 412 `layout_changed` and nothing changes, so read the layout again and redo the edit. With no `if-match`, or with `*`, the later save wins.
 
+Plans pile up until someone clears them. To remove a hall's plans that are over 90 days old:
+
+    before=$(python3 -c "import time; print(time.strftime('%Y-%m-%dT%H:%M:%SZ', time.gmtime(time.time() - 90 * 86400)))")
+    curl "$api/halls/east/plans?before=$before" -H "$admin" -X DELETE
+
+The reply says how many went, as in `{"removed": 0}`. **The hall's current plan is always kept,** however old it is. If the request is cut short, send it again to remove the rest.
+
 ## Routes
 
 An admin can do all that an engineer can. A *reader* is an engineer, or a member of that hall's staff.
@@ -65,11 +72,12 @@ An admin can do all that an engineer can. A *reader* is an engineer, or a member
 | `GET /controller-keys`, `DELETE /controller-keys/:id` | admin | |
 | `POST /halls` | engineer | Takes a `name` |
 | `PUT /halls/:hall/layout` | engineer | Replaces all of the hall's zones, fans and couplings, and publishes a plan at once. It takes an `if-match`, and returns an `etag`. If it would leave out a failed zone, it gets 409 `zone_failed`, whose `field` is the first such zone's name. Otherwise, if it would leave a dead fan out of its zone, it gets 409 `fan_failed`, whose `field` is the first such `zone/fan` |
+| `DELETE /halls/:hall/plans?before=TIME` | engineer | Removes the hall's plans whose `created_at` is earlier than `TIME`, apart from the current one, and returns how many it `removed`. `TIME` is like `2027-01-01T00:00:00Z`, and may have a fraction of a second |
 | `POST /halls/:hall/zones/:zone/failure`, `…/repair` | controller | Answers 202 with a `revision`. Each plan from that revision on has the report |
 | `POST /halls/:hall/zones/:zone/fans/:fan/failure`, `…/repair` | controller | The same, for one fan. Reports on a fan and on its zone don't end each other |
 | `GET /halls/:hall/plan` | controller, reader | The current plan, with every fan's setting. It `is_stale` while a report waits to be planned |
 | `GET /halls`, `GET /halls/:hall/layout`, `GET /halls/:hall/plans/:revision` | reader | A layout comes with its `etag`, even if it's empty |
-| `GET /zones`, `GET /fans`, `GET /plans` | reader | Browses the current plans' zones and fans, or every plan so far |
+| `GET /zones`, `GET /fans`, `GET /plans` | reader | Browses the current plans' zones and fans, or every plan that hasn't been cleared |
 | `GET /healthz` | anyone | |
 
 A fan shows `is_dead`, and `is_failed` if it's dead or its zone is failed. A zone shows `is_failed`, `is_weak` and a count of `dead_fans`, and a plan counts its `failed_zones`, `weak_zones` and `dead_fans`.
@@ -115,6 +123,8 @@ The three browsing routes take a `filter` and a `sort` on any field that they sh
 - That a zone's or a fan's reports count in the order that they arrive, even at two copies (test/report_order.py, which needs `psql`), and that a retry counts once, even with a new key.
 - That a report isn't held up by the building and saving of a plan in the background, by another hall's reports or by slow searches.
 - That a layout or a plan that's read while it's replaced is all old or all new.
+- That a clearing removes just that hall's earlier plans, apart from the current one, and that a plan is served whole or not at all, through races, crashes and database faults.
+- That reports aren't held up by a clearing, even one of 20 plans of the largest hall (test/clear_largest_hall.py).
 - Who may see and do what, on every route. A hall's staff get the same replies, orders, page cursors and refusals whatever other halls hold. How long a reply takes isn't compared.
 - That a removed admin stays out, even after a restart, and that one remains if admins remove each other at once.
 - That the largest hall allowed is planned and served in time, by two real copies of the server, also with half or all of its fans dead (test/largest_hall.py, which needs `psql`).
