@@ -86,7 +86,7 @@ The three browsing routes take a `filter` and a `sort` on any field that they sh
 
 ## What's proved, and what isn't
 
-**Proved,** of the planner (`build` in src/hall_plan.stet and `plan` in src/planner.stet), for any layout within the quotas and any failed zones and dead fans:
+**Proved,** of the planner (`build` in src/hall_plan.stet and `plan` in src/planner.stet), for any layout within the size limits in NOTES.md, and any failed zones and dead fans:
 - It always returns a plan. It can't overflow, panic or loop for ever, though the proof says nothing of time or memory.
 - It has every zone and fan of the layout, with their ratings, and shows as failed or dead just those that it's told are.
 - No fan is set above its rated maximum. A dead fan is set to 0, and so are a failed zone's fans.
@@ -96,14 +96,18 @@ The three browsing routes take a `filter` and a `sort` on any field that they sh
 - A zone is only short if its own working fans, and every neighbour that reaches it, have no headroom left.
 - A zone is only raised if one unit less would leave a failed or weak zone short, or shorter.
 - Each zone's reported airflow, increase, headroom and count of dead fans agree with its fans. A dead fan adds no headroom, and a failed or weak zone has no increase or headroom.
-- The hall's shortfall, headroom and counts of failed zones, weak zones and dead fans are the totals of its zones. Its shortfall is 0 just if every zone gets its requirement.
-- A plan says `overcounts` just if a raised zone's couplings to the failed and weak zones total over 100%. One that doesn't say so never delivers more air in all than its fans add.
-- A *shared* zone, whose couplings to the failed and weak zones total over 100%, is only raised if one unit less would leave one of them short, or shorter, even with every unshared zone flat out and the other shared zones as planned.
+- The hall's shortfall, headroom and counts of failed zones, weak zones and dead fans are the totals of its zones. Its shortfall is 0 just if each zone's airflow, plus what it's delivered, meets its requirement.
+- A plan says `overcounts` just if it raises a *shared* zone, which is one whose couplings to the failed and weak zones total over 100%. Any other plan never delivers more air in all than its fans add.
+- A shared zone is the last resort. It's only raised if one unit less would leave a zone short, or shorter, even with every unshared zone flat out and the other shared zones as planned.
 - A plan never overcounts if the unshared zones alone could leave the same shortfalls.
 
+**If a plan says `overcounts`, a zone may lack air even though its shortfall is 0.** The sums above are still exact, but they count the same air toward several zones. `/zones` and `/fans` don't show that flag, so look at the plan.
+
+These proofs take the layout and the failures as given. That the planner is given the right ones, and that its plan is saved unchanged, is checked by the database and by tests, as below.
+
 **Proved,** of the code around it. These proofs know which functions are called, and not what a SQL statement does:
-- The fans that are read for a plan are each shown under their own zone as they were saved, and as failed just if they're dead or it's failed (`with_fans` in src/plans.stet).
-- Only a report or a new layout calls for a new revision. The report then queues a rebuild of that hall, and the layout rebuilds it before it replies.
+- When a plan is shown, each fan that was read from the database is listed under its own zone, with its numbers unchanged. It's shown as failed just if it's dead or its zone is failed (`with_fans` in src/plans.stet).
+- Only a report or a new layout starts a new revision. A report that does so queues a rebuild of its hall, and a layout runs one before it replies. That every report which changes something starts a revision, and that the rebuild then publishes a plan, is only tested.
 - A search of zones, fans or plans waits for a slot before it runs. That the slots leave room for the controller is only tested.
 
 **Checked by the database,** whichever route, job or program writes. A write that breaks one of these is refused, so a bad rebuild would be retried and logged while the last plan stayed up, marked `is_stale`.
