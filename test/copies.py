@@ -26,6 +26,11 @@ def call(method, path, token=None, body=None, copy=0):
         return json.loads(reply.read() or "null", parse_float=Decimal)
 
 
+def sql(statements):
+    command = ["psql", "-XqAt", "-c", f"set client_min_messages = error; {statements}"]
+    return subprocess.check_output(command + [os.environ["DATABASE_URL"]], text=True).strip()
+
+
 def wait_until(is_done):
     deadline = time.monotonic() + 120
     while not is_done():
