@@ -1,7 +1,7 @@
 # Notes
 
 ## Open questions about the spec
-- Should clearing ever remove a hall's current plan? The ticket removes every plan that's earlier than `before`, and a quiet hall's current plan can be any age. But without it the controller would have no settings to read, and rules 5, 8 and 11 would break. So it's kept, even if it's stale, and isn't counted in `removed`.
+None.
 
 ## Rules that must always hold
 1. No fan is ever set above its rated maximum.
@@ -15,7 +15,7 @@
 9. A plan never overcounts if the unshared zones alone could leave the same shortfalls.
 10. A layout sent with a tag never replaces any layout but that tag's.
 11. A dead fan is asked for no air, and stays in its hall's plan until its own repair.
-12. A plan that was created at or after a clearing's `before`, or that belongs to another hall, is never removed.
+12. A plan that was created at or after a clearing's `before`, or that belongs to another hall, is never removed. Nor is a hall's current plan, even if it's stale, and it isn't counted in `removed`.
 13. A plan is served whole or not at all, even while it's being removed, or after a crash.
 
 ## Other rules
