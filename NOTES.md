@@ -17,6 +17,7 @@ None.
 11. A dead fan is asked for no air, and stays in its hall's plan until its own repair.
 12. A plan that was created at or after a clearing's `before`, or that belongs to another hall, is never removed. Nor is a hall's current plan, even if it's stale, and it isn't counted in `removed`.
 13. A plan is served whole or not at all, even while it's being removed, or after a crash.
+14. A hall's zones and fans can be listed to the last page, however many plans it or any other hall has. A page of an ordinary search takes under 2 s, with nobody clearing plans or tending the database.
 
 ## Other rules
 - Requirements, ratings, settings and percentages are whole numbers. What's delivered and the shortfall have two exact decimal places, so nothing is rounded.

@@ -129,6 +129,9 @@ These proofs take the layout and the failures as given. That the planner is give
 - That a layout or a plan that's read while it's replaced is all old or all new.
 - That a clearing removes just that hall's earlier plans, apart from the current one, and that a plan is served whole or not at all, through races, crashes and database faults.
 - That reports aren't held up by a clearing, even one of 20 plans of the largest hall (test/clear_largest_hall.py).
+- That a page of zones or fans reads no more rows than the current plans have, whatever came before them (test/browse_history.py, which needs `psql`), and takes under 2 s in a large hall with 161 plans, or in a new one (slow/browse_only_hall.py and slow/browse_new_hall.py).
 - Who may see and do what, on every route. A hall's staff get the same replies, orders, page cursors and refusals whatever other halls hold. How long a reply takes isn't compared.
 - That a removed admin stays out, even after a restart, and that one remains if admins remove each other at once.
 - That the largest hall allowed is planned and served in time, by two real copies of the server, also with half or all of its fans dead (test/largest_hall.py, which needs `psql`).
+
+The scripts in slow/ take minutes, so `stet test --scripts` leaves them out. Run them with `stet build && slow/run`.

@@ -49,13 +49,29 @@ fn page_in_turn<R: Row + Owned>(query: Query, paging: Paging) -> Page<R> {
     () => 4,
     5s,
     max_per_tenant: 2,
-    () => query.page<R>(paging.page()),
+    () => page_by_index<R>(query, paging),
   ) else fail error.unavailable("too many searches are running")
+}
+
+// If its statistics are from when a table held little else, Postgres would read all of it to find
+// one zone's rows. A scan that it can't avoid then looks so costly that it would compile the query.
+fn page_by_index<R: Row + Owned>(query: Query, paging: Paging) -> Page<R> {
+  db.snapshot(tx => {
+    _ = tx.one<Text>(
+      "select set_config('enable_seqscan', 'off', true) || set_config('jit', 'off', true)"
+    )
+    query.page_in<R>(edit tx, paging.page())
+  })
 }
 
 // ## The tables
 // A viewer's rows are already limited to their halls, so these need no rule of their own. Zones and
 // fans are shown as their hall's current plan has them.
+//
+// Nothing limits how many earlier plans there are, so a search mustn't read any. Given a plain
+// join, Postgres may start from every plan's rows. So each hall's zones, and each zone's fans, are
+// looked up by their key in a lateral subquery, and `offset 0` keeps that from being turned into a
+// join.
 
 data ListedZone is Json, Row {
   hall: Text,
@@ -76,9 +92,12 @@ fn zone_table(viewer: Viewer) -> Table {
   from constants
 
   rows: sql.Rows<ListedZone> = """
-    select plan_zone.*, hall.planned_revision < hall.revision as is_stale
-    from {viewer.plan_zones()}
-    join {viewer.halls()} on hall.name = plan_zone.hall and hall.planned_revision = plan_zone.revision
+    select hall.name as hall, zones.name, required, is_failed, is_weak, dead_fans, airflow, increase,
+      headroom, delivered, shortfall, hall.planned_revision < hall.revision as is_stale
+    from {viewer.halls()}
+    cross join lateral (
+      select * from {viewer.plan_zones()}
+      where plan_zone.hall = hall.name and plan_zone.revision = hall.planned_revision offset 0) zones
     """
   db_query.table(
     rows,
@@ -118,14 +137,18 @@ fn fan_table(viewer: Viewer) -> Table {
   from constants
 
   rows: sql.Rows<ListedFan> = """
-    select plan_fan.*, plan_fan.is_dead or plan_zone.is_failed as is_failed, plan_zone.shortfall,
-      case when plan_fan.is_dead or plan_zone.is_failed then 0
-        else plan_fan.rated_max - plan_fan.setting end as headroom,
+    select hall.name as hall, zones.name as zone, fans.name, rated_max, setting, is_dead,
+      is_dead or zones.is_failed as is_failed, zones.shortfall,
+      case when is_dead or zones.is_failed then 0 else rated_max - setting end as headroom,
       hall.planned_revision < hall.revision as is_stale
-    from {viewer.plan_fans()}
-    join {viewer.halls()} on hall.name = plan_fan.hall and hall.planned_revision = plan_fan.revision
-    join {viewer.plan_zones()} on plan_zone.hall = plan_fan.hall
-      and plan_zone.revision = plan_fan.revision and plan_zone.name = plan_fan.zone
+    from {viewer.halls()}
+    cross join lateral (
+      select * from {viewer.plan_zones()}
+      where plan_zone.hall = hall.name and plan_zone.revision = hall.planned_revision offset 0) zones
+    cross join lateral (
+      select * from {viewer.plan_fans()}
+      where plan_fan.hall = zones.hall and plan_fan.revision = zones.revision
+        and plan_fan.zone = zones.name offset 0) fans
     """
   db_query.table(
     rows,

@@ -31,6 +31,7 @@ claim never uses publishing.next_revision except [halls.replace_layout, reports.
 // A client's own search can be as slow as they like, so each has to wait for one of a few slots.
 // Otherwise searches could hold every connection, and keep out reports and rebuilds.
 claim before db_query.Query.page inside slots.run_when_free { true }
+claim before db_query.Query.page_in inside slots.run_when_free { true }
 
 fn add_routes(edit router: http.Router<Text>) {
   accounts.add_routes(edit router)
