@@ -17,7 +17,7 @@ def send(method, path, token=None, body=None, copy=0, headers={}):
         request.add_header("authorization", f"Bearer {token}")
     if body is not None:
         request.add_header("content-type", "application/json")
-        request.data = json.dumps(body).encode()
+        request.data = body if isinstance(body, bytes) else json.dumps(body).encode()
     return urllib.request.urlopen(request, timeout=60)
 
 

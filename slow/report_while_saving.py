@@ -1,0 +1,64 @@
+"""Fails and repairs a small hall's zone, over and over, while many large layouts are being saved."""
+import itertools
+import json
+import time
+import urllib.error
+from concurrent.futures import ThreadPoolExecutor
+from decimal import Decimal
+
+from copies import call, wait_until, with_two_copies
+from large_halls import large_layout, planned_revision
+
+LARGE = json.dumps(large_layout(neighbours=64)).encode()
+SMALL = b"""{"zones": [
+  {"name": "a", "required": 100, "fans": [{"name": "a1", "rated_max": 180}], "reaches": {"b": 50}},
+  {"name": "b", "required": 90, "reaches": {"a": 45},
+   "fans": [{"name": "b1", "rated_max": 70}, {"name": "b2", "rated_max": 70}]}]}"""
+
+
+def run(_servers, admin, key):
+    events = itertools.cycle([("failure", Decimal("77.50")), ("repair", 0)])
+
+    def save(hall):
+        try:
+            call("PUT", f"/halls/{hall}/layout", admin, LARGE)
+            return True
+        except urllib.error.HTTPError as refusal:
+            assert refusal.code == 503, refusal
+            return False
+
+    def time_to_plan():
+        event, shortfall = next(events)
+        began = time.monotonic()
+        revision = call("POST", f"/halls/east/zones/a/{event}", key)["revision"]
+        wait_until(lambda: call("GET", "/halls/east/plan", key)["revision"] == revision)
+        took = time.monotonic() - began
+        assert call("GET", "/halls/east/plan", key)["shortfall"] == shortfall
+        return took
+
+    def save_at_once(halls):
+        """Returns how many were saved."""
+        for hall in set(halls):
+            call("POST", "/halls", admin, {"name": hall})
+        began = time.monotonic()
+        with ThreadPoolExecutor(len(halls)) as pool:
+            saves = [pool.submit(save, hall) for hall in halls]
+            slowest = 0
+            while not all(sent.done() for sent in saves):
+                slowest = max(slowest, time_to_plan())
+
+        saved = [hall for hall, sent in zip(halls, saves) if sent.result()]
+        print(f"{len(saved)} of {len(halls)} were saved in {time.monotonic() - began:.1f} s", flush=True)
+        print(f"the slowest report reached its plan in {slowest:.2f} s", flush=True)
+        assert slowest < 3
+        assert all(planned_revision(admin, hall) == saved.count(hall) for hall in halls)
+        return len(saved)
+
+    call("POST", "/halls", admin, {"name": "east"})
+    call("PUT", "/halls/east/layout", admin, SMALL)
+    assert save_at_once([f"few-{number}" for number in range(5)]) == 5
+    assert save_at_once(["west"] * 40) >= 5
+    assert save_at_once([f"many-{number}" for number in range(40)]) >= 5
+
+
+with_two_copies(run)
