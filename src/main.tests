@@ -1398,6 +1398,51 @@ test "reports that wait for one hall don't hold up another" {
   })
 }
 
+// ## Saves that have to wait
+
+// Sends the refitted layout to each of `halls` at once, and runs `scene` while every save that has
+// begun is held up, as a large one would be. Returns their replies.
+fn while_saving(admin: TestClient, halls: [Text], scene: fn()) -> List<Reply> {
+  for hall in Set.of(halls) { set_up_hall(admin, hall) }
+  engineers = [admin, new_engineer(admin, "eve")]
+  (_, replies) = tasks.all(
+    () => while_locked("select 1 from coupling where hall <> 'east' for update", () => {
+      wait(2s)
+      scene()
+    }),
+    () => tasks.map_index(halls.size, at => {
+      wait(1s)
+      engineers[at % 2].with_timeout(1m).put("/halls/{halls[at]}/layout", refitted)
+    }),
+  )
+
+  replies
+}
+
+// The busy halls' own reports and rebuilds wait for their saves, and so use up more of the server.
+test "a report reaches its plan within 3 s, whatever saves and reports other halls are busy with" {
+  set_time_limit(5m)
+  with_hall((admin, controller) => {
+    (count, hall_count) = (each(5, 40), each(1, 4, 40))
+    halls = List.filled_by(count, at => "hall-{at % hall_count}")
+    replies = while_saving(admin, halls, () => {
+      hasty = controller.with_timeout(3s)
+      if each(false, true) {
+        for hall in Set.of(halls) { expect report(hasty, "b", "failure", hall).status() == 202 }
+        wait(1s)
+      }
+
+      for (event, shortfall) in [("failure", "77.50"), ("repair", "0.00")] {
+        sent = Clock.now()
+        expect report(hasty, "a", event).status() == 202
+        expect settled_plan(hasty).json_at("shortfall") == shortfall and Clock.now() - sent < 3s
+      }
+    })
+
+    expect replies.all(reply => reply.status() == 200)
+  })
+}
+
 // ## Clearing out old plans
 
 fn clear(client: TestClient, before: Str, hall: Str = "east") -> Reply {
