@@ -18,6 +18,7 @@ None.
 12. A plan that was created at or after a clearing's `before`, or that belongs to another hall, is never removed. Nor is a hall's current plan, even if it's stale, and it isn't counted in `removed`.
 13. A plan is served whole or not at all, even while it's being removed, or after a crash.
 14. A hall's zones and fans can be listed to the last page, however many plans it or any other hall has. A page of an ordinary search takes under 2 s, with nobody clearing plans or tending the database.
+15. A small hall's report reaches its plan in under 3 s, even with 40 saves of other halls' layouts under way.
 
 ## Other rules
 - Requirements, ratings, settings and percentages are whole numbers. What's delivered and the shortfall have two exact decimal places, so nothing is rounded.
@@ -53,7 +54,8 @@ None.
 - A report is acknowledged without waiting for a clearing. Its plan, or a new layout, waits only for the few plans that each copy of the server is removing just then.
 - A hall has at most 500 zones, and a zone 64 fans and 64 neighbours. A requirement or a rating is at most 100,000,000.
 - The name of a hall, a zone or a fan is 1 to 64 ASCII letters, digits, dots, hyphens or underscores, and begins with a letter or a digit. Case matters.
-- Each copy of the server runs four searches of zones, fans or plans at a time, and two for one person. One that has waited 5 s for its turn gets 503, and one that isn't done in 10 s gets 504. Other requests have no such limit, so many large layouts at once can delay a report by seconds.
+- Each copy of the server runs four searches of zones, fans or plans at a time, and two for one person. One that has waited 5 s for its turn gets 503, and one that isn't done in 10 s gets 504.
+- Each copy of the server saves two layouts at a time, and one for each hall, whatever their size. A save that has waited 25 s for its turn gets 503 and changes nothing, even if it would have been refused for another reason. One that has begun has until 55 s after it arrived.
 - Another hall's layout or plan gets 404, as if it didn't exist.
 - A controller's key covers every hall, and works until it's revoked, even if the admin who made it is removed.
 - An admin only comes from `ADMIN_NAME` and `ADMIN_PASSWORD`, once for each name. So a restart doesn't reset their password, or bring back one who was removed.

@@ -71,7 +71,7 @@ An admin can do all that an engineer can. A *reader* is an engineer, or a member
 | `POST /controller-keys` | admin | Takes a `label` and the admin's `password`, and shows the `key` once |
 | `GET /controller-keys`, `DELETE /controller-keys/:id` | admin | |
 | `POST /halls` | engineer | Takes a `name` |
-| `PUT /halls/:hall/layout` | engineer | Replaces all of the hall's zones, fans and couplings, and publishes a plan at once. It takes an `if-match`, and returns an `etag`. If it would leave out a failed zone, it gets 409 `zone_failed`, whose `field` is the first such zone's name. Otherwise, if it would leave a dead fan out of its zone, it gets 409 `fan_failed`, whose `field` is the first such `zone/fan` |
+| `PUT /halls/:hall/layout` | engineer | Replaces all of the hall's zones, fans and couplings, and publishes a plan at once. Saves take turns, and one that waits too long gets 503. It takes an `if-match`, and returns an `etag`. If it would leave out a failed zone, it gets 409 `zone_failed`, whose `field` is the first such zone's name. Otherwise, if it would leave a dead fan out of its zone, it gets 409 `fan_failed`, whose `field` is the first such `zone/fan` |
 | `DELETE /halls/:hall/plans?before=TIME` | engineer | Removes the hall's plans whose `created_at` is earlier than `TIME`, apart from the current one, and returns how many it `removed`. `TIME` is like `2027-01-01T00:00:00Z`, and may have a fraction of a second |
 | `POST /halls/:hall/zones/:zone/failure`, `…/repair` | controller | Answers 202 with a `revision`. Each plan from that revision on has the report |
 | `POST /halls/:hall/zones/:zone/fans/:fan/failure`, `…/repair` | controller | The same, for one fan. Reports on a fan and on its zone don't end each other |
@@ -126,6 +126,7 @@ These proofs take the layout and the failures as given. That the planner is give
 - That a layout sent with a tag replaces only that tag's, and that just one of several saves with the same tag succeeds, even at two copies (test/layout_tags.py).
 - That a zone's or a fan's reports count in the order that they arrive, even at two copies (test/report_order.py, which needs `psql`), and that a retry counts once, even with a new key.
 - That a report isn't held up by the building and saving of a plan in the background, by another hall's reports or by slow searches.
+- That a report reaches its plan within 3 s while 40 layouts of other halls are sent to one copy, and that a save which runs out of time for its turn changes nothing (at full size, slow/report_while_saving.py).
 - That a layout or a plan that's read while it's replaced is all old or all new.
 - That a clearing removes just that hall's earlier plans, apart from the current one, and that a plan is served whole or not at all, through races, crashes and database faults.
 - That reports aren't held up by a clearing, even one of 20 plans of the largest hall (test/clear_largest_hall.py).

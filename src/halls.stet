@@ -3,9 +3,11 @@ import error
 import json { Json }
 import sql { Row }
 import server/db { Page, Tx }
-import server/http { Request }
+import server/http { Request, SignedIn }
 import server/owned
-import server/verbs { Verbs }
+import server/repeats
+import server/slots
+import server/verbs { Caller, Verbs }
 import ./access { Engineer, LockedHall, Viewer }
 import ./layout { Layout, Problem }
 import ./layout_rows
@@ -19,7 +21,11 @@ pub fn add_routes(edit router: http.Router<Text>) {
 
   // The largest layout that the quotas allow is about 6 MB.
   router.with(http.Options { max_body: 16 << 20, cpu: 5s }, group => {
-    group.change("PUT /halls/:hall/layout", replace_layout)
+    // However long a save has waited, it has the usual 30 s once it begins.
+    group.with(http.Options { time_limit: max_wait + 30s }, saves => {
+      saves.writes(save_route, save_in_turn)
+    })
+
     group.query("GET /halls/:hall/layout", show_layout)
   })
 }
@@ -46,6 +52,44 @@ fn add_hall(engineer: Engineer, edit tx: Tx, new: NewHall) -> http.Response {
 fn show_layout(viewer: Viewer, edit tx: Tx, hall: Name) -> Tagged<Layout> {
   found = viewer.hall(edit tx, hall)
   Tagged { body: layout_rows.load(edit tx, found), tag: layout_tags.current(edit tx, found) }
+}
+
+// This route is put together by hand, since `change` would take a connection before it waited.
+data Save { hall: Name, new: Layout }
+
+const save_route = http.plan<http.Writes, Text, SignedIn<Text>>(
+  "PUT /halls/:hall/layout",
+  Engineer.checks,
+  http.taken_by<Save>,
+  role: Engineer.role,
+)
+
+// How long a save may wait for its turn.
+const max_wait = 25s
+
+// A save holds a connection, and can keep its hall's report and rebuild waiting with two more. Two
+// saves and a clearing still leave connections, and one of the four rebuilds, for other halls.
+fn save_in_turn(call: http.Call<SignedIn<Text>>) -> http.Response {
+  deadline = Clock.monotonic() + max_wait
+
+  // A hall's saves queue first, so that one busy hall takes only one of the two turns.
+  slots.run_when_free("saves of {call.sent().param("hall")}", () => 1, max_wait, () => {
+    slots.run_when_free("saves", () => 2, deadline - Clock.monotonic(), () => save_once(call))
+      else fail error.unavailable("too many layouts are being saved")
+  }) else fail error.unavailable("too many of a hall's layouts are being saved")
+}
+
+// This is the transaction that `change` runs, so a repeat gets the first reply.
+fn save_once(call: http.Call<SignedIn<Text>>) -> http.Response {
+  verbs.change_once<http.Router<Text>, Engineer, Save, Tagged<Revision>, error.Error>(
+    call,
+    repeats.key_sent(call),
+    :optional,
+    (engineer, tx) => {
+      Save { hall, new } = call.inputs<Save>()
+      replace_layout(engineer, edit tx, call.request, hall, new)
+    },
+  )
 }
 
 // The new plan is published in the same transaction. Otherwise the old one could briefly set a fan

@@ -1443,6 +1443,51 @@ test "a report reaches its plan within 3 s, whatever saves and reports other hal
   })
 }
 
+test "a save that has waited 25 s gets 503 and changes nothing, and those that had begun are saved" {
+  set_time_limit(5m)
+  with_hall((admin, _) => {
+    halls = List.filled_by(8, at => "hall-{at % 4}")
+    replies = while_saving(admin, halls, () => wait(25s))
+    expect replies.map(reply => reply.status()).sorted() == [200, 200, 503, 503, 503, 503, 503, 503]
+
+    wait(1m)
+    for at in 0..4 {
+      is_saved = replies[at].status() == 200 or replies[at + 4].status() == 200
+      layout = if is_saved { refitted } else { row_of_three }
+      expect admin.get("/halls/{halls[at]}/layout").body == compact(layout)
+      expect settled_plan(admin, halls[at]).int_at("revision") == if is_saved { 2 } else { 1 }
+    }
+  })
+}
+
+test "saves that wait for one hall don't hold up another's, or the refusal of someone who can't save" {
+  with_hall((admin, _) => {
+    eli = new_staff(admin, "eli", "east")
+    _ = while_saving(admin, List.filled(5, "west"), () => {
+      expect admin.with_timeout(1s).put("/halls/east/layout", refitted).status() == 200
+      expect eli.with_timeout(1s).put("/halls/west/layout", refitted).status() == 403
+    })
+  })
+}
+
+test "a save is refused if its engineer is removed while it waits" {
+  with_hall((admin, _) => {
+    ed = new_engineer(admin, "ed")
+    (_, waited) = tasks.all(
+      () => while_saving(admin, ["west"], () => {
+        wait(5s)
+        expect admin.with_timeout(1s).delete(account_path(admin, "ed")).status() == 204
+      }),
+      () => {
+        wait(5s)
+        ed.put("/halls/west/layout", pair)
+      },
+    )
+
+    expect waited.status() == 401 and admin.get("/halls/west/layout").body == compact(refitted)
+  })
+}
+
 // ## Clearing out old plans
 
 fn clear(client: TestClient, before: Str, hall: Str = "east") -> Reply {
