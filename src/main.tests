@@ -2030,6 +2030,77 @@ test "a list comes in pages, and a bad search is refused" {
   })
 }
 
+// ## Parts of a request that its route doesn't take
+
+const three_fans: Str = `
+  {"zones":[
+  {"name":"a","required":100,"fans":[{"name":"a1","rated_max":180}],"reaches":{"b":50}},
+  {"name":"b","required":90,"fans":[{"name":"b1","rated_max":70},{"name":"b2","rated_max":70}],
+    "reaches":{"a":45}}]}
+  `
+
+// The scene gets an admin and the controller, and "east" and "west" each have three fans.
+fn with_three_fans(scene: fn(TestClient, TestClient)) {
+  with_server(() => {
+    admin = log_in("admin")
+    for hall in hall_names {
+      _ = add_hall(admin, hall)
+      expect admin.put("/halls/{hall}/layout", three_fans).int_at("revision") == 1
+    }
+
+    scene(admin, new_controller(admin))
+  })
+}
+
+fn is_bad_field(reply: Reply, field: Str) -> Bool {
+  reply.status() == 400 and reply.text_at("field") == field
+}
+
+test "a zone's report that names a fan is refused, and doesn't fail the zone" {
+  with_three_fans((_, controller) => {
+    expect is_bad_field(controller.post("/halls/east/zones/b/failure?fan=b2", ""), "fan")
+    expect controller.post("/halls/east/zones/b/failure", `{"fan": "b2"}`).status() == 400
+    before = settled(controller)
+    expect before.revision == 1 and all_settings(before) == [100, 45, 45]
+
+    reply = controller.post("/halls/east/zones/b/fans/b2/failure", `{}`)
+    expect reply.status() == 202 and reply.int_at("revision") == 2
+    plan = settled(controller)
+    expect all_settings(plan) == [140, 70, 0] and plan.shortfall == 0
+  })
+}
+
+test "a clearing that asks for a dry run is refused, and removes nothing" {
+  with_three_fans((admin, controller) => {
+    for event in ["failure", "repair"] {
+      _ = report(controller, "a", event)
+      _ = settled(controller)
+    }
+
+    path = "/halls/east/plans?before=2999-01-01T00:00:00Z"
+    for extra in ["dry_run=1", "dry_run=", "dry_run"] {
+      expect is_bad_field(admin.delete("{path}&{extra}"), "dry_run") and kept_plans(admin).size == 3
+    }
+
+    expect removed_by(admin.delete(path)) == 2
+  })
+}
+
+test "an unknown parameter is refused, in the same words whether or not the hall exists" {
+  with_three_fans((admin, _) => {
+    tag = tag_of(admin)
+    expect is_bad_field(admin.get("/zones?hall=west"), "hall")
+    expect is_bad_field(admin.get("/halls?sort=name"), "sort")
+    expect is_bad_field(admin.get("/halls/east/plan?revision=1"), "revision")
+    expect is_bad_field(admin.put("/halls/east/layout?dry_run=1", pair), "dry_run")
+    expect tag_of(admin) == tag and anonymous().get("/healthz?x=1").status() == 200
+
+    eli = new_staff(admin, "eli", "east")
+    (west, nowhere) = (eli.get("/halls/west/plan?x=1"), eli.get("/halls/nowhere/plan?x=1"))
+    expect is_bad_field(west, "x") and is_bad_field(nowhere, "x") and west.body == nowhere.body
+  })
+}
+
 // ## Any halls, against the spec's own words
 
 fn plan_in(reply: Reply) -> audit.Plan {
