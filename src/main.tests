@@ -11,7 +11,8 @@ import server/access_test { Customer }
 import server/db { Schema }
 import server/request_search
 import server/scenarios {
-  Reply, TestClient, anonymous, as_user, becomes_true, kill, move_clock, set_peer, start, wait,
+  Reply, TestClient, anonymous, as_user, becomes_true, kill, move_clock, served_routes, set_peer,
+  start, wait,
 }
 import server/test_db
 import server/two_worlds
@@ -2098,6 +2099,114 @@ test "an unknown parameter is refused, in the same words whether or not the hall
     eli = new_staff(admin, "eli", "east")
     (west, nowhere) = (eli.get("/halls/west/plan?x=1"), eli.get("/halls/nowhere/plan?x=1"))
     expect is_bad_field(west, "x") and is_bad_field(nowhere, "x") and west.body == nowhere.body
+  })
+}
+
+// Each parameter that some route takes, with a value that suits it, and the routes that README.md
+// gives it.
+const parameters: List<(Text, Text, List<Text>)> = [
+  ("filter", "true", ["GET /zones", "GET /fans", "GET /plans"]),
+  ("sort", "hall", ["GET /zones", "GET /fans", "GET /plans"]),
+  ("limit", "1", ["GET /zones", "GET /fans", "GET /plans", "GET /halls", "GET /accounts"]),
+  ("after", "", ["GET /zones", "GET /fans", "GET /plans", "GET /halls", "GET /accounts"]),
+  ("before", far_future, ["DELETE /halls/:hall/plans"]),
+]
+
+// A request that would work. Its `target` has all of the route's parameters, and ends in ? or &.
+data Sample { route: Text, sender: TestClient, method: Text, target: Text, body: Text }
+
+fn sample_body(route: Str) -> Text {
+  password = password_of("admin")
+  login = json.object().put("password", password)
+  match route {
+    "POST /login" => login.put("name", "admin").finish()
+    "POST /password" =>
+      json.object().put("old_password", password).put("new_password", password).finish()
+    "POST /accounts" => login.put("name", "ann").put("role", "engineer").finish()
+    "POST /controller-keys" => login.put("label", "bms").finish()
+    "POST /halls" => `{"name":"north"}`
+    "PUT /halls/:hall/layout" => three_fans
+    else => ""
+  }
+}
+
+fn all_that_is_shown(admin: TestClient) -> List<Text> {
+  paths: List<Text> = ["/halls", "/plans", "/accounts", "/controller-keys"]
+  paths.map(path => admin.get(path).body)
+}
+
+// Has `spoil` send bad versions of a request to each route, including any that's added later. Those
+// must change nothing, and the request itself must then work.
+fn spoil_each_route(spoil: fn(Sample)) {
+  with_four_plans((first, controller) => {
+    account = add_account(first, "eve", "engineer").text_at("id")
+    key = add_key(first, password_of("admin")).text_at("id")
+    expect served_routes().size > 1
+    for (method, pattern) in served_routes() {
+      if pattern == "/healthz" { continue }
+
+      (route, admin) = ("{method} {pattern}", log_in("admin"))
+      path = pattern
+        .replace(":hall", "east")
+        .replace(":zone", "a")
+        .replace(":fan", "a1")
+        .replace(":revision", "{settled(controller).revision}")
+        .replace(":id", if pattern.starts_with("/accounts") { account } else { key })
+      var target = "{path}?"
+      for (name, value, routes) in parameters {
+        if routes.has(route) { target += "{name}={value}&" }
+      }
+
+      sender = if pattern.contains(":zone") { controller } else { admin }
+      sample = Sample { route, sender, method, target, body: sample_body(route) }
+      before = all_that_is_shown(admin)
+      spoil(sample)
+      expect all_that_is_shown(admin) == before
+      expect sender.call(method, target, sample.body).status() < 300
+    }
+  })
+}
+
+test "every route refuses each parameter that isn't its own, and changes nothing" {
+  set_time_limit(5m)
+  spoil_each_route(sample => {
+    var extras: List<(Text, Text)> = [
+      ("x=1", "x"),
+      ("x=", "x"),
+      ("x", "x"),
+      ("x=1&x=2", "x"),
+      ("%78=%ff", "x"),
+      ("hall=east", "hall"),
+      ("Limit=1", "Limit"),
+      ("limit%5B%5D=1", "limit[]"),
+      ("+limit=1", " limit"),
+      ("%C3%A9=1", "é"),
+    ]
+    for (name, value, routes) in parameters {
+      if not routes.has(sample.route) { extras.push(("{name}={value}", name)) }
+    }
+
+    for (extra, name) in extras {
+      expect is_bad_field(
+        sample.sender.call(sample.method, sample.target + extra, sample.body),
+        name,
+      )
+    }
+
+    for unnamed in ["=1", "%ff=1", "%00", "%"] {
+      expect sample.sender.call(sample.method, sample.target + unnamed, sample.body).status() == 400
+    }
+  })
+}
+
+test "every write that takes no body refuses one, and changes nothing" {
+  set_time_limit(5m)
+  spoil_each_route(sample => if sample.method != "GET" and sample.body.is_empty() {
+    for body in [`{"dry_run":true}`, `{"fan":null}`, "[]", "null", `""`, "0", " ", `{`, `{}{}`] {
+      expect sample.sender.call(sample.method, sample.target, body).status() == 400
+    }
+
+    expect sample.sender.call(sample.method, sample.target, "dry_run=1", :form).status() == 400
   })
 }
 
