@@ -1,7 +1,7 @@
 # Notes
 
 ## Open questions about the spec
-None.
+- Should other writes refuse a body, as a report does? The ticket only names reports, but a clearing with the body `{"dry_run": true}` would remove plans, just as one with that parameter would. So each `DELETE`, and a logout, follows the rule for reports. A read's body is still ignored, and so is an unknown field of a login.
 
 ## Rules that must always hold
 1. No fan is ever set above its rated maximum.
@@ -19,6 +19,7 @@ None.
 13. A plan is served whole or not at all, even while it's being removed, or after a crash.
 14. A hall's zones and fans can be listed to the last page, however many plans it or any other hall has. A page of an ordinary search takes under 2 s, with nobody clearing plans or tending the database.
 15. A small hall's report reaches its plan in under 3 s, even with 40 saves of other halls' layouts under way.
+16. A request with a parameter that its route doesn't take changes nothing, and nor does a report with any body but an empty one or `{}`.
 
 ## Other rules
 - Requirements, ratings, settings and percentages are whole numbers. What's delivered and the shortfall have two exact decimal places, so nothing is rounded.
@@ -56,6 +57,7 @@ None.
 - The name of a hall, a zone or a fan is 1 to 64 ASCII letters, digits, dots, hyphens or underscores, and begins with a letter or a digit. Case matters.
 - Each copy of the server runs four searches of zones, fans or plans at a time, and two for one person. One that has waited 5 s for its turn gets 503, and one that isn't done in 10 s gets 504.
 - Each copy of the server saves two layouts at a time, and one for each hall, whatever their size. A save that has waited 25 s for its turn gets 503 and changes nothing, even if it would have been refused for another reason. One that has begun has until 55 s after it arrived.
+- The 400 for a parameter or a body that a route doesn't take comes after a 401, or a 403 for the caller's role, and before any hall is looked up. Case matters in a parameter's name. `{}` may have spaces in or around it, and a body of over 64 KiB gets 413 instead.
 - Another hall's layout or plan gets 404, as if it didn't exist.
 - A controller's key covers every hall, and works until it's revoked, even if the admin who made it is removed.
 - An admin only comes from `ADMIN_NAME` and `ADMIN_PASSWORD`, once for each name. So a restart doesn't reset their password, or bring back one who was removed.

@@ -82,7 +82,9 @@ An admin can do all that an engineer can. A *reader* is an engineer, or a member
 
 A fan shows `is_dead`, and `is_failed` if it's dead or its zone is failed. A zone shows `is_failed`, `is_weak` and a count of `dead_fans`, and a plan counts its `failed_zones`, `weak_zones` and `dead_fans`.
 
-The three browsing routes take a `filter` and a `sort` on any field that they show, as in `filter=hall = "east" and headroom < 500` and `sort=-shortfall,headroom`. A list comes in pages: pass its `next` as `after`, and optionally a `limit`.
+The three browsing routes take a `filter` and a `sort` on any field that they show, as in `filter=hall = "east" and headroom < 500` and `sort=-shortfall,headroom`. Those three, `GET /halls` and `GET /accounts` come in pages: pass a page's `next` as `after`, and optionally a `limit`.
+
+On every route but `/healthz`, a query parameter that isn't listed here gets 400, whose `field` names it, and nothing changes. A report, a `DELETE` and a logout take no body, so any but an empty one or `{}` gets 400 too.
 
 ## What's proved, and what isn't
 
@@ -131,6 +133,7 @@ These proofs take the layout and the failures as given. That the planner is give
 - That a clearing removes just that hall's earlier plans, apart from the current one, and that a plan is served whole or not at all, through races, crashes and database faults.
 - That reports aren't held up by a clearing, even one of 20 plans of the largest hall (test/clear_largest_hall.py).
 - That a page of zones or fans reads no more rows than the current plans have, whatever came before them (test/browse_history.py, which needs `psql`), and takes under 2 s in a large hall with 161 plans, or in a new one (slow/browse_only_hall.py and slow/browse_new_hall.py).
+- That every route refuses the parameters that aren't its own, and each write that takes no body refuses one, with nothing changed.
 - Who may see and do what, on every route. A hall's staff get the same replies, orders, page cursors and refusals whatever other halls hold. How long a reply takes isn't compared.
 - That a removed admin stays out, even after a restart, and that one remains if admins remove each other at once.
 - That the largest hall allowed is planned and served in time, by two real copies of the server, also with half or all of its fans dead (test/largest_hall.py, which needs `psql`).

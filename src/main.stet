@@ -23,6 +23,7 @@ import ./halls
 import ./plans
 import ./publishing
 import ./reports
+import ./strict { Strict }
 
 // Only these two make a hall's plan stale. Each claims that it then rebuilds the plan, or has
 // queued the job that will.
@@ -49,7 +50,7 @@ fn main() {
   session.bearer_only()
   host = settings.host("HOST") else "127.0.0.1"
   port = settings.port("PORT") else 8080
-  http_config = http.Config { max_body: 65_536, staff_role: Int(Role.admin) }
+  http_config = http.Config { max_body: strict.max_body, staff_role: Int(Role.admin) }
 
   // Check the settings first, since a migration can't be undone.
   http_config.validate(host)
@@ -68,7 +69,15 @@ fn main() {
 
   cores.each(config.core_count(port), _ => {
     with Db = opened, Sessions = session_sql.in_db() {
-      http.serve(host, port, http_config, access.sign_in, http.json_errors, add_routes)
+      http.serve(
+        host,
+        port,
+        http_config,
+        access.sign_in,
+        http.json_errors,
+        add_routes,
+        order: Strict {},
+      )
     }
   })
 }

@@ -2163,6 +2163,7 @@ fn spoil_each_route(spoil: fn(Sample)) {
       spoil(sample)
       expect all_that_is_shown(admin) == before
       expect sender.call(method, target, sample.body).status() < 300
+      if method == "GET" { expect sender.call("HEAD", target, "").status() == 200 }
     }
   })
 }
