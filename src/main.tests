@@ -1782,6 +1782,73 @@ test "a report doesn't wait for a clearing, however many there are, and its plan
   })
 }
 
+// ## Plans' dates
+
+data Dated is json.Json { revision: Int, created_at: Moment }
+
+// Sends reports and layouts, a moment apart. Returns when each was sent, and its revision.
+// Every report is news, since each is a different failure.
+fn send_changes(
+  admin: TestClient,
+  controller: TestClient,
+  are_layouts: [Bool],
+) -> List<(Moment, Int)> {
+  tasks.map_index(are_layouts.size, at => {
+    wait(100ms + 700ms * at)
+    sent_at = Clock.now()
+    reply = if are_layouts[at] {
+      admin.put("/halls/east/layout", row_of_three)
+    } else {
+      report(controller, ["a", "b/fans/b1", "c"][at], "failure")
+    }
+
+    (sent_at, reply.int_at("revision"))
+  })
+}
+
+test "a plan is dated after all that it shows, and before it's read, wherever it was held up" {
+  set_time_limit(5m)
+  with_hall((admin, controller) => {
+    slow_step: sql.Statement = each(
+      "select pg_advisory_xact_lock(hashtextextended(current_schema() || ' plans east', 0))",
+      "lock table coupling in exclusive mode",
+      "lock table plan_fan in exclusive mode",
+      "update hall set revision = revision where true",
+    )
+    are_layouts = [each(false, true), each(false, true), each(false, true)]
+    (_, changes) = tasks.all(
+      () => while_locked(slow_step, () => wait(2500ms)),
+      () => send_changes(admin, controller, are_layouts),
+    )
+
+    _ = reads_until(controller, "/halls/east/plan", `"is_stale":false`)
+    read_at = Clock.now()
+    plans = items_of<Dated>(admin, "/plans", "east")
+    expect (plans.map(plan => plan.created_at) + [read_at]).is_sorted()
+    for (sent_at, revision) in changes {
+      showing = plans.filter(plan => plan.revision >= revision)
+      expect not showing.is_empty() and showing.all(plan => plan.created_at >= sent_at)
+
+      _ = removed_by(clear(admin, "{sent_at}"))
+      expect items_of<Dated>(admin, "/plans", "east").last_items(showing.size) == showing
+    }
+  })
+}
+
+test "a hall's dates don't go back when the clock does" {
+  with_hall((admin, controller) => {
+    ahead = Clock.now() + 1h
+    expect refusal_of(["update plan set created_at = {ahead} where true"]) is none
+    add_plans(admin, 1)
+    _ = report(controller, "a", "failure")
+    _ = settled(controller)
+    expect items_of<Dated>(admin, "/plans", "east").map(plan => plan.created_at) == [ahead; 3]
+
+    set_up_hall(admin, "west")
+    expect moment(created_at(admin, 1, "west")) <= Clock.now()
+  })
+}
+
 // ## The database's own rules
 
 // Sends the statements in one transaction, as another program might.
