@@ -20,6 +20,7 @@
 14. A hall's zones and fans can be listed to the last page, however many plans it or any other hall has. A page of an ordinary search takes under 2 s, with nobody clearing plans or tending the database.
 15. A small hall's report reaches its plan in under 3 s, even with 40 saves of other halls' layouts under way.
 16. A request with a parameter that its route doesn't take changes nothing, and nor does a report with any body but an empty one or `{}`.
+17. A plan's `created_at` is no earlier than the arrival of any report or layout that it shows, or than the date of its hall's previous plan, and no later than when it can first be read. So a plan that shows a report is never removed by clearing before a time when that report hadn't yet been sent.
 
 ## Other rules
 - Requirements, ratings, settings and percentages are whole numbers. What's delivered and the shortfall have two exact decimal places, so nothing is rounded.
@@ -49,6 +50,7 @@
 - To keep a late retry of a saved report from undoing a later one, the controller should send an `idempotency-key` header. That's remembered for a day, whichever of the controller's keys sent it, so each report needs a value of its own.
 - A report is acknowledged without waiting for a rebuild. It does wait while a plan is checked and committed, and while a new layout's plan is saved, which takes about a second for the largest hall.
 - A hall has no plan until it has a layout, and can't be renamed or removed.
+- Plans are dated by the database's clock. If that's set back, a hall's new plans have its previous plan's date until the clock catches up, though that date is in the future. A plan from an earlier build keeps its date, which may be seconds too early.
 - A plan is kept until an engineer or an admin clears it. One of the largest hall takes about 15 MB. Clearing makes no new plan, and no revision is used twice.
 - A clearing's `before` is any RFC 3339 time, even a future one, and digits past the microsecond are dropped. A bad one gets 400 before an unknown hall gets 404.
 - A clearing removes a few plans at a time, lowest revision first, and has no time limit. If it's cut short, what it had removed stays removed, and sending it again removes the rest. `removed` counts only that request's, and an `idempotency-key` is ignored.

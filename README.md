@@ -131,6 +131,7 @@ These proofs take the layout and the failures as given. That the planner is give
 - That a report reaches its plan within 3 s while 40 layouts of other halls are sent to one copy, and that a save which runs out of time for its turn changes nothing (at full size, slow/report_while_saving.py).
 - That a layout or a plan that's read while it's replaced is all old or all new.
 - That a clearing removes just that hall's earlier plans, apart from the current one, and that a plan is served whole or not at all, through races, crashes and database faults.
+- That a plan is dated no earlier than the reports and layouts that it shows, or than the plan before it, so a clearing from before they were sent keeps it, even at two copies (test/plan_dates.py).
 - That reports aren't held up by a clearing, even one of 20 plans of the largest hall (test/clear_largest_hall.py).
 - That a page of zones or fans reads no more rows than the current plans have, whatever came before them (test/browse_history.py, which needs `psql`), and takes under 2 s in a large hall with 161 plans, or in a new one (slow/browse_only_hall.py and slow/browse_new_hall.py).
 - That every route refuses the parameters that aren't its own, and each write that takes no body refuses one, with nothing changed.

@@ -1677,7 +1677,7 @@ fn add_plans(admin: TestClient, count: Int, hall: Str = "east") {
   }
 }
 
-// A plan's time is when its transaction began, so the times needn't be in order of revision.
+// Plans from earlier builds keep their dates, which needn't be in order of revision.
 test "just a hall's earlier plans are cleared, in whatever order they came" (seed: sim.Seed) {
   set_time_limit(5m)
   with_server(() => {

@@ -49,7 +49,7 @@ pub fn bring_up_to_date(edit tx: Tx, locked: LockedPlans) {
   tx.must_change("update {hall.row()} set planned_revision = {revision} where true")
 }
 
-data PlanRow is Row { hall: Text, revision: Int, totals: Totals }
+data PlanRow is Row { hall: Text, revision: Int, created_at: Moment, totals: Totals }
 data ZoneRow is Row { hall: Text, revision: Int, plan: ZonePlan }
 data FanRow is Row { hall: Text, revision: Int, zone: Text, plan: FanPlan }
 
@@ -63,7 +63,17 @@ fn save(edit tx: Tx, locked: LockedPlans, revision: Int, built: HallPlan) {
     plan,
   }))
 
-  tx.insert(locked.plans(), PlanRow { hall, revision, totals: built.totals })
+  created_at = next_date(edit tx, locked)
+  tx.insert(locked.plans(), PlanRow { hall, revision, created_at, totals: built.totals })
   _ = tx.insert_all(locked.plan_zones(), zones)
   _ = tx.insert_all(locked.plan_fans(), fans)
+}
+
+// Call this once all that the plan shows has been read. `now()` is when the transaction began,
+// which may be long before that. If the clock has been set back, the hall's dates stand still.
+fn next_date(edit tx: Tx, locked: LockedPlans) -> Moment {
+  row.required(tx.one<Moment>("""
+    select greatest(clock_timestamp(), max(created_at)) from {locked.plans()}
+    where revision = (select planned_revision from {locked.hall.row()})
+    """))
 }
