@@ -1,8 +1,5 @@
 # Notes
 
-## Open questions about the spec
-- Should other writes refuse a body, as a report does? The ticket only names reports, but a clearing with the body `{"dry_run": true}` would remove plans, just as one with that parameter would. So each `DELETE`, and a logout, follows the rule for reports. A read's body is still ignored, and so is an unknown field of a login.
-
 ## Rules that must always hold
 1. No fan is ever set above its rated maximum.
 2. Every surviving zone, which is one that's neither failed nor weak, still gets at least its own required airflow.
@@ -60,6 +57,7 @@
 - Each copy of the server runs four searches of zones, fans or plans at a time, and two for one person. One that has waited 5 s for its turn gets 503, and one that isn't done in 10 s gets 504.
 - Each copy of the server saves two layouts at a time, and one for each hall, whatever their size. A save that has waited 25 s for its turn gets 503 and changes nothing, even if it would have been refused for another reason. One that has begun has until 55 s after it arrived.
 - Each copy of the server runs four rebuilds at a time, and one waits while its hall's layout is being saved. So if several copies are saving four halls that all have reports, another hall's plan may wait for one of those saves.
+- Each `DELETE` and a logout refuse a body, as a report does. A read's body and a login's unknown field are ignored.
 - The 400 for a parameter or a body that a route doesn't take comes after a 401, or a 403 for the caller's role, and before any hall is looked up. Case matters in a parameter's name. `{}` may have spaces in or around it, and a body of over 64 KiB gets 413 instead.
 - Another hall's layout or plan gets 404, as if it didn't exist.
 - A controller's key covers every hall, and works until it's revoked, even if the admin who made it is removed.

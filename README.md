@@ -1,6 +1,6 @@
 # Fan Zone Failover Planner
 
-An HTTP service on Postgres. When the building controller reports that a fan or a whole zone has died, it raises the zone's other fans and those of its neighbours to cover the loss, and publishes the new settings with the exact shortfall. [NOTES.md](NOTES.md) has the open questions and the finer rules.
+An HTTP service on Postgres. When the building controller reports that a fan or a whole zone has died, it raises the zone's other fans and those of its neighbours to cover the loss, and publishes the new settings with the exact shortfall. [NOTES.md](NOTES.md) has the finer rules.
 
 ## Running it
 
