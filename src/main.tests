@@ -301,8 +301,16 @@ test "the controller's key opens none of the routes that are for people" {
 
 // ## Failures and repairs
 
-fn report(controller: TestClient, zone: Str, event: Str, hall: Str = "east") -> Reply {
-  controller.post("/halls/{hall}/zones/{zone}/{event}", "")
+type Subject = zone(Text) | fan(zone: Text, name: Text)
+type Event = failure | repair
+
+fn report(controller: TestClient, subject: Subject, event: Event, hall: Str = "east") -> Reply {
+  path = match subject {
+    :zone(zone) => "zones/{zone}"
+    :fan(zone, fan) => "zones/{zone}/fans/{fan}"
+  }
+
+  controller.post("/halls/{hall}/{path}/{event.name}", "")
 }
 
 // Waits for the plan that has every change so far.
@@ -323,7 +331,7 @@ fn with_hall(scene: fn(TestClient, TestClient)) {
 test "a failure raises the neighbours, and its repair lowers them again" {
   with_hall((admin, controller) => {
     set_up_hall(admin, "west")
-    reply = report(controller, "b", "failure")
+    reply = report(controller, :zone("b"), :failure)
     expect reply.status() == 202 and reply.int_at("revision") == 2
 
     // 80 more from a at 50%, and 167 more from c at 30%.
@@ -332,20 +340,20 @@ test "a failure raises the neighbours, and its repair lowers them again" {
     expect plan.json_at("zones.1.delivered") == "90.10" and plan.json_at("shortfall") == "0.00"
     expect settings_in(settled_plan(controller, "west")) == [66, 34, 90, 20]
 
-    expect report(controller, "b", "repair").int_at("revision") == 3
+    expect report(controller, :zone("b"), :repair).int_at("revision") == 3
     expect settings_in(settled_plan(controller)) == [66, 34, 90, 20]
   })
 }
 
 test "a plan reports the exact shortfall" {
   with_hall((_, controller) => {
-    _ = report(controller, "a", "failure")
+    _ = report(controller, :zone("a"), :failure)
     plan = settled_plan(controller)
     expect settings_in(plan) == [0, 0, 140, 20] and plan.int_at("failed_zones") == 1
     expect plan.json_at("zones.0.delivered") == "22.50"
       and plan.json_at("zones.0.shortfall") == "77.50"
 
-    _ = report(controller, "b", "failure")
+    _ = report(controller, :zone("b"), :failure)
     expect settled_plan(controller).json_at("shortfall") == "130.00"
   })
 }
@@ -353,29 +361,29 @@ test "a plan reports the exact shortfall" {
 test "a plan says when it counts more air than a zone adds" {
   with_hall((admin, controller) => {
     _ = admin.put("/halls/east/layout", row_of_three.replace(`"c":45`, `"c":56`))
-    _ = report(controller, "a", "failure")
+    _ = report(controller, :zone("a"), :failure)
     expect settled_plan(controller).json_at("overcounts") == "false"
-    _ = report(controller, "c", "failure")
+    _ = report(controller, :zone("c"), :failure)
     expect settled_plan(controller).json_at("overcounts") == "true"
   })
 }
 
 test "only the controller reports, on a zone that exists, and a repeat changes nothing" {
   with_hall((admin, controller) => {
-    for event in ["failure", "repair"] {
-      expect report(admin, "b", event).status() == 401
-      expect report(anonymous(), "b", event).status() == 401
-      expect report(controller, "d", event).status() == 404
-      expect report(controller, "b", event, hall: "north").status() == 404
+    for event in Event.all {
+      expect report(admin, :zone("b"), event).status() == 401
+      expect report(anonymous(), :zone("b"), event).status() == 401
+      expect report(controller, :zone("d"), event).status() == 404
+      expect report(controller, :zone("b"), event, hall: "north").status() == 404
     }
 
-    expect report(controller, "b", "repair").int_at("revision") == 1
+    expect report(controller, :zone("b"), :repair).int_at("revision") == 1
     for _ in 0..2 {
-      expect report(controller, "b", "failure").int_at("revision") == 2
+      expect report(controller, :zone("b"), :failure).int_at("revision") == 2
     }
 
     _ = admin.delete("/controller-keys/{admin.get("/controller-keys").text_at("0.id")}")
-    expect report(controller, "b", "repair").status() == 401
+    expect report(controller, :zone("b"), :repair).status() == 401
   })
 }
 
@@ -388,10 +396,10 @@ test "a controller's key outlasts its maker's session and password, and never ex
       json.object().put("old_password", password_of("admin")).put("new_password", "only they know")
     renewed = as_user("admin").with_login(admin.post("/password", change.finish()))
     expect renewed.post("/logout", "").status() == 204
-    expect report(controller, "a", "failure").status() == 202
+    expect report(controller, :zone("a"), :failure).status() == 202
 
     move_clock(24h * 4000)
-    expect report(controller, "b", "failure").status() == 202
+    expect report(controller, :zone("b"), :failure).status() == 202
     expect settled_plan(controller).int_at("failed_zones") == 2
   })
 }
@@ -399,30 +407,31 @@ test "a controller's key outlasts its maker's session and password, and never ex
 test "a late retry of a failure doesn't undo its repair" {
   with_hall((_, controller) => {
     retrying = controller.with_header("idempotency-key", "event 1")
-    _ = report(retrying, "b", "failure")
-    _ = report(controller, "b", "repair")
-    expect report(retrying, "b", "failure").int_at("revision") == 2
-    expect report(controller.with_header("idempotency-key", " "), "b", "failure").status() == 400
+    _ = report(retrying, :zone("b"), :failure)
+    _ = report(controller, :zone("b"), :repair)
+    expect report(retrying, :zone("b"), :failure).int_at("revision") == 2
+    expect report(controller.with_header("idempotency-key", " "), :zone("b"), :failure).status()
+      == 400
     expect settled_plan(controller).int_at("failed_zones") == 0
   })
 }
 
 test "a repair that's retried with a new key doesn't undo a later failure" {
   with_hall((admin, controller) => {
-    _ = report(controller, "b", "failure")
-    _ = report(controller.with_header("idempotency-key", "event 2"), "b", "repair")
-    _ = report(controller, "b", "failure")
-    _ = report(new_controller(admin).with_header("idempotency-key", "event 2"), "b", "repair")
+    _ = report(controller, :zone("b"), :failure)
+    _ = report(controller.with_header("idempotency-key", "event 2"), :zone("b"), :repair)
+    _ = report(controller, :zone("b"), :failure)
+    _ = report(new_controller(admin).with_header("idempotency-key", "event 2"), :zone("b"), :repair)
     expect settled_plan(controller).int_at("failed_zones") == 1
   })
 }
 
 test "a report counts once, whatever becomes of the controller's keys before it's retried" {
   with_hall((admin, controller) => {
-    (event, opposite) = each(("failure", "repair"), ("repair", "failure"))
-    _ = report(controller, "b", opposite)
-    first = report(controller.with_header("idempotency-key", "event"), "b", event)
-    _ = report(controller, "b", opposite)
+    (event, opposite) = each((Event.failure, Event.repair), (:repair, :failure))
+    _ = report(controller, :zone("b"), opposite)
+    first = report(controller.with_header("idempotency-key", "event"), :zone("b"), event)
+    _ = report(controller, :zone("b"), opposite)
     before = settled_plan(controller).body
 
     if each(false, true) {
@@ -432,12 +441,12 @@ test "a report counts once, whatever becomes of the controller's keys before it'
     start(["ADMIN_NAME=other", "ADMIN_PASSWORD={password_of("other")}"])
     renewed = new_controller(log_in(each("admin", "other")))
     retrying = renewed.with_header("idempotency-key", "event")
-    retried = report(retrying, "b", event)
+    retried = report(retrying, :zone("b"), event)
     expect retried.status() == 202 and retried.body == first.body
 
     // Nor can the same idempotency key be used for another report.
-    expect report(retrying, "b", opposite).text_at("code") == "key_reused"
-    expect report(retrying, "c", event).text_at("code") == "key_reused"
+    expect report(retrying, :zone("b"), opposite).text_at("code") == "key_reused"
+    expect report(retrying, :zone("c"), event).text_at("code") == "key_reused"
     expect settled_plan(renewed).body == before
   })
 }
@@ -452,7 +461,7 @@ test "a failure outside the layout blocks nothing, and only a repair ends it" {
     _ = admin.put("/halls/east/layout", `{"zones":[]}`)
     for zone in ["a", "b"] { remember_failure("east", zone) }
     expect admin.put("/halls/east/layout", `{"zones":[]}`).status() == 200
-    expect report(controller, "a", "repair").status() == 202
+    expect report(controller, :zone("a"), :repair).status() == 202
     _ = admin.put("/halls/east/layout", row_of_three)
     expect settings_in(admin.get("/halls/east/plan")) == [120, 60, 0, 187]
   })
@@ -461,12 +470,12 @@ test "a failure outside the layout blocks nothing, and only a repair ends it" {
 test "reports and a new layout that arrive together all reach the plan" {
   with_hall((admin, controller) => {
     derated = row_of_three.replace(`"rated_max":140`, `"rated_max":100`)
-    _ = report(controller, "b", "failure")
+    _ = report(controller, :zone("b"), :failure)
     replies = simulate(only: [], () => {
       tasks.map_index(4, at => match at {
-        0 => report(controller, "a", "failure")
-        1 => report(controller, "b", "repair")
-        2 => report(controller, "c", "failure")
+        0 => report(controller, :zone("a"), :failure)
+        1 => report(controller, :zone("b"), :repair)
+        2 => report(controller, :zone("c"), :failure)
         else => admin.put("/halls/east/layout", derated)
       })
     })
@@ -482,12 +491,15 @@ test "whatever fails, an acknowledged report reaches the plan" {
   set_time_limit(5m)
   with_hall((_, controller) => {
     reply = simulate(() => {
-      sent = report(controller, "b", "failure")
+      sent = report(controller, :zone("b"), :failure)
       wait(1s)  // The job runs in this time.
       sent
     })
 
-    if reply.end is not :status(202) { expect report(controller, "b", "failure").status() == 202 }
+    if reply.end is not :status(202) {
+      expect report(controller, :zone("b"), :failure).status() == 202
+    }
+
     plan = settled_plan(controller)
     expect plan.int_at("revision") == 2 and settings_in(plan) == [120, 60, 0, 187]
   })
@@ -496,15 +508,18 @@ test "whatever fails, an acknowledged report reaches the plan" {
 test "whatever fails, an acknowledged repair reaches the plan" {
   set_time_limit(5m)
   with_hall((_, controller) => {
-    _ = report(controller, "b", "failure")
+    _ = report(controller, :zone("b"), :failure)
     _ = settled_plan(controller)
     reply = simulate(() => {
-      sent = report(controller, "b", "repair")
+      sent = report(controller, :zone("b"), :repair)
       wait(1s)  // The job runs in this time.
       sent
     })
 
-    if reply.end is not :status(202) { expect report(controller, "b", "repair").status() == 202 }
+    if reply.end is not :status(202) {
+      expect report(controller, :zone("b"), :repair).status() == 202
+    }
+
     plan = settled_plan(controller)
     expect plan.int_at("revision") == 3 and settings_in(plan) == [66, 34, 90, 20]
   })
@@ -514,7 +529,7 @@ test "whatever fails, a fan's acknowledged failure reaches the plan" {
   set_time_limit(5m)
   with_hall((_, controller) => {
     reply = simulate(() => {
-      sent = report_fan(controller, "a", "a1", "failure")
+      sent = report(controller, :fan("a", "a1"), :failure)
       wait(1s)  // The job runs in this time.
       sent
     })
@@ -581,11 +596,11 @@ test "an admin removes another for good, and the keys that they made still work"
       expect try_log_in(name, password_of(name)).status() == 401
     }
 
-    expect report(controller, "a", "failure").status() == 202
+    expect report(controller, :zone("a"), :failure).status() == 202
     expect settled_plan(controller).int_at("failed_zones") == 1
     key = two.get("/controller-keys").text_at("1.id")
     expect two.delete("/controller-keys/{key}").status() == 204
-    expect report(controller, "a", "repair").status() == 401
+    expect report(controller, :zone("a"), :repair).status() == 401
   })
 }
 
@@ -658,7 +673,7 @@ fn hall_of(layout: Str, failed: [Text], dead: [(Text, Text)] = []) -> audit.Hall
 test "whatever fails, a new layout and its plan are saved together or not at all" {
   set_time_limit(5m)
   with_hall((admin, controller) => {
-    _ = report(controller, "b", "failure")
+    _ = report(controller, :zone("b"), :failure)
     _ = settled_plan(controller)
     old_tag = tag_of(admin)
     retrying = admin.with_header("idempotency-key", "refit")
@@ -691,7 +706,7 @@ fn reads_until(client: TestClient, path: Str, text: Str) -> List<Reply> {
 test "a layout or a plan that's read while it's replaced is all old or all new" {
   set_time_limit(5m)
   with_hall((admin, controller) => {
-    _ = report(controller, "b", "failure")
+    _ = report(controller, :zone("b"), :failure)
     _ = settled_plan(controller)
     paths: List<Text> = ["/halls/east/layout", "/halls/east/plan", "/zones", "/fans"]
     before = paths.map(path => admin.get(path).body)
@@ -717,7 +732,7 @@ test "a plan that's read while it's rebuilt is whole, and says that it's stale u
   set_time_limit(5m)
   with_hall((_, controller) => {
     plans = simulate(only: [], () => {
-      expect report(controller, "b", "failure").status() == 202
+      expect report(controller, :zone("b"), :failure).status() == 202
       reads_until(controller, "/halls/east/plan", `"revision":2`).map(plan_in)
     })
 
@@ -757,7 +772,7 @@ test "a failed zone can't be renamed or dropped until it's repaired" {
   with_pair((admin, controller) => {
     renamed = pair.replace(`"a"`, `"a2"`)
     tag = tag_of(admin)
-    _ = report(controller, "a", "failure")
+    _ = report(controller, :zone("a"), :failure)
     expect is_refused_for(admin.put("/halls/east/layout", renamed), "a")
     expect is_refused_for(admin.put("/halls/east/layout", b_alone), "a")
 
@@ -765,14 +780,14 @@ test "a failed zone can't be renamed or dropped until it's repaired" {
     plan = settled_plan(controller)
     expect plan.int_at("zones.1.airflow") == 140 and plan.json_at("shortfall") == "77.50"
 
-    _ = report(controller, "a", "repair")
+    _ = report(controller, :zone("a"), :repair)
     expect admin.put("/halls/east/layout", renamed).status() == 200
   })
 }
 
 test "a failed zone can still be edited" {
   with_pair((admin, controller) => {
-    _ = report(controller, "a", "failure")
+    _ = report(controller, :zone("a"), :failure)
     emptied = pair.replace(`"required":100`, `"required":0`)
     expect admin.put("/halls/east/layout", emptied).status() == 200
     plan = controller.get("/halls/east/plan")
@@ -783,7 +798,7 @@ test "a failed zone can still be edited" {
 
 test "a refusal names the first failed zone that's left out" {
   with_hall((admin, controller) => {
-    for zone in ["c", "b", "a"] { _ = report(controller, zone, "failure") }
+    for zone in ["c", "b", "a"] { _ = report(controller, :zone(zone), :failure) }
     expect is_refused_for(admin.put("/halls/east/layout", `{"zones":[]}`), "a")
     expect is_refused_for(admin.put("/halls/east/layout", pair), "c")
   })
@@ -795,7 +810,7 @@ test "if a failure and a layout without its zone arrive together, just one is ac
     // A report takes more steps to reach the hall's lock, so the layout needs a lag to ever lose.
     lag = 1ms * each(0..20)
     (failure, saved) = tasks.all(
-      () => report(controller, "a", "failure"),
+      () => report(controller, :zone("a"), :failure),
       () => {
         wait(lag)
         admin.put("/halls/east/layout", b_alone)
@@ -813,16 +828,6 @@ test "if a failure and a layout without its zone arrive together, just one is ac
 }
 
 // ## Dead fans
-
-fn report_fan(
-  controller: TestClient,
-  zone: Str,
-  fan: Str,
-  event: Str,
-  hall: Str = "east",
-) -> Reply {
-  controller.post("/halls/{hall}/zones/{zone}/fans/{fan}/{event}", "")
-}
 
 // `a` can do without one of its fans.
 const five_fans: Str = `
@@ -843,7 +848,7 @@ fn with_five_fans(scene: fn(TestClient, TestClient)) {
 
 fn fail_in_a(controller: TestClient, fans: [Text]) {
   for fan in fans {
-    expect report_fan(controller, "a", fan, "failure").status() == 202
+    expect report(controller, :fan("a", fan), :failure).status() == 202
   }
 }
 
@@ -857,7 +862,7 @@ test "a zone absorbs one dead fan, until it's repaired" {
   with_five_fans((_, controller) => {
     before = settled(controller)
     expect all_settings(before) == [40, 40, 40, 45, 45]
-    reply = report_fan(controller, "a", "a1", "failure")
+    reply = report(controller, :fan("a", "a1"), :failure)
     expect reply.status() == 202 and reply.int_at("revision") == 3
 
     plan = settled(controller)
@@ -869,9 +874,9 @@ test "a zone absorbs one dead fan, until it's repaired" {
       and plan.zones[1] == before.zones[1]
     expect (plan.dead_fans, plan.weak_zones, plan.failed_zones) == (1, 0, 0)
     expect plan.headroom == 50 and plan.shortfall == 0
-    expect report_fan(controller, "a", "a1", "failure").body == reply.body
+    expect report(controller, :fan("a", "a1"), :failure).body == reply.body
 
-    expect report_fan(controller, "a", "a1", "repair").int_at("revision") == 4
+    expect report(controller, :fan("a", "a1"), :repair).int_at("revision") == 4
     expect settled(controller).zones == before.zones
   })
 }
@@ -910,7 +915,7 @@ test "a fan stays dead through new layouts, and its failure doesn't change the t
 
 test "a zone with dead fans has less to spare for a failed neighbour" {
   with_five_fans((_, controller) => {
-    _ = report(controller, "b", "failure")
+    _ = report(controller, :zone("b"), :failure)
     whole = settled(controller)
     expect whole.zones[0].increase == 60 and whole.zones[1].shortfall == 60
 
@@ -928,17 +933,17 @@ test "reports on a fan and on its zone don't end each other" {
   with_five_fans((_, controller) => {
     fail_in_a(controller, ["a1"])
     one_dead = settled(controller)
-    _ = report(controller, "a", "failure")
+    _ = report(controller, :zone("a"), :failure)
     a = settled(controller).zones[0]
     expect a.fans.all(fan => fan.setting == 0 and fan.is_failed)
     expect a.fans.map(fan => fan.is_dead) == [true, false, false]
     expect not a.is_weak and a.dead_fans == 1 and a.shortfall == 97.5
 
-    _ = report(controller, "a", "repair")
+    _ = report(controller, :zone("a"), :repair)
     expect settled(controller) == audit.Plan { ..one_dead, revision: 5 }
 
-    _ = report(controller, "a", "failure")
-    _ = report_fan(controller, "a", "a1", "repair")
+    _ = report(controller, :zone("a"), :failure)
+    _ = report(controller, :fan("a", "a1"), :repair)
     plan = settled(controller)
     expect plan.zones[0].is_failed and plan.zones[0].dead_fans == 0 and plan.dead_fans == 0
   })
@@ -961,7 +966,7 @@ test "a coupling to a weak zone counts toward being shared" {
     weak = settled(controller)
     expect all_settings(weak) == [0, 20, 100, 200, 100, 100] and weak.zones[0].delivered == 80
 
-    _ = report(controller, "b", "failure")
+    _ = report(controller, :zone("b"), :failure)
     both = settled(controller)
     expect both.zones.map(zone => zone.increase) == [0, 0, 38, 100, 140]
     expect both.zones[0].delivered == 80.4 and both.zones[1].delivered == 100.4
@@ -972,23 +977,26 @@ test "a coupling to a weak zone counts toward being shared" {
 test "only the controller reports, on a fan that's in the zone, and once for each idempotency key" {
   with_five_fans((admin, controller) => {
     eve = new_engineer(admin, "eve")
-    for event in ["failure", "repair"] {
-      expect report_fan(eve, "a", "a3", event).status() == 401
-      expect report_fan(controller, "a", "b1", event).status() == 404
-      expect report_fan(controller, "d", "a1", event).status() == 404
-      expect report_fan(controller, "a", "a1", event, hall: "north").status() == 404
-      expect report(controller, "a%2Fa1", event).text_at("code") == "odd_path"
+    for event in Event.all {
+      expect report(eve, :fan("a", "a3"), event).status() == 401
+      expect report(controller, :fan("a", "b1"), event).status() == 404
+      expect report(controller, :fan("d", "a1"), event).status() == 404
+      expect report(controller, :fan("a", "a1"), event, hall: "north").status() == 404
+      expect report(controller, :zone("a%2Fa1"), event).text_at("code") == "odd_path"
     }
 
-    expect report_fan(controller, "a", "a1", "repair").int_at("revision") == 2
+    expect report(controller, :fan("a", "a1"), :repair).int_at("revision") == 2
     retrying = controller.with_header("idempotency-key", "event 1")
-    _ = report_fan(retrying, "a", "a1", "failure")
-    for reused in [report(retrying, "a", "failure"), report_fan(retrying, "a", "a2", "failure")] {
+    _ = report(retrying, :fan("a", "a1"), :failure)
+    for reused in [
+      report(retrying, :zone("a"), :failure),
+      report(retrying, :fan("a", "a2"), :failure),
+    ] {
       expect reused.status() == 409 and reused.text_at("code") == "key_reused"
     }
 
-    _ = report_fan(controller, "a", "a1", "repair")
-    expect report_fan(retrying, "a", "a1", "failure").int_at("revision") == 3
+    _ = report(controller, :fan("a", "a1"), :repair)
+    expect report(retrying, :fan("a", "a1"), :failure).int_at("revision") == 3
     audit.expect_right(settled(controller), hall_of(five_fans, []))
   })
 }
@@ -1049,12 +1057,12 @@ test "a dead fan can't be renamed, moved or dropped until it's repaired" {
     // Every other refusal comes first.
     expect admin.put("/halls/east/layout", renamed.replace(`"b":50`, `"d":50`)).status() == 400
     expect is_outdated(save_if(admin, `"east:0"`, renamed))
-    _ = report(controller, "a", "failure")
+    _ = report(controller, :zone("a"), :failure)
     expect is_refused_for(admin.put("/halls/east/layout", b_alone), "a")
     expect is_refused_for_fan(admin.put("/halls/east/layout", renamed), "a/a1")
 
-    _ = report(controller, "a", "repair")
-    _ = report_fan(controller, "a", "a1", "repair")
+    _ = report(controller, :zone("a"), :repair)
+    _ = report(controller, :fan("a", "a1"), :repair)
     expect admin.put("/halls/east/layout", renamed).status() == 200
   })
 }
@@ -1071,7 +1079,7 @@ test "a refusal names the first dead fan that's left out, by its zone's name and
 
     dead: List<(Text, Text)> = [(long, "a1"), (short, last_fan), (short, "b1")]
     for (zone, fan) in dead {
-      _ = report_fan(controller, zone, fan, "failure")
+      _ = report(controller, :fan(zone, fan), :failure)
       expect is_refused_for_fan(admin.put("/halls/east/layout", `{"zones":[]}`), "{zone}/{fan}")
     }
   })
@@ -1083,7 +1091,7 @@ test "if a fan's failure and a layout without it arrive together, just one is ac
     renamed = five_fans.replace(`"a1"`, `"a9"`)
     lag = 1ms * each(0..20)
     (failure, saved) = tasks.all(
-      () => report_fan(controller, "a", "a1", "failure"),
+      () => report(controller, :fan("a", "a1"), :failure),
       () => {
         wait(lag)
         admin.put("/halls/east/layout", renamed)
@@ -1117,7 +1125,7 @@ fn is_outdated(reply: Reply) -> Bool {
 test "a layout that was read before a rating was lowered can't put it back" {
   with_pair((admin, controller) => {
     first = tag_of(admin)
-    _ = report(controller, "a", "failure")
+    _ = report(controller, :zone("a"), :failure)
     lowered = save_if(admin, first, pair.replace(`"rated_max":140`, `"rated_max":120`))
     expect lowered.status() == 200 and lowered.header("etag") != first
     expect settled_plan(controller).json_at("shortfall") == "86.50"
@@ -1163,7 +1171,7 @@ test "a layout that's sent with a tag replaces only that tag's" (seed: sim.Seed)
         expect is_outdated(reply)
       }
 
-      _ = report(controller, "a", ["failure", "repair"][rng.below(2)], hall)
+      _ = report(controller, :zone("a"), Event.all[rng.below(2)], hall)
       for other, name in hall_names {
         read = admin.get("/halls/{name}/layout")
         expect read.header("etag") == tags[other] and read.body == layouts[other]
@@ -1231,7 +1239,11 @@ fn while_locked<T: Owned>(statement: sql.Statement, scene: fn() -> T) -> T {
 test "a report is acknowledged wherever a rebuild is held up, and each plan is right for its time" {
   with_hall((admin, controller) => {
     var history: List<audit.Hall> = [audit.Hall {}, hall_of(row_of_three, [])]
-    var changes: List<Change> = [:failure("a"), :failure("b"), :repair("a")]
+    var changes: List<Change> = [
+      :report(:zone("a"), :failure),
+      :report(:zone("b"), :failure),
+      :report(:zone("a"), :repair),
+    ]
     steps: List<sql.Statement> = [
       "lock table fan",
       "lock table coupling",
@@ -1242,7 +1254,7 @@ test "a report is acknowledged wherever a rebuild is held up, and each plan is r
     at = each(0..steps.size)
 
     // The first lock stands in for a slow read, but also keeps a report from looking its fan up.
-    if at > 0 { changes.push(:fan("a", "a1", "failure")) }
+    if at > 0 { changes.push(:report(:fan("a", "a1"), :failure)) }
 
     while_locked(
       steps[at],
@@ -1256,9 +1268,8 @@ test "a report is acknowledged wherever a rebuild is held up, and each plan is r
   })
 }
 
-// Saves the refitted layout, and has something fail at each step of writing it. `what` is the part
-// of the report's path that follows "zones/".
-fn refit_while_failing(admin: TestClient, controller: TestClient, what: Str) -> Reply {
+// Saves the refitted layout, and has `subject` fail at each step of writing it.
+fn refit_while_failing(admin: TestClient, controller: TestClient, subject: Subject) -> Reply {
   slow_step: sql.Statement = each(
     "lock table coupling in exclusive mode",
     "lock table fan in exclusive mode",
@@ -1268,7 +1279,7 @@ fn refit_while_failing(admin: TestClient, controller: TestClient, what: Str) -> 
   (_, replaced) = tasks.all(
     () => while_locked(slow_step, () => {
       wait(2s)
-      expect report(controller.with_timeout(2s), what, "failure").int_at("revision") == 2
+      expect report(controller.with_timeout(2s), subject, :failure).int_at("revision") == 2
     }),
     () => {
       wait(1s)
@@ -1281,14 +1292,14 @@ fn refit_while_failing(admin: TestClient, controller: TestClient, what: Str) -> 
 
 test "a report is acknowledged while a new layout is being written, and is in its plan" {
   with_hall((admin, controller) => {
-    expect refit_while_failing(admin, controller, "b").int_at("revision") == 3
+    expect refit_while_failing(admin, controller, :zone("b")).int_at("revision") == 3
     audit.expect_right(plan_in(admin.get("/halls/east/plans/3")), hall_of(refitted, ["b"]))
   })
 }
 
 test "a layout is refused if a zone that it leaves out fails while it's being written" {
   with_hall((admin, controller) => {
-    expect is_refused_for(refit_while_failing(admin, controller, "c"), "c")
+    expect is_refused_for(refit_while_failing(admin, controller, :zone("c")), "c")
     audit.expect_right(plan_in(settled_plan(controller)), hall_of(row_of_three, ["c"]))
   })
 }
@@ -1296,7 +1307,7 @@ test "a layout is refused if a zone that it leaves out fails while it's being wr
 test "a fan that fails while a layout is being written is in its plan, or else has it refused" {
   with_hall((admin, controller) => {
     fan: Text = each("a1", "a2")  // The refitted layout only has the first.
-    reply = refit_while_failing(admin, controller, "a/fans/{fan}")
+    reply = refit_while_failing(admin, controller, :fan("a", fan))
     expect if fan == "a1" { reply.status() == 200 } else { is_refused_for_fan(reply, "a/a2") }
     layout = if fan == "a1" { refitted } else { row_of_three }
     audit.expect_right(settled(controller), hall_of(layout, [], [("a", fan)]))
@@ -1305,13 +1316,13 @@ test "a fan that fails while a layout is being written is in its plan, or else h
 
 // ## Reports that have to wait
 
-data Event { zone: Text, name: Text }
+data Report { subject: Subject, event: Event }
 
 // Sends each a moment after the one before it, without waiting for its reply.
-fn report_in_turn(controller: TestClient, events: [Event]) -> List<Reply> {
-  tasks.map_index(events.size, at => {
+fn report_in_turn(controller: TestClient, reports: [Report]) -> List<Reply> {
+  tasks.map_index(reports.size, at => {
     wait(40ms * at)
-    report(controller, events[at].zone, events[at].name)
+    report(controller, reports[at].subject, reports[at].event)
   })
 }
 
@@ -1331,8 +1342,11 @@ fn while_east_is_held<T: Owned>(scene: fn() -> T) -> T {
 test "a repair that's waiting for its hall doesn't undo a failure that came after it" {
   set_time_limit(5m)
   with_hall((_, controller) => {
-    _ = report(controller, "b", "failure")
-    flap = [Event { zone: "b", name: "repair" }, Event { zone: "b", name: "failure" }]
+    _ = report(controller, :zone("b"), :failure)
+    flap = [
+      Report { subject: :zone("b"), event: :repair },
+      Report { subject: :zone("b"), event: :failure },
+    ]
 
     // Postgres chooses which waiter goes next, so one try isn't enough.
     for _ in 0..10 {
@@ -1348,36 +1362,31 @@ test "a repair that's waiting for its hall doesn't undo a failure that came afte
 test "reports count in the order that they arrive, however many have to wait" (seed: sim.Seed) {
   set_time_limit(5m)
   with_hall((_, controller) => {
-    var rng = random.new(seed), failed = Set<Text>(), revision = 1
+    var rng = random.new(seed), hall = hall_of(row_of_three, []), revision = 1
     for count in [6, 12, 40] {
-      events = List.filled_by(count, _ => Event {
-        zone: ["a", "b", "c"][rng.below(3)],
-        name: ["failure", "repair"][rng.below(2)],
+      reports = List.filled_by(count, _ => Report {
+        subject: :zone(["a", "b", "c"][rng.below(3)]),
+        event: Event.all[rng.below(2)],
       })
 
-      replies = while_east_is_held(() => report_in_turn(controller, events))
-      for at, event in events {
-        before = failed.size
-        if event.name == "failure" {
-          failed.add(event.zone)
-        } else {
-          _ = failed.swap_remove(event.zone)
-        }
-
-        if failed.size != before { revision += 1 }
+      replies = while_east_is_held(() => report_in_turn(controller, reports))
+      for at, sent in reports {
+        after = after_report(hall, sent.subject, sent.event)
+        if after != hall { revision += 1 }
+        hall = after
         expect replies[at].int_at("revision") == revision
       }
 
-      audit.expect_right(plan_in(settled_plan(controller)), hall_of(row_of_three, failed.keys()))
+      audit.expect_right(plan_in(settled_plan(controller)), hall)
     }
   })
 }
 
 test "reports still count if their numbers start again, as when a database is moved" {
   with_hall((_, controller) => {
-    for event in ["failure", "repair"] { _ = report(controller, "b", event) }
+    for event in Event.all { _ = report(controller, :zone("b"), event) }
     expect refusal_of(["alter sequence report_number restart"]) is none
-    _ = report(controller, "b", "failure")
+    _ = report(controller, :zone("b"), :failure)
     expect settled_plan(controller).int_at("failed_zones") == 1
   })
 }
@@ -1387,10 +1396,10 @@ test "reports that wait for one hall don't hold up another" {
     set_up_hall(admin, "west")
     (waited, _) = while_east_is_held(
       () => tasks.all(
-        () => tasks.map_index(40, _ => report(controller, "a", "failure")),
+        () => tasks.map_index(40, _ => report(controller, :zone("a"), :failure)),
         () => {
           wait(500ms)
-          expect report(controller.with_timeout(1s), "b", "failure", "west").status() == 202
+          expect report(controller.with_timeout(1s), :zone("b"), :failure, "west").status() == 202
         },
       )
     )
@@ -1429,13 +1438,16 @@ test "a report reaches its plan within 3 s, whatever saves and reports other hal
     replies = while_saving(admin, halls, () => {
       hasty = controller.with_timeout(3s)
       if each(false, true) {
-        for hall in Set.of(halls) { expect report(hasty, "b", "failure", hall).status() == 202 }
+        for hall in Set.of(halls) {
+          expect report(hasty, :zone("b"), :failure, hall).status() == 202
+        }
+
         wait(1s)
       }
 
-      for (event, shortfall) in [("failure", "77.50"), ("repair", "0.00")] {
+      for (event, shortfall) in [(Event.failure, "77.50"), (:repair, "0.00")] {
         sent = Clock.now()
-        expect report(hasty, "a", event).status() == 202
+        expect report(hasty, :zone("a"), event).status() == 202
         expect settled_plan(hasty).json_at("shortfall") == shortfall and Clock.now() - sent < 3s
       }
     })
@@ -1512,8 +1524,8 @@ const far_future: Str = "9999-12-31T23:59:59.999999Z"
 fn make_four_plans(admin: TestClient, controller: TestClient, hall: Str) {
   _ = add_hall(admin, hall)
   expect admin.put("/halls/{hall}/layout", five_fans).int_at("revision") == 1
-  for (fan, event) in [("a1", "failure"), ("a2", "failure"), ("a2", "repair")] {
-    _ = report_fan(controller, "a", fan, event, hall)
+  for (fan, event) in [("a1", Event.failure), ("a2", :failure), ("a2", :repair)] {
+    _ = report(controller, :fan("a", fan), event, hall)
     _ = settled_plan(controller, hall)
   }
 }
@@ -1578,7 +1590,7 @@ test "clearing leaves the layout and its tag, and revisions go on counting" {
     expect admin.get("/halls").json_at("items")
       == `[{"name":"east","revision":4,"planned_revision":4}]`
 
-    expect report(controller, "b", "failure").int_at("revision") == 5
+    expect report(controller, :zone("b"), :failure).int_at("revision") == 5
     plan = settled(controller)
     expect plan.revision == 5 and plan.dead_fans == 1 and plan.shortfall == 90
   })
@@ -1640,7 +1652,7 @@ test "the current plan is never cleared, however old or stale it is" {
     expect removed_by(clear(admin, far_future)) == 3
     expect kept_plans(admin) == [current] and controller.get("/halls/east/plan").body == current
 
-    _ = report(controller, "b", "failure")
+    _ = report(controller, :zone("b"), :failure)
     audit.expect_right(settled(controller), hall_of(five_fans, ["b"], [("a", "a1")]))
     expect removed_by(clear(admin, far_future)) == 1
   })
@@ -1769,9 +1781,9 @@ test "a report doesn't wait for a clearing, however many there are, and its plan
     hasty = controller.with_timeout(1s)
     lock: sql.Statement = "select 1 from plan where hall = 'east' and revision = 2 for update"
     replies = while_clearing(admin, each(1, 40), lock, () => {
-      expect report(hasty, "b", "failure").status() == 202
-      expect report_fan(hasty, "a", "a1", "repair").status() == 202
-      expect report(hasty, "b", "failure", "west").status() == 202
+      expect report(hasty, :zone("b"), :failure).status() == 202
+      expect report(hasty, :fan("a", "a1"), :repair).status() == 202
+      expect report(hasty, :zone("b"), :failure, "west").status() == 202
       wait(2s)
       expect hasty.get("/halls/west/plan").int_at("failed_zones") == 1
     })
@@ -1793,13 +1805,14 @@ fn send_changes(
   controller: TestClient,
   are_layouts: [Bool],
 ) -> List<(Moment, Int)> {
+  subjects: List<Subject> = [:zone("a"), :fan("b", "b1"), :zone("c")]
   tasks.map_index(are_layouts.size, at => {
     wait(100ms + 700ms * at)
     sent_at = Clock.now()
     reply = if are_layouts[at] {
       admin.put("/halls/east/layout", row_of_three)
     } else {
-      report(controller, ["a", "b/fans/b1", "c"][at], "failure")
+      report(controller, subjects[at], :failure)
     }
 
     (sent_at, reply.int_at("revision"))
@@ -1840,7 +1853,7 @@ test "a hall's dates don't go back when the clock does" {
     ahead = Clock.now() + 1h
     expect refusal_of(["update plan set created_at = {ahead} where true"]) is none
     add_plans(admin, 1)
-    _ = report(controller, "a", "failure")
+    _ = report(controller, :zone("a"), :failure)
     _ = settled(controller)
     expect items_of<Dated>(admin, "/plans", "east").map(plan => plan.created_at) == [ahead; 3]
 
@@ -1872,7 +1885,7 @@ fn breaks(rule: Str, statements: [sql.Statement]) -> Bool {
 // Zone `a` has failed, and is 77.50 short with `b` flat out. That's plan 2.
 fn with_shortfall(scene: fn()) {
   with_hall((_, controller) => {
-    _ = report(controller, "a", "failure")
+    _ = report(controller, :zone("a"), :failure)
     before = settled_plan(controller).body
     scene()
     expect controller.get("/halls/east/plan").body == before
@@ -1948,7 +1961,7 @@ test "the database refuses a report that would leave a wrong plan looking fresh"
 
 test "the database refuses to drop a failed zone, even if the plan agrees" {
   with_hall((_, controller) => {
-    _ = report(controller, "a", "failure")
+    _ = report(controller, :zone("a"), :failure)
     _ = settled_plan(controller)
     expect breaks("failed_zone_stays", [
       "delete from coupling where true",
@@ -2048,7 +2061,7 @@ fn listed(page: Reply, field: Str = "name") -> Text {
 fn with_two_halls(scene: fn(TestClient)) {
   with_hall((admin, controller) => {
     set_up_hall(admin, "west")
-    _ = report(controller, "a", "failure")
+    _ = report(controller, :zone("a"), :failure)
     _ = settled_plan(controller)
     scene(admin)
   })
@@ -2140,8 +2153,8 @@ test "a zone's report that names a fan is refused, and doesn't fail the zone" {
 
 test "a clearing that asks for a dry run is refused, and removes nothing" {
   with_three_fans((admin, controller) => {
-    for event in ["failure", "repair"] {
-      _ = report(controller, "a", event)
+    for event in Event.all {
+      _ = report(controller, :zone("a"), event)
       _ = settled(controller)
     }
 
@@ -2334,17 +2347,13 @@ fn draw_layout(edit rng: random.Rng) -> audit.Layout {
   audit.Layout { zones }
 }
 
-type Change =
-  | failure(Text)
-  | repair(Text)
-  | fan(zone: Text, name: Text, event: Text)
-  | layout(audit.Layout)
+type Change = report(Subject, Event) | layout(audit.Layout)
 
 fn draw_change(edit rng: random.Rng) -> Change {
   zone = zone_names[rng.below(zone_names.size)]
   match rng.below(5) {
-    0 | 1 => :failure(zone)
-    2 | 3 => :repair(zone)
+    0 | 1 => :report(:zone(zone), :failure)
+    2 | 3 => :report(:zone(zone), :repair)
     else => :layout(draw_layout(edit rng))
   }
 }
@@ -2353,8 +2362,8 @@ fn draw_change(edit rng: random.Rng) -> Change {
 fn draw_fan_change(edit rng: random.Rng, layout: audit.Layout) -> Change {
   (zone, fan) = (zone_names[rng.below(zone_names.size)], fan_names[rng.below(fan_names.size)])
   match rng.below(10) {
-    0..=4 => :fan(zone, fan, "failure")
-    5 | 6 => :fan(zone, fan, "repair")
+    0..=4 => :report(:fan(zone, fan), :failure)
+    5 | 6 => :report(:fan(zone, fan), :repair)
     7 => {
       var changed = copy layout
       for edit each_zone in changed.zones { each_zone.required = rng.below(each_zone.required + 1) }
@@ -2364,8 +2373,32 @@ fn draw_fan_change(edit rng: random.Rng, layout: audit.Layout) -> Change {
   }
 }
 
+fn has_zone(layout: audit.Layout, zone: Str) -> Bool {
+  layout.zones.any(found => found.name == zone)
+}
+
 fn has_fan(layout: audit.Layout, zone: Str, fan: Str) -> Bool {
   layout.zones.any(found => found.name == zone and found.fans.any(own => own.name == fan))
+}
+
+// A zone that has failed can be repaired even if it's not in the layout.
+fn can_report(hall: audit.Hall, subject: Subject, event: Event) -> Bool {
+  match subject {
+    :zone(zone) => has_zone(hall.layout, zone) or (event is :repair and hall.failed.has(zone))
+    :fan(zone, fan) => has_fan(hall.layout, zone, fan)
+  }
+}
+
+fn after_report(before: audit.Hall, subject: Subject, event: Event) -> audit.Hall {
+  var after = copy before
+  match (subject, event) {
+    (:zone(zone), :failure) => _ = after.failed.add(zone)
+    (:zone(zone), :repair) => _ = after.failed.swap_remove(zone)
+    (:fan(zone, fan), :failure) => _ = after.dead.add((zone, fan))
+    (:fan(zone, fan), :repair) => _ = after.dead.swap_remove((zone, fan))
+  }
+
+  after
 }
 
 // Sends `change`, and adds to `history` if the hall should now have a new revision.
@@ -2382,7 +2415,7 @@ fn make_change(
       sent = admin.put("/halls/{hall}/layout", json.encode(layout))
       lost = before.layout.zones
         .map(zone => zone.name)
-        .filter(name => before.failed.has(name) and not layout.zones.any(zone => zone.name == name))
+        .filter(name => before.failed.has(name) and not has_zone(layout, name))
       if lost.min() is some(first) {
         expect is_refused_for(sent, first)
         return
@@ -2397,32 +2430,13 @@ fn make_change(
       history.push(audit.Hall { ..copy before, layout })
       sent
     }
-    :fan(zone, fan, event) => {
-      sent = report_fan(controller, zone, fan, event, hall)
-      is_known = has_fan(before.layout, zone, fan)
+    :report(subject, event) => {
+      sent = report(controller, subject, event, hall)
+      is_known = can_report(before, subject, event)
       expect sent.status() == if is_known { 202 } else { 404 }
       if not is_known { return }
 
-      var after = copy before
-      if event == "repair" {
-        _ = after.dead.swap_remove((zone, fan))
-      } else {
-        after.dead.add((zone, fan))
-      }
-
-      if after != before { history.push(after) }
-      sent
-    }
-    :failure(zone) | :repair(zone) => {
-      is_repair = change is :repair(_)
-      sent = report(controller, zone, if is_repair { "repair" } else { "failure" }, hall)
-      is_known = before.layout.zones.any(listed_zone => listed_zone.name == zone)
-        or (is_repair and before.failed.has(zone))
-      expect sent.status() == if is_known { 202 } else { 404 }
-      if not is_known { return }
-
-      var after = copy before
-      if is_repair { _ = after.failed.swap_remove(zone) } else { after.failed.add(zone) }
+      after = after_report(before, subject, event)
       if after != before { history.push(after) }
       sent
     }
@@ -2489,7 +2503,7 @@ test "a failed zone stays in the plan, whichever zones fail and whichever a layo
     var history: List<audit.Hall> = [audit.Hall {}, whole]
     for zone in whole.layout.zones {
       if each(false, true) {
-        make_change(admin, controller, "east", :failure(zone.name), edit history)
+        make_change(admin, controller, "east", :report(:zone(zone.name), :failure), edit history)
       }
     }
 
@@ -2515,7 +2529,7 @@ fn fill_other_halls(admin: TestClient, controller: TestClient, layout: Str, fail
     _ = add_hall(admin, hall)
     expect admin.put("/halls/{hall}/layout", layout).status() == 200
     for zone in failed {
-      expect report(controller, zone, "failure", hall).status() == 202
+      expect report(controller, :zone(zone), :failure, hall).status() == 202
     }
   }
 }
@@ -2537,17 +2551,17 @@ test "no route tells staff that another hall exists" {
     wes = new_staff(admin, "wes", "west")
     _ = worlds.secretly(owner: admin, outsiders: [wes], () => {
       set_up_hall(admin, "east")
-      _ = report(controller, "a", "failure")
+      _ = report(controller, :zone("a"), :failure)
       settled_plan(admin)
     })
 
     // His own hall changes afterward, in case its revisions share a counter with the other's.
-    _ = report(controller, "c", "failure", "west")
+    _ = report(controller, :zone("c"), :failure, "west")
     wait(2s)
     for hall in ["east", "west", "north"] {
       for (zone, fan) in [("a", "a1"), ("a", "b1"), ("d", "a1")] {
-        for event in ["failure", "repair"] {
-          expect report_fan(wes, zone, fan, event, hall).status() == 401
+        for event in Event.all {
+          expect report(wes, :fan(zone, fan), event, hall).status() == 401
         }
       }
     }
@@ -2564,9 +2578,9 @@ fn pry(wes: TestClient, stolen: Map<Text, Text>) -> List<(Int, Text)> {
     }
 
     for body in [row_of_three, "\{}"] { replies.push(wes.put("/halls/{hall}/layout", body)) }
-    for event in ["failure", "repair"] {
-      replies.push(report(wes, "a", event, hall))
-      replies.push(report_fan(wes, "a", "a1", event, hall))
+    for event in Event.all {
+      replies.push(report(wes, :zone("a"), event, hall))
+      replies.push(report(wes, :fan("a", "a1"), event, hall))
     }
 
     replies.push(add_hall(wes, hall))
@@ -2611,7 +2625,7 @@ test "staff get the same pages, cursors and refusals, whatever other halls hold"
     controller = new_controller(admin)
     for hall in ["west", "north"] {
       set_up_hall(admin, hall)
-      _ = report(controller, "c", "failure", hall)
+      _ = report(controller, :zone("c"), :failure, hall)
       _ = settled_plan(admin, hall)
     }
 
@@ -2625,8 +2639,8 @@ test "staff get the same pages, cursors and refusals, whatever other halls hold"
     expect pry(wes, stolen) == before
 
     fill_other_halls(admin, controller, row_of_three, ["a", "b"])
-    expect report_fan(controller, "a", "a1", "failure", "east").status() == 202
-    _ = report(controller, "c", "repair", "north")
+    expect report(controller, :fan("a", "a1"), :failure, "east").status() == 202
+    _ = report(controller, :zone("c"), :repair, "north")
     expect admin.put("/halls/north/layout", `{"zones":[]}`).status() == 200
     expect pry(wes, stolen) == before
     for hall in ["east", "zulu"] { _ = settled_plan(admin, hall) }
@@ -2643,12 +2657,12 @@ fn set_up_customer(name: Str) -> Customer {
   layout = row_of_three.replace(`"a1"`, "\"a1-{name}\"")
   expect admin.put("/halls/{name}/layout", layout).status() == 200
   controller = new_controller(admin)
-  for (zone, event) in [("a", "failure"), ("c", "failure"), ("c", "repair")] {
-    _ = report(controller, zone, event, hall: name)
+  for (zone, event) in [("a", Event.failure), ("c", :failure), ("c", :repair)] {
+    _ = report(controller, :zone(zone), event, hall: name)
   }
 
   // A fan that stayed dead here would have most generated layouts refused, so the annex has that.
-  for event in ["failure", "repair"] { _ = report_fan(controller, "c", "c1", event, hall: name) }
+  for event in Event.all { _ = report(controller, :fan("c", "c1"), event, hall: name) }
 
   engineer = new_engineer(admin, "{name}-engineer")
 
@@ -2658,7 +2672,7 @@ fn set_up_customer(name: Str) -> Customer {
   staff = as_user(name).with_login(new_staff(admin, name, name).post("/password", renewal.finish()))
 
   set_up_hall(admin, "{name}-annex")
-  _ = report_fan(controller, "a", "a1", "failure", hall: "{name}-annex")
+  _ = report(controller, :fan("a", "a1"), :failure, hall: "{name}-annex")
   _ = clear(engineer, settled_plan(admin, "{name}-annex").text_at("created_at"), "{name}-annex")
   _ = admin.get("/halls?after={admin.get("/halls?limit=1").text_at("next")}")
   _ = settled_plan(staff, name)
@@ -2712,9 +2726,9 @@ fn set_up_writers(name: Str) -> Customer {
   admin = log_in("admin")
   set_up_hall(admin, name)
   controller = new_controller(admin)
-  for event in ["failure", "repair"] {
-    _ = report(controller, "a", event, hall: name)
-    _ = report_fan(controller, "a", "a1", event, hall: name)
+  for event in Event.all {
+    _ = report(controller, :zone("a"), event, hall: name)
+    _ = report(controller, :fan("a", "a1"), event, hall: name)
   }
 
   _ = clear(admin, created_at(admin, 1, name), name)
