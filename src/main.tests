@@ -438,7 +438,7 @@ test "a report counts once, whatever becomes of the controller's keys before it'
       _ = admin.delete("/controller-keys/{admin.get("/controller-keys").text_at("0.id")}")
     }
 
-    start(["ADMIN_NAME=other", "ADMIN_PASSWORD={password_of("other")}"])
+    restart_with_admin("other")
     renewed = new_controller(log_in(each("admin", "other")))
     retrying = renewed.with_header("idempotency-key", "event")
     retried = report(retrying, :zone("b"), event)
@@ -487,20 +487,23 @@ test "reports and a new layout that arrive together all reach the plan" {
   })
 }
 
+// Sends a report through simulated faults, and again if it wasn't acknowledged. Returns the plan
+// that follows. Each kind of report has a test of its own, since a test only tries so many faults.
+fn report_through_faults(controller: TestClient, subject: Subject, event: Event) -> Reply {
+  reply = simulate(() => {
+    sent = report(controller, subject, event)
+    wait(1s)  // The job runs in this time.
+    sent
+  })
+
+  if reply.end is not :status(202) { expect report(controller, subject, event).status() == 202 }
+  settled_plan(controller)
+}
+
 test "whatever fails, an acknowledged report reaches the plan" {
   set_time_limit(5m)
   with_hall((_, controller) => {
-    reply = simulate(() => {
-      sent = report(controller, :zone("b"), :failure)
-      wait(1s)  // The job runs in this time.
-      sent
-    })
-
-    if reply.end is not :status(202) {
-      expect report(controller, :zone("b"), :failure).status() == 202
-    }
-
-    plan = settled_plan(controller)
+    plan = report_through_faults(controller, :zone("b"), :failure)
     expect plan.int_at("revision") == 2 and settings_in(plan) == [120, 60, 0, 187]
   })
 }
@@ -510,17 +513,7 @@ test "whatever fails, an acknowledged repair reaches the plan" {
   with_hall((_, controller) => {
     _ = report(controller, :zone("b"), :failure)
     _ = settled_plan(controller)
-    reply = simulate(() => {
-      sent = report(controller, :zone("b"), :repair)
-      wait(1s)  // The job runs in this time.
-      sent
-    })
-
-    if reply.end is not :status(202) {
-      expect report(controller, :zone("b"), :repair).status() == 202
-    }
-
-    plan = settled_plan(controller)
+    plan = report_through_faults(controller, :zone("b"), :repair)
     expect plan.int_at("revision") == 3 and settings_in(plan) == [66, 34, 90, 20]
   })
 }
@@ -528,14 +521,7 @@ test "whatever fails, an acknowledged repair reaches the plan" {
 test "whatever fails, a fan's acknowledged failure reaches the plan" {
   set_time_limit(5m)
   with_hall((_, controller) => {
-    reply = simulate(() => {
-      sent = report(controller, :fan("a", "a1"), :failure)
-      wait(1s)  // The job runs in this time.
-      sent
-    })
-
-    if reply.end is not :status(202) { fail_in_a(controller, ["a1"]) }
-    plan = settled_plan(controller)
+    plan = report_through_faults(controller, :fan("a", "a1"), :failure)
     expect plan.int_at("revision") == 2 and settings_in(plan) == [0, 60, 140, 20]
   })
 }
@@ -754,27 +740,31 @@ const pair: Str = `
 
 const b_alone: Str = `{"zones":[{"name":"b","required":90,"fans":[{"name":"b1","rated_max":140}]}]}`
 
-// The scene gets an admin and the controller, and the hall "east" is the pair.
-fn with_pair(scene: fn(TestClient, TestClient)) {
+// The same, but "east" has then been given `layout`, and so is at revision 2.
+fn with_layout(layout: Str, scene: fn(TestClient, TestClient)) {
   with_hall((admin, controller) => {
-    expect admin.put("/halls/east/layout", pair).status() == 200
+    expect admin.put("/halls/east/layout", layout).status() == 200
     scene(admin, controller)
   })
 }
 
-fn is_refused_for(reply: Reply, zone: Str) -> Bool {
-  reply.status() == 409
-    and reply.text_at("code") == "zone_failed"
-    and reply.text_at("field") == zone
+// Whether a layout was refused for leaving out `subject`, which has failed.
+fn is_refused_for(reply: Reply, subject: Subject) -> Bool {
+  (code, field): (Text, Text) = match subject {
+    :zone(zone) => ("zone_failed", zone)
+    :fan(zone, fan) => ("fan_failed", "{zone}/{fan}")
+  }
+
+  reply.status() == 409 and reply.text_at("code") == code and reply.text_at("field") == field
 }
 
 test "a failed zone can't be renamed or dropped until it's repaired" {
-  with_pair((admin, controller) => {
+  with_layout(pair, (admin, controller) => {
     renamed = pair.replace(`"a"`, `"a2"`)
     tag = tag_of(admin)
     _ = report(controller, :zone("a"), :failure)
-    expect is_refused_for(admin.put("/halls/east/layout", renamed), "a")
-    expect is_refused_for(admin.put("/halls/east/layout", b_alone), "a")
+    expect is_refused_for(admin.put("/halls/east/layout", renamed), :zone("a"))
+    expect is_refused_for(admin.put("/halls/east/layout", b_alone), :zone("a"))
 
     expect admin.get("/halls/east/layout").body == compact(pair) and tag_of(admin) == tag
     plan = settled_plan(controller)
@@ -786,7 +776,7 @@ test "a failed zone can't be renamed or dropped until it's repaired" {
 }
 
 test "a failed zone can still be edited" {
-  with_pair((admin, controller) => {
+  with_layout(pair, (admin, controller) => {
     _ = report(controller, :zone("a"), :failure)
     emptied = pair.replace(`"required":100`, `"required":0`)
     expect admin.put("/halls/east/layout", emptied).status() == 200
@@ -799,31 +789,8 @@ test "a failed zone can still be edited" {
 test "a refusal names the first failed zone that's left out" {
   with_hall((admin, controller) => {
     for zone in ["c", "b", "a"] { _ = report(controller, :zone(zone), :failure) }
-    expect is_refused_for(admin.put("/halls/east/layout", `{"zones":[]}`), "a")
-    expect is_refused_for(admin.put("/halls/east/layout", pair), "c")
-  })
-}
-
-test "if a failure and a layout without its zone arrive together, just one is accepted" {
-  set_time_limit(5m)
-  with_pair((admin, controller) => {
-    // A report takes more steps to reach the hall's lock, so the layout needs a lag to ever lose.
-    lag = 1ms * each(0..20)
-    (failure, saved) = tasks.all(
-      () => report(controller, :zone("a"), :failure),
-      () => {
-        wait(lag)
-        admin.put("/halls/east/layout", b_alone)
-      },
-    )
-
-    is_saved = saved.status() == 200
-    expect is_saved or is_refused_for(saved, "a")
-    expect failure.status() == if is_saved { 404 } else { 202 }
-    audit.expect_right(
-      plan_in(settled_plan(controller)),
-      if is_saved { hall_of(b_alone, []) } else { hall_of(pair, ["a"]) },
-    )
+    expect is_refused_for(admin.put("/halls/east/layout", `{"zones":[]}`), :zone("a"))
+    expect is_refused_for(admin.put("/halls/east/layout", pair), :zone("c"))
   })
 }
 
@@ -838,28 +805,23 @@ const five_fans: Str = `
     "reaches":{"a":45}}]}
   `
 
-// The scene gets an admin and the controller, and the hall "east" has five fans.
-fn with_five_fans(scene: fn(TestClient, TestClient)) {
-  with_hall((admin, controller) => {
-    expect admin.put("/halls/east/layout", five_fans).status() == 200
-    scene(admin, controller)
-  })
-}
-
 fn fail_in_a(controller: TestClient, fans: [Text]) {
   for fan in fans {
     expect report(controller, :fan("a", fan), :failure).status() == 202
   }
 }
 
-fn settled(client: TestClient) -> audit.Plan { plan_in(settled_plan(client)) }
+// The same plan, decoded.
+fn settled(client: TestClient, hall: Str = "east") -> audit.Plan {
+  plan_in(settled_plan(client, hall))
+}
 
 fn all_settings(plan: audit.Plan) -> List<Int> {
   plan.zones.flat_map(zone => zone.fans.map(fan => fan.setting))
 }
 
 test "a zone absorbs one dead fan, until it's repaired" {
-  with_five_fans((_, controller) => {
+  with_layout(five_fans, (_, controller) => {
     before = settled(controller)
     expect all_settings(before) == [40, 40, 40, 45, 45]
     reply = report(controller, :fan("a", "a1"), :failure)
@@ -882,7 +844,7 @@ test "a zone absorbs one dead fan, until it's repaired" {
 }
 
 test "a zone that can't meet its requirement is weak, even with every fan dead" {
-  with_five_fans((_, controller) => {
+  with_layout(five_fans, (_, controller) => {
     fail_in_a(controller, ["a1", "a2"])
     two = settled(controller)
     expect two.zones[0].is_weak and two.zones[0].airflow == 60
@@ -897,7 +859,7 @@ test "a zone that can't meet its requirement is weak, even with every fan dead" 
 }
 
 test "a fan stays dead through new layouts, and its failure doesn't change the tag" {
-  with_five_fans((admin, controller) => {
+  with_layout(five_fans, (admin, controller) => {
     tag = tag_of(admin)
     fail_in_a(controller, ["a1"])
     raised = five_fans.replace(`"required":120`, `"required":130`)
@@ -914,7 +876,7 @@ test "a fan stays dead through new layouts, and its failure doesn't change the t
 }
 
 test "a zone with dead fans has less to spare for a failed neighbour" {
-  with_five_fans((_, controller) => {
+  with_layout(five_fans, (_, controller) => {
     _ = report(controller, :zone("b"), :failure)
     whole = settled(controller)
     expect whole.zones[0].increase == 60 and whole.zones[1].shortfall == 60
@@ -930,7 +892,7 @@ test "a zone with dead fans has less to spare for a failed neighbour" {
 }
 
 test "reports on a fan and on its zone don't end each other" {
-  with_five_fans((_, controller) => {
+  with_layout(five_fans, (_, controller) => {
     fail_in_a(controller, ["a1"])
     one_dead = settled(controller)
     _ = report(controller, :zone("a"), :failure)
@@ -975,7 +937,7 @@ test "a coupling to a weak zone counts toward being shared" {
 }
 
 test "only the controller reports, on a fan that's in the zone, and once for each idempotency key" {
-  with_five_fans((admin, controller) => {
+  with_layout(five_fans, (admin, controller) => {
     eve = new_engineer(admin, "eve")
     for event in Event.all {
       expect report(eve, :fan("a", "a3"), event).status() == 401
@@ -1002,7 +964,7 @@ test "only the controller reports, on a fan that's in the zone, and once for eac
 }
 
 test "only a hall's own staff find its dead fans and weak zones, by a filter or a sort" {
-  with_five_fans((admin, controller) => {
+  with_layout(five_fans, (admin, controller) => {
     set_up_hall(admin, "west")
     (eli, wes) = (new_staff(admin, "eli", "east"), new_staff(admin, "wes", "west"))
     fail_in_a(controller, ["a1", "a2"])
@@ -1034,14 +996,8 @@ test "only a hall's own staff find its dead fans and weak zones, by a filter or 
 
 // ## Layouts that leave out a dead fan
 
-fn is_refused_for_fan(reply: Reply, field: Str) -> Bool {
-  reply.status() == 409
-    and reply.text_at("code") == "fan_failed"
-    and reply.text_at("field") == field
-}
-
 test "a dead fan can't be renamed, moved or dropped until it's repaired" {
-  with_five_fans((admin, controller) => {
+  with_layout(five_fans, (admin, controller) => {
     a1 = `{"name":"a1","rated_max":60},`
     renamed = five_fans.replace(`"a1"`, `"a9"`)
     moved = five_fans.replace(a1, "").replace(`{"name":"b1"`, a1 + `{"name":"b1"`)
@@ -1049,7 +1005,7 @@ test "a dead fan can't be renamed, moved or dropped until it's repaired" {
     fail_in_a(controller, ["a1"])
     layouts: List<Text> = [renamed, moved, b_alone, five_fans.replace(`"a"`, `"c"`)]
     for layout in layouts {
-      expect is_refused_for_fan(admin.put("/halls/east/layout", layout), "a/a1")
+      expect is_refused_for(admin.put("/halls/east/layout", layout), :fan("a", "a1"))
     }
 
     expect admin.get("/halls/east/layout").body == compact(five_fans) and tag_of(admin) == tag
@@ -1058,8 +1014,8 @@ test "a dead fan can't be renamed, moved or dropped until it's repaired" {
     expect admin.put("/halls/east/layout", renamed.replace(`"b":50`, `"d":50`)).status() == 400
     expect is_outdated(save_if(admin, `"east:0"`, renamed))
     _ = report(controller, :zone("a"), :failure)
-    expect is_refused_for(admin.put("/halls/east/layout", b_alone), "a")
-    expect is_refused_for_fan(admin.put("/halls/east/layout", renamed), "a/a1")
+    expect is_refused_for(admin.put("/halls/east/layout", b_alone), :zone("a"))
+    expect is_refused_for(admin.put("/halls/east/layout", renamed), :fan("a", "a1"))
 
     _ = report(controller, :zone("a"), :repair)
     _ = report(controller, :fan("a", "a1"), :repair)
@@ -1080,32 +1036,40 @@ test "a refusal names the first dead fan that's left out, by its zone's name and
     dead: List<(Text, Text)> = [(long, "a1"), (short, last_fan), (short, "b1")]
     for (zone, fan) in dead {
       _ = report(controller, :fan(zone, fan), :failure)
-      expect is_refused_for_fan(admin.put("/halls/east/layout", `{"zones":[]}`), "{zone}/{fan}")
+      expect is_refused_for(admin.put("/halls/east/layout", `{"zones":[]}`), :fan(zone, fan))
     }
   })
 }
 
-test "if a fan's failure and a layout without it arrive together, just one is accepted" {
-  set_time_limit(5m)
-  with_five_fans((admin, controller) => {
-    renamed = five_fans.replace(`"a1"`, `"a9"`)
+// Reports that `subject` has failed, just as `current` is replaced by a layout that's `without` it.
+fn expect_just_one_accepted(subject: Subject, current: Str, without: Str) {
+  with_layout(current, (admin, controller) => {
+    // A report takes more steps to reach the hall's lock, so the layout needs a lag to ever lose.
     lag = 1ms * each(0..20)
     (failure, saved) = tasks.all(
-      () => report(controller, :fan("a", "a1"), :failure),
+      () => report(controller, subject, :failure),
       () => {
         wait(lag)
-        admin.put("/halls/east/layout", renamed)
+        admin.put("/halls/east/layout", without)
       },
     )
 
     is_saved = saved.status() == 200
-    expect is_saved or is_refused_for_fan(saved, "a/a1")
+    expect is_saved or is_refused_for(saved, subject)
     expect failure.status() == if is_saved { 404 } else { 202 }
-    audit.expect_right(
-      settled(controller),
-      if is_saved { hall_of(renamed, []) } else { hall_of(five_fans, [], [("a", "a1")]) },
-    )
+    failed = after_report(hall_of(current, []), subject, :failure)
+    audit.expect_right(settled(controller), if is_saved { hall_of(without, []) } else { failed })
   })
+}
+
+test "if a failure and a layout without its zone arrive together, just one is accepted" {
+  set_time_limit(5m)
+  expect_just_one_accepted(:zone("a"), pair, b_alone)
+}
+
+test "if a fan's failure and a layout without it arrive together, just one is accepted" {
+  set_time_limit(5m)
+  expect_just_one_accepted(:fan("a", "a1"), five_fans, five_fans.replace(`"a1"`, `"a9"`))
 }
 
 // ## Layouts that have changed since they were read
@@ -1123,7 +1087,7 @@ fn is_outdated(reply: Reply) -> Bool {
 }
 
 test "a layout that was read before a rating was lowered can't put it back" {
-  with_pair((admin, controller) => {
+  with_layout(pair, (admin, controller) => {
     first = tag_of(admin)
     _ = report(controller, :zone("a"), :failure)
     lowered = save_if(admin, first, pair.replace(`"rated_max":140`, `"rated_max":120`))
@@ -1211,7 +1175,7 @@ test "of two saves with the same tag, just one succeeds" {
 }
 
 test "a save that's retried gets its first reply and tag, and doesn't undo a later one" {
-  with_pair((admin, _) => {
+  with_layout(pair, (admin, _) => {
     retrying = admin.with_header("idempotency-key", "refit")
     tag = tag_of(admin)
     first = save_if(retrying, tag, refitted)
@@ -1299,8 +1263,8 @@ test "a report is acknowledged while a new layout is being written, and is in it
 
 test "a layout is refused if a zone that it leaves out fails while it's being written" {
   with_hall((admin, controller) => {
-    expect is_refused_for(refit_while_failing(admin, controller, :zone("c")), "c")
-    audit.expect_right(plan_in(settled_plan(controller)), hall_of(row_of_three, ["c"]))
+    expect is_refused_for(refit_while_failing(admin, controller, :zone("c")), :zone("c"))
+    audit.expect_right(settled(controller), hall_of(row_of_three, ["c"]))
   })
 }
 
@@ -1308,7 +1272,7 @@ test "a fan that fails while a layout is being written is in its plan, or else h
   with_hall((admin, controller) => {
     fan: Text = each("a1", "a2")  // The refitted layout only has the first.
     reply = refit_while_failing(admin, controller, :fan("a", fan))
-    expect if fan == "a1" { reply.status() == 200 } else { is_refused_for_fan(reply, "a/a2") }
+    expect if fan == "a1" { reply.status() == 200 } else { is_refused_for(reply, :fan("a", "a2")) }
     layout = if fan == "a1" { refitted } else { row_of_three }
     audit.expect_right(settled(controller), hall_of(layout, [], [("a", fan)]))
   })
@@ -1377,7 +1341,7 @@ test "reports count in the order that they arrive, however many have to wait" (s
         expect replies[at].int_at("revision") == revision
       }
 
-      audit.expect_right(plan_in(settled_plan(controller)), hall)
+      audit.expect_right(settled(controller), hall)
     }
   })
 }
@@ -1882,10 +1846,14 @@ fn breaks(rule: Str, statements: [sql.Statement]) -> Bool {
   refusal_of(statements) is some(e) and e.status == 500 and "{e.detail()}".contains(rule)
 }
 
-// Zone `a` has failed, and is 77.50 short with `b` flat out. That's plan 2.
-fn with_shortfall(scene: fn()) {
+// With `b` flat out, `a` is 77.50 short if it has failed. It's weak, and 17.50 short, if `a1` has.
+const zone_a: Subject = :zone("a")
+const fan_a1: Subject = :fan("a", "a1")
+
+// The failure of `subject` is in plan 2, which the scene has to leave as it is.
+fn with_failure(subject: Subject, scene: fn()) {
   with_hall((_, controller) => {
-    _ = report(controller, :zone("a"), :failure)
+    expect report(controller, subject, :failure).status() == 202
     before = settled_plan(controller).body
     scene()
     expect controller.get("/halls/east/plan").body == before
@@ -1893,7 +1861,7 @@ fn with_shortfall(scene: fn()) {
 }
 
 test "the database itself refuses a row that breaks a rule" {
-  with_shortfall(() => {
+  with_failure(zone_a, () => {
     expect refusal_of(["update plan_fan set setting = setting where true"]) is none
     expect violates("within_rating", "update plan_fan set setting = rated_max + 1 where true")
     expect violates(
@@ -1909,7 +1877,7 @@ test "the database itself refuses a row that breaks a rule" {
 }
 
 test "the database refuses a layout that the current plan isn't for" {
-  with_shortfall(() => {
+  with_failure(zone_a, () => {
     expect breaks("zones_are_the_layouts", ["update zone set required = 21 where name = 'c'"])
     expect breaks("zones_are_the_layouts", ["insert into zone values ('east', 'd', 0)"])
     expect breaks("ratings_are_the_layouts", ["update fan set rated_max = 139 where name = 'b1'"])
@@ -1922,7 +1890,7 @@ test "the database refuses a layout that the current plan isn't for" {
 }
 
 test "the database refuses a current plan whose numbers don't agree" {
-  with_shortfall(() => {
+  with_failure(zone_a, () => {
     expect breaks("ratings_are_the_layouts", [
       "update plan_fan set rated_max = 141, setting = 141 where name = 'b1'",
     ])
@@ -1951,7 +1919,7 @@ test "the database refuses a current plan whose numbers don't agree" {
 }
 
 test "the database refuses a report that would leave a wrong plan looking fresh" {
-  with_shortfall(() => {
+  with_failure(zone_a, () => {
     rule = "fresh_plan_has_every_report"
     expect breaks(rule, ["insert into failure values ('east', 'b')"])
     expect breaks(rule, ["delete from failure where true"])
@@ -1960,9 +1928,7 @@ test "the database refuses a report that would leave a wrong plan looking fresh"
 }
 
 test "the database refuses to drop a failed zone, even if the plan agrees" {
-  with_hall((_, controller) => {
-    _ = report(controller, :zone("a"), :failure)
-    _ = settled_plan(controller)
+  with_failure(zone_a, () => {
     expect breaks("failed_zone_stays", [
       "delete from coupling where true",
       "delete from fan where true",
@@ -1973,18 +1939,8 @@ test "the database refuses to drop a failed zone, even if the plan agrees" {
   })
 }
 
-// `a1` is dead, so `a` is weak, and 17.50 short with `b` flat out. That's plan 2.
-fn with_weak_zone(scene: fn()) {
-  with_hall((_, controller) => {
-    fail_in_a(controller, ["a1"])
-    before = settled_plan(controller).body
-    scene()
-    expect controller.get("/halls/east/plan").body == before
-  })
-}
-
 test "the database refuses a plan that's wrong about a dead fan or a weak zone" {
-  with_weak_zone(() => {
+  with_failure(fan_a1, () => {
     expect violates("dead_fan_is_off", "update plan_fan set setting = 1 where is_dead")
     expect violates("shortfall_is_exact", "update plan_zone set shortfall = 77.5 where is_weak")
     expect violates(
@@ -2010,7 +1966,7 @@ test "the database refuses a plan that's wrong about a dead fan or a weak zone" 
 }
 
 test "the database refuses a fan's report that would leave a wrong plan looking fresh" {
-  with_weak_zone(() => {
+  with_failure(fan_a1, () => {
     rule = "fresh_plan_has_every_dead_fan"
     expect breaks(rule, ["insert into dead_fan values ('east', 'a', 'a2')"])
     expect breaks(rule, ["update dead_fan set fan = 'a2' where true"])
@@ -2030,7 +1986,7 @@ test "the database won't let a stale plan that lacks a dead fan be passed off as
 }
 
 test "the database keeps each dead fan in the layout, even if the plan agrees or is stale" {
-  with_weak_zone(() => {
+  with_failure(fan_a1, () => {
     expect breaks("dead_fan_stays", [
       "update fan set name = 'a9' where name = 'a1'",
       "update plan_fan set name = 'a9' where name = 'a1'",
@@ -2304,7 +2260,7 @@ fn items_of<T: json.Json + Owned>(reader: TestClient, path: Str, hall: Str) -> L
 
 // `history` has what the hall was at each revision, from 0. This waits for the plan of the last.
 fn audit_hall(reader: TestClient, hall: Str, history: [audit.Hall]) {
-  current = plan_in(settled_plan(reader, hall))
+  current = settled(reader, hall)
   expect current.hall == hall and current.revision == history.size - 1 and current.is_current
   audit.expect_right(current, history[current.revision])
 
@@ -2417,13 +2373,13 @@ fn make_change(
         .map(zone => zone.name)
         .filter(name => before.failed.has(name) and not has_zone(layout, name))
       if lost.min() is some(first) {
-        expect is_refused_for(sent, first)
+        expect is_refused_for(sent, :zone(first))
         return
       }
 
       lost_fans = before.dead.keys().filter(((zone, fan)) => not has_fan(layout, zone, fan))
       if lost_fans.min() is some((zone, fan)) {
-        expect is_refused_for_fan(sent, "{zone}/{fan}")
+        expect is_refused_for(sent, :fan(zone, fan))
         return
       }
 
@@ -2512,7 +2468,7 @@ test "a failed zone stays in the plan, whichever zones fail and whichever a layo
         .filter(zone => kept.contains(zone.name))
         .map(zone => audit.Zone { ..copy zone, reaches: Map() })
       make_change(admin, controller, "east", :layout(audit.Layout { zones }), edit history)
-      plan = plan_in(settled_plan(controller))
+      plan = settled(controller)
       expect plan.failed_zones == history[history.size - 1].failed.size
       make_change(admin, controller, "east", :layout(whole.layout), edit history)
     }
@@ -2742,13 +2698,12 @@ fn with_audited_server(scene: fn()) {
     scene()
 
     // The scene may have changed its admin's password.
-    start(["ADMIN_NAME=auditor", "ADMIN_PASSWORD={password_of("auditor")}"])
-    auditor = log_in("auditor")
+    auditor = new_admin("auditor")
     failures = test_db.rows("select hall, zone from failure")
     dead_fans = test_db.rows("select hall, zone, fan from dead_fan")
     for row in test_db.rows("select name from hall where revision > 0") {
       [some(hall)] = row else panic("a hall has a name")
-      audit.expect_right(plan_in(settled_plan(auditor, hall)), audit.Hall {
+      audit.expect_right(settled(auditor, hall), audit.Hall {
         layout: json.decode<audit.Layout>(auditor.get("/halls/{hall}/layout").body),
         failed: Set.of(
           failures.filter(failure => failure[0] == row[0]).filter_map(failure => failure[1])
