@@ -453,7 +453,7 @@ test "a report counts once, whatever becomes of the controller's keys before it'
 
 // Earlier builds let a layout drop a failed zone, so a database may hold such a failure.
 fn remember_failure(hall: Str, zone: Str) {
-  expect refusal_of(["insert into failure values ({hall}, {zone})"]) is none
+  run_sql(["insert into failure values ({hall}, {zone})"])
 }
 
 test "a failure outside the layout blocks nothing, and only a repair ends it" {
@@ -1349,7 +1349,7 @@ test "reports count in the order that they arrive, however many have to wait" (s
 test "reports still count if their numbers start again, as when a database is moved" {
   with_hall((_, controller) => {
     for event in Event.all { _ = report(controller, :zone("b"), event) }
-    expect refusal_of(["alter sequence report_number restart"]) is none
+    run_sql(["alter sequence report_number restart"])
     _ = report(controller, :zone("b"), :failure)
     expect settled_plan(controller).int_at("failed_zones") == 1
   })
@@ -1608,9 +1608,7 @@ test "clearing needs a hall, but not a layout" {
 test "the current plan is never cleared, however old or stale it is" {
   with_four_plans((admin, controller) => {
     // This makes it stale as a report does, but with no job to replace it.
-    if each(false, true) {
-      expect refusal_of(["update hall set revision = 5 where true"]) is none
-    }
+    if each(false, true) { run_sql(["update hall set revision = 5 where true"]) }
 
     current = controller.get("/halls/east/plan").body
     expect removed_by(clear(admin, far_future)) == 3
@@ -1666,9 +1664,9 @@ test "just a hall's earlier plans are cleared, in whatever order they came" (see
       add_plans(admin, count, hall)
       for revision in 1..=count {
         made = start_of_year + 1us * rng.below(6)
-        expect refusal_of([
+        run_sql([
           "update plan set created_at = {made} where hall = {hall} and revision = {revision}",
-        ]) is none
+        ])
       }
     }
 
@@ -1815,7 +1813,7 @@ test "a plan is dated after all that it shows, and before it's read, wherever it
 test "a hall's dates don't go back when the clock does" {
   with_hall((admin, controller) => {
     ahead = Clock.now() + 1h
-    expect refusal_of(["update plan set created_at = {ahead} where true"]) is none
+    run_sql(["update plan set created_at = {ahead} where true"])
     add_plans(admin, 1)
     _ = report(controller, :zone("a"), :failure)
     _ = settled(controller)
@@ -1828,12 +1826,15 @@ test "a hall's dates don't go back when the clock does" {
 
 // ## The database's own rules
 
-// Sends the statements in one transaction, as another program might.
-fn refusal_of(statements: [sql.Statement]) -> error.Error? {
+// Sends the statements in one transaction, as another program might. Fails if it's refused.
+fn run_sql(statements: [sql.Statement]) {
   with db.Pool = db.new_pool(), db.Db = test_db.of_scene() {
-    db.transaction(tx => for statement in statements { tx.execute(statement) }) catch e { return e }
+    db.transaction(tx => for statement in statements { tx.execute(statement) })
   }
+}
 
+fn refusal_of(statements: [sql.Statement]) -> error.Error? {
+  run_sql(statements) catch e { return e }
   none
 }
 
@@ -1980,7 +1981,7 @@ test "the database won't let a stale plan that lacks a dead fan be passed off as
       "insert into dead_fan values ('east', 'a', 'a1')",
       "update hall set revision = 2 where true",
     ]
-    expect refusal_of(reported) is none
+    run_sql(reported)
     expect breaks("fresh_plan_has_every_dead_fan", ["update hall set revision = 1 where true"])
   })
 }
