@@ -1,12 +1,10 @@
 // These tests run the real server beside an empty database, on a simulated network and clock.
 import error
 import json
-import keys { FakeKeys }
 import random
 import sim
 import sql
 import tasks
-import time
 import server/access_test { Customer }
 import server/db { Schema }
 import server/request_search
@@ -17,13 +15,17 @@ import server/scenarios {
 import server/test_db
 import server/two_worlds
 import ./audit
+import ./scenes/helpers/people {
+  account_path, add_account, add_key, log_in, new_admin, new_controller, new_engineer, new_staff,
+  password_of, restart_with_admin, try_log_in, with_key,
+}
+import ./scenes/helpers/requests {
+  Event, Subject, add_hall, all_settings, clear, created_at, fail_in_a, far_future, is_bad_field,
+  is_outdated, is_refused_for, items_of, kept_plans, listed, moment, plan_in, reads_until,
+  removed_by, report, save_if, search, settled, settled_plan, tag_of,
+}
 
-with scenarios
-
-// The test database accepts any client, so its password is empty.
-with Keys, KeyChecks = FakeKeys.with_keys([("DATABASE_URL", "".bytes)])
-
-fn password_of(name: Str) -> Text { "the password of {name}" }
+with main
 
 fn with_server(scene: fn()) {
   admin_password = "ADMIN_PASSWORD={password_of("admin")}"
@@ -33,18 +35,6 @@ fn with_server(scene: fn()) {
     settings: ["ADMIN_NAME=admin", admin_password],
     scene,
   )
-}
-
-fn try_log_in(name: Str, password: Str) -> Reply {
-  anonymous().post("/login", json.object().put("name", name).put("password", password).finish())
-}
-
-fn log_in(name: Str) -> TestClient {
-  as_user(name).with_login(try_log_in(name, password_of(name)))
-}
-
-fn add_hall(client: TestClient, name: Str) -> Reply {
-  client.post("/halls", json.object().put("name", name).finish())
 }
 
 test "adding a hall takes a login, and a valid name that's free" {
@@ -60,22 +50,6 @@ test "adding a hall takes a login, and a valid name that's free" {
 }
 
 // ## Accounts
-
-fn add_account(admin: TestClient, name: Str, role: Str, hall: Str? = none) -> Reply {
-  var body = json.object().put("name", name).put("password", password_of(name)).put("role", role)
-  if hall is some(own) { body = body.put("hall", own) }
-  admin.post("/accounts", body.finish())
-}
-
-fn new_engineer(admin: TestClient, name: Str) -> TestClient {
-  expect add_account(admin, name, "engineer").status() == 201
-  log_in(name)
-}
-
-fn new_staff(admin: TestClient, name: Str, hall: Str) -> TestClient {
-  expect add_account(admin, name, "hall_staff", hall).status() == 201
-  log_in(name)
-}
 
 test "an engineer sees every hall, and staff only their own" {
   with_server(() => {
@@ -245,21 +219,6 @@ test "plans from before fan reports keep their numbers, and show no dead fan or 
 
 // ## The building controller
 
-fn add_key(client: TestClient, password: Str) -> Reply {
-  client.post(
-    "/controller-keys",
-    json.object().put("label", "bms").put("password", password).finish(),
-  )
-}
-
-fn with_key(key: Str) -> TestClient {
-  as_user("controller").with_header("authorization", "Bearer {key}")
-}
-
-fn new_controller(admin: TestClient) -> TestClient {
-  with_key(add_key(admin, password_of(admin.name)).text_at("key"))
-}
-
 test "an admin gives their password to make a key, which works until it's revoked" {
   with_server(() => {
     admin = log_in("admin")
@@ -300,24 +259,6 @@ test "the controller's key opens none of the routes that are for people" {
 }
 
 // ## Failures and repairs
-
-type Subject = zone(Text) | fan(zone: Text, name: Text)
-type Event = failure | repair
-
-fn report(controller: TestClient, subject: Subject, event: Event, hall: Str = "east") -> Reply {
-  path = match subject {
-    :zone(zone) => "zones/{zone}"
-    :fan(zone, fan) => "zones/{zone}/fans/{fan}"
-  }
-
-  controller.post("/halls/{hall}/{path}/{event.name}", "")
-}
-
-// Waits for the plan that has every change so far.
-fn settled_plan(client: TestClient, hall: Str = "east") -> Reply {
-  expect becomes_true(2m, () => client.get("/halls/{hall}/plan").contains(`"is_stale":false`))
-  client.get("/halls/{hall}/plan")
-}
 
 // The scene gets an admin and the controller, and the hall "east" is a row of three.
 fn with_hall(scene: fn(TestClient, TestClient)) {
@@ -547,23 +488,6 @@ test "a server that loses its database for a moment while it starts still comes 
 
 // ## Removing an admin
 
-// Starts the server again with `name` in its settings.
-fn restart_with_admin(name: Str) {
-  start(["ADMIN_NAME={name}", "ADMIN_PASSWORD={password_of(name)}"])
-}
-
-fn new_admin(name: Str) -> TestClient {
-  restart_with_admin(name)
-  log_in(name)
-}
-
-fn account_path(admin: TestClient, name: Str) -> Text {
-  listing = admin.get("/accounts")
-  names = List.filled_by(listing.int_at("items.size"), nth => listing.text_at("items.{nth}.name"))
-  at = names.find(name) else panic("there's an account with that name")
-  "/accounts/{listing.text_at("items.{at}.id")}"
-}
-
 test "an admin removes another for good, and the keys that they made still work" {
   with_hall((admin, _) => {
     one = new_admin("one")
@@ -678,17 +602,6 @@ test "whatever fails, a new layout and its plan are saved together or not at all
   })
 }
 
-// Reads `path` over and over, until it has `text`.
-fn reads_until(client: TestClient, path: Str, text: Str) -> List<Reply> {
-  var replies: List<Reply> = [client.get(path)]
-  while not replies[replies.size - 1].contains(text) {
-    expect replies.size < 500
-    replies.push(client.get(path))
-  }
-
-  replies
-}
-
 test "a layout or a plan that's read while it's replaced is all old or all new" {
   set_time_limit(5m)
   with_hall((admin, controller) => {
@@ -748,16 +661,6 @@ fn with_layout(layout: Str, scene: fn(TestClient, TestClient)) {
   })
 }
 
-// Whether a layout was refused for leaving out `subject`, which has failed.
-fn is_refused_for(reply: Reply, subject: Subject) -> Bool {
-  (code, field): (Text, Text) = match subject {
-    :zone(zone) => ("zone_failed", zone)
-    :fan(zone, fan) => ("fan_failed", "{zone}/{fan}")
-  }
-
-  reply.status() == 409 and reply.text_at("code") == code and reply.text_at("field") == field
-}
-
 test "a failed zone can't be renamed or dropped until it's repaired" {
   with_layout(pair, (admin, controller) => {
     renamed = pair.replace(`"a"`, `"a2"`)
@@ -804,21 +707,6 @@ const five_fans: Str = `
   {"name":"b","required":90,"fans":[{"name":"b1","rated_max":70},{"name":"b2","rated_max":70}],
     "reaches":{"a":45}}]}
   `
-
-fn fail_in_a(controller: TestClient, fans: [Text]) {
-  for fan in fans {
-    expect report(controller, :fan("a", fan), :failure).status() == 202
-  }
-}
-
-// The same plan, decoded.
-fn settled(client: TestClient, hall: Str = "east") -> audit.Plan {
-  plan_in(settled_plan(client, hall))
-}
-
-fn all_settings(plan: audit.Plan) -> List<Int> {
-  plan.zones.flat_map(zone => zone.fans.map(fan => fan.setting))
-}
 
 test "a zone absorbs one dead fan, until it's repaired" {
   with_layout(five_fans, (_, controller) => {
@@ -1073,18 +961,6 @@ test "if a fan's failure and a layout without it arrive together, just one is ac
 }
 
 // ## Layouts that have changed since they were read
-
-fn tag_of(reader: TestClient, hall: Str = "east") -> Text {
-  reader.get("/halls/{hall}/layout").header("etag")
-}
-
-fn save_if(engineer: TestClient, tag: Str, layout: Str, hall: Str = "east") -> Reply {
-  engineer.with_header("if-match", tag).put("/halls/{hall}/layout", layout)
-}
-
-fn is_outdated(reply: Reply) -> Bool {
-  reply.status() == 412 and reply.text_at("code") == "layout_changed"
-}
 
 test "a layout that was read before a rating was lowered can't put it back" {
   with_layout(pair, (admin, controller) => {
@@ -1467,23 +1343,6 @@ test "a save is refused if its engineer is removed while it waits" {
 
 // ## Clearing out old plans
 
-fn clear(client: TestClient, before: Str, hall: Str = "east") -> Reply {
-  client.delete("/halls/{hall}/plans?before={before.percent_encode()}")
-}
-
-fn removed_by(reply: Reply) -> Int {
-  expect reply.status() == 200
-  reply.int_at("removed")
-}
-
-fn created_at(reader: TestClient, revision: Int, hall: Str = "east") -> Text {
-  reader.get("/halls/{hall}/plans/{revision}").text_at("created_at")
-}
-
-fn moment(text: Str) -> Moment { time.parse(text) else panic("it's a time") }
-
-const far_future: Str = "9999-12-31T23:59:59.999999Z"
-
 // Gives a new hall five fans, and four plans. Only `a1` is dead in the last.
 fn make_four_plans(admin: TestClient, controller: TestClient, hall: Str) {
   _ = add_hall(admin, hall)
@@ -1502,17 +1361,6 @@ fn with_four_plans(scene: fn(TestClient, TestClient)) {
     make_four_plans(admin, controller, "east")
     scene(admin, controller)
   })
-}
-
-// Each plan that's listed for the hall, as it's served. Nothing of any other may be stored.
-fn kept_plans(reader: TestClient, hall: Str = "east") -> List<Text> {
-  revisions = items_of<audit.Plan>(reader, "/plans", hall).map(plan => plan.revision)
-  stored = test_db.rows("""
-    select hall, revision from plan union select hall, revision from plan_zone
-    union select hall, revision from plan_fan order by revision
-    """)
-  expect stored.filter(row => row[0] == some(hall)).filter_map(row => row[1]?.to_int()) == revisions
-  revisions.map(revision => reader.get("/halls/{hall}/plans/{revision}").body)
 }
 
 test "clearing removes the plans from before a time, and leaves the rest as they were" {
@@ -2001,19 +1849,6 @@ test "the database keeps each dead fan in the layout, even if the plan agrees or
 
 // ## Browsing
 
-fn search(client: TestClient, path: Str, filter: Str, sort: Str = "") -> Reply {
-  client.get("{path}?filter={filter.percent_encode()}&sort={sort}")
-}
-
-// Each item's hall and `field`, as in "east/a west/b".
-fn listed(page: Reply, field: Str = "name") -> Text {
-  List
-    .filled_by(page.int_at("items.size"), at => {
-      "{page.text_at("items.{at}.hall")}/{page.text_at("items.{at}.{field}")}"
-    })
-    .join(" ")
-}
-
 // There's also a hall "west", and east's zone `a` has failed.
 fn with_two_halls(scene: fn(TestClient)) {
   with_hall((admin, controller) => {
@@ -2088,10 +1923,6 @@ fn with_three_fans(scene: fn(TestClient, TestClient)) {
 
     scene(admin, new_controller(admin))
   })
-}
-
-fn is_bad_field(reply: Reply, field: Str) -> Bool {
-  reply.status() == 400 and reply.text_at("field") == field
 }
 
 test "a zone's report that names a fan is refused, and doesn't fail the zone" {
@@ -2249,15 +2080,6 @@ test "every write that takes no body refuses one, and changes nothing" {
 }
 
 // ## Any halls, against the spec's own words
-
-fn plan_in(reply: Reply) -> audit.Plan {
-  expect reply.status() == 200
-  json.decode<audit.Plan>(reply.body)
-}
-
-fn items_of<T: json.Json + Owned>(reader: TestClient, path: Str, hall: Str) -> List<T> {
-  json.decode<List<T>>(search(reader, path, "hall = \"{hall}\"").json_at("items"))
-}
 
 // `history` has what the hall was at each revision, from 0. This waits for the plan of the last.
 fn audit_hall(reader: TestClient, hall: Str, history: [audit.Hall]) {
