@@ -15,6 +15,8 @@ import server/scenarios {
 import server/test_db
 import server/two_worlds
 import ./audit
+import ./scenes/helpers/direct_sql { remember_failure, run_sql, while_locked }
+import ./scenes/helpers/model { Change, after_report, audit_hall, hall_of, make_change }
 import ./scenes/helpers/people {
   account_path, add_account, add_key, log_in, new_admin, new_controller, new_engineer, new_staff,
   password_of, restart_with_admin, try_log_in, with_key,
@@ -24,10 +26,14 @@ import ./scenes/helpers/requests {
   is_outdated, is_refused_for, items_of, kept_plans, listed, moment, plan_in, reads_until,
   removed_by, report, save_if, search, settled, settled_plan, tag_of,
 }
+import ./scenes/helpers/samples {
+  add_plans, b_alone, compact, five_fans, hall_names, make_four_plans, pair, refitted, row_of_three,
+  set_up_hall, settings_in, three_fans, with_four_plans, with_hall, with_layout, with_three_fans,
+}
 
 with main
 
-fn with_server(scene: fn()) {
+pub fn with_server(scene: fn()) {
   admin_password = "ADMIN_PASSWORD={password_of("admin")}"
   test_db.run(
     main,
@@ -99,22 +105,6 @@ test "a session ends at a logout, a new password or the account's removal" {
 
 // ## Layouts
 
-// Three zones in a row. `a` can spare 80 units, `b` 50 and `c` 200.
-const row_of_three: Str = `
-  {"zones":[
-  {"name":"a","required":100,"fans":[{"name":"a1","rated_max":120},{"name":"a2","rated_max":60}],
-    "reaches":{"b":50}},
-  {"name":"b","required":90,"fans":[{"name":"b1","rated_max":140}],"reaches":{"a":45,"c":45}},
-  {"name":"c","required":20,"fans":[{"name":"c1","rated_max":220}],"reaches":{"b":30}}]}
-  `
-
-fn compact(text: Str) -> Text { text.replace("\n", "").replace(" ", "") }
-
-fn set_up_hall(engineer: TestClient, hall: Str) {
-  expect add_hall(engineer, hall).status() == 201
-  expect engineer.put("/halls/{hall}/layout", row_of_three).status() == 200
-}
-
 test "an engineer replaces a hall's layout, and only its own staff read it" {
   with_server(() => {
     admin = log_in("admin")
@@ -151,12 +141,6 @@ test "a bad layout is refused, with the place of its fault, and changes nothing"
 }
 
 // ## Plans
-
-// The settings of a1, a2, b1 and c1.
-fn settings_in(plan: Reply) -> List<Int> {
-  fans: List<Text> = ["0.fans.0", "0.fans.1", "1.fans.0", "2.fans.0"]
-  fans.map(fan => plan.int_at("zones.{fan}.setting"))
-}
 
 test "a layout is planned at once, and earlier plans stay as they were" {
   with_server(() => {
@@ -259,15 +243,6 @@ test "the controller's key opens none of the routes that are for people" {
 }
 
 // ## Failures and repairs
-
-// The scene gets an admin and the controller, and the hall "east" is a row of three.
-fn with_hall(scene: fn(TestClient, TestClient)) {
-  with_server(() => {
-    admin = log_in("admin")
-    set_up_hall(admin, "east")
-    scene(admin, new_controller(admin))
-  })
-}
 
 test "a failure raises the neighbours, and its repair lowers them again" {
   with_hall((admin, controller) => {
@@ -390,11 +365,6 @@ test "a report counts once, whatever becomes of the controller's keys before it'
     expect report(retrying, :zone("c"), event).text_at("code") == "key_reused"
     expect settled_plan(renewed).body == before
   })
-}
-
-// Earlier builds let a layout drop a failed zone, so a database may hold such a failure.
-fn remember_failure(hall: Str, zone: Str) {
-  run_sql(["insert into failure values ({hall}, {zone})"])
 }
 
 test "a failure outside the layout blocks nothing, and only a repair ends it" {
@@ -563,23 +533,6 @@ test "if admins each remove the next at once, one remains" {
 
 // ## Replacing a layout that's in use
 
-// Its zones, its fans and its couplings all differ from the row of three's.
-const refitted: Str = `
-  {"zones":[
-  {"name":"a","required":30,"fans":[{"name":"a1","rated_max":70}],"reaches":{"b":25,"d":5}},
-  {"name":"b","required":50,"fans":[{"name":"b1","rated_max":25},{"name":"b2","rated_max":25}],
-    "reaches":{"d":60}},
-  {"name":"d","required":10,"fans":[{"name":"d1","rated_max":40}],"reaches":{"b":99}}]}
-  `
-
-fn hall_of(layout: Str, failed: [Text], dead: [(Text, Text)] = []) -> audit.Hall {
-  audit.Hall {
-    layout: json.decode<audit.Layout>(layout),
-    failed: Set.of(failed),
-    dead: Set.of(dead),
-  }
-}
-
 test "whatever fails, a new layout and its plan are saved together or not at all" {
   set_time_limit(5m)
   with_hall((admin, controller) => {
@@ -644,23 +597,6 @@ test "a plan that's read while it's rebuilt is whole, and says that it's stale u
 
 // ## Layouts that leave out a failed zone
 
-// Two zones with one fan each.
-const pair: Str = `
-  {"zones":[
-  {"name":"a","required":100,"fans":[{"name":"a1","rated_max":180}],"reaches":{"b":50}},
-  {"name":"b","required":90,"fans":[{"name":"b1","rated_max":140}],"reaches":{"a":45}}]}
-  `
-
-const b_alone: Str = `{"zones":[{"name":"b","required":90,"fans":[{"name":"b1","rated_max":140}]}]}`
-
-// The same, but "east" has then been given `layout`, and so is at revision 2.
-fn with_layout(layout: Str, scene: fn(TestClient, TestClient)) {
-  with_hall((admin, controller) => {
-    expect admin.put("/halls/east/layout", layout).status() == 200
-    scene(admin, controller)
-  })
-}
-
 test "a failed zone can't be renamed or dropped until it's repaired" {
   with_layout(pair, (admin, controller) => {
     renamed = pair.replace(`"a"`, `"a2"`)
@@ -698,15 +634,6 @@ test "a refusal names the first failed zone that's left out" {
 }
 
 // ## Dead fans
-
-// `a` can do without one of its fans.
-const five_fans: Str = `
-  {"zones":[
-  {"name":"a","required":120,"fans":[{"name":"a1","rated_max":60},{"name":"a2","rated_max":60},
-    {"name":"a3","rated_max":60}],"reaches":{"b":50}},
-  {"name":"b","required":90,"fans":[{"name":"b1","rated_max":70},{"name":"b2","rated_max":70}],
-    "reaches":{"a":45}}]}
-  `
 
 test "a zone absorbs one dead fan, until it's repaired" {
   with_layout(five_fans, (_, controller) => {
@@ -1064,18 +991,6 @@ test "a save that's retried gets its first reply and tag, and doesn't undo a lat
 
 // ## Reports that come while other work is slow
 
-// Runs `scene` while another transaction holds the locks that `statement` takes.
-fn while_locked<T: Owned>(statement: sql.Statement, scene: fn() -> T) -> T {
-  var holder = test_db.of_scene()
-  holder.idle_transaction_timeout = none
-  with db.Pool = db.new_pool(), db.Db = holder {
-    db.transaction_no_retry(tx => {
-      _ = tx.execute_and_count(statement)
-      scene()
-    })
-  }
-}
-
 test "a report is acknowledged wherever a rebuild is held up, and each plan is right for its time" {
   with_hall((admin, controller) => {
     var history: List<audit.Hall> = [audit.Hall {}, hall_of(row_of_three, [])]
@@ -1343,26 +1258,6 @@ test "a save is refused if its engineer is removed while it waits" {
 
 // ## Clearing out old plans
 
-// Gives a new hall five fans, and four plans. Only `a1` is dead in the last.
-fn make_four_plans(admin: TestClient, controller: TestClient, hall: Str) {
-  _ = add_hall(admin, hall)
-  expect admin.put("/halls/{hall}/layout", five_fans).int_at("revision") == 1
-  for (fan, event) in [("a1", Event.failure), ("a2", :failure), ("a2", :repair)] {
-    _ = report(controller, :fan("a", fan), event, hall)
-    _ = settled_plan(controller, hall)
-  }
-}
-
-// The scene gets an admin and the controller, and the hall "east" has four plans.
-fn with_four_plans(scene: fn(TestClient, TestClient)) {
-  with_server(() => {
-    admin = log_in("admin")
-    controller = new_controller(admin)
-    make_four_plans(admin, controller, "east")
-    scene(admin, controller)
-  })
-}
-
 test "clearing removes the plans from before a time, and leaves the rest as they were" {
   with_four_plans((admin, _) => {
     eve = new_engineer(admin, "eve")
@@ -1490,13 +1385,6 @@ test "two engineers who clear at once remove each plan once, and a reader gets a
       expect replies.all(read => read.status() == 404 or read.body == plans[1])
     }
   })
-}
-
-// Saves the five fans' layout again and again, which makes a plan each time.
-fn add_plans(admin: TestClient, count: Int, hall: Str = "east") {
-  for _ in 0..count {
-    expect admin.put("/halls/{hall}/layout", five_fans).status() == 200
-  }
 }
 
 // Plans from earlier builds keep their dates, which needn't be in order of revision.
@@ -1673,13 +1561,6 @@ test "a hall's dates don't go back when the clock does" {
 }
 
 // ## The database's own rules
-
-// Sends the statements in one transaction, as another program might. Fails if it's refused.
-fn run_sql(statements: [sql.Statement]) {
-  with db.Pool = db.new_pool(), db.Db = test_db.of_scene() {
-    db.transaction(tx => for statement in statements { tx.execute(statement) })
-  }
-}
 
 fn refusal_of(statements: [sql.Statement]) -> error.Error? {
   run_sql(statements) catch e { return e }
@@ -1905,26 +1786,6 @@ test "a list comes in pages, and a bad search is refused" {
 
 // ## Parts of a request that its route doesn't take
 
-const three_fans: Str = `
-  {"zones":[
-  {"name":"a","required":100,"fans":[{"name":"a1","rated_max":180}],"reaches":{"b":50}},
-  {"name":"b","required":90,"fans":[{"name":"b1","rated_max":70},{"name":"b2","rated_max":70}],
-    "reaches":{"a":45}}]}
-  `
-
-// The scene gets an admin and the controller, and "east" and "west" each have three fans.
-fn with_three_fans(scene: fn(TestClient, TestClient)) {
-  with_server(() => {
-    admin = log_in("admin")
-    for hall in hall_names {
-      _ = add_hall(admin, hall)
-      expect admin.put("/halls/{hall}/layout", three_fans).int_at("revision") == 1
-    }
-
-    scene(admin, new_controller(admin))
-  })
-}
-
 test "a zone's report that names a fan is refused, and doesn't fail the zone" {
   with_three_fans((_, controller) => {
     expect is_bad_field(controller.post("/halls/east/zones/b/failure?fan=b2", ""), "fan")
@@ -2081,28 +1942,6 @@ test "every write that takes no body refuses one, and changes nothing" {
 
 // ## Any halls, against the spec's own words
 
-// `history` has what the hall was at each revision, from 0. This waits for the plan of the last.
-fn audit_hall(reader: TestClient, hall: Str, history: [audit.Hall]) {
-  current = settled(reader, hall)
-  expect current.hall == hall and current.revision == history.size - 1 and current.is_current
-  audit.expect_right(current, history[current.revision])
-
-  audit.expect_listed(
-    current,
-    items_of<audit.ZonePlan>(reader, "/zones", hall),
-    items_of<audit.ListedFan>(reader, "/fans", hall),
-  )
-
-  for summary in items_of<audit.Plan>(reader, "/plans", hall) {
-    plan = plan_in(reader.get("/halls/{hall}/plans/{summary.revision}"))
-    expect summary == audit.Plan { ..copy plan, zones: [] }
-    expect plan.is_current == (plan == current) and plan.is_stale != plan.is_current
-    audit.expect_right(plan, history[plan.revision])
-  }
-}
-
-// The same few names are in every hall and zone, and aren't listed in order.
-const hall_names: List<Text> = ["east", "west"]
 const zone_names: List<Text> = ["a", "B", "a.1", "10", "9"]
 const fan_names: List<Text> = ["x", "a", "X"]
 
@@ -2126,8 +1965,6 @@ fn draw_layout(edit rng: random.Rng) -> audit.Layout {
   audit.Layout { zones }
 }
 
-type Change = report(Subject, Event) | layout(audit.Layout)
-
 fn draw_change(edit rng: random.Rng) -> Change {
   zone = zone_names[rng.below(zone_names.size)]
   match rng.below(5) {
@@ -2150,78 +1987,6 @@ fn draw_fan_change(edit rng: random.Rng, layout: audit.Layout) -> Change {
     }
     else => draw_change(edit rng)
   }
-}
-
-fn has_zone(layout: audit.Layout, zone: Str) -> Bool {
-  layout.zones.any(found => found.name == zone)
-}
-
-fn has_fan(layout: audit.Layout, zone: Str, fan: Str) -> Bool {
-  layout.zones.any(found => found.name == zone and found.fans.any(own => own.name == fan))
-}
-
-// A zone that has failed can be repaired even if it's not in the layout.
-fn can_report(hall: audit.Hall, subject: Subject, event: Event) -> Bool {
-  match subject {
-    :zone(zone) => has_zone(hall.layout, zone) or (event is :repair and hall.failed.has(zone))
-    :fan(zone, fan) => has_fan(hall.layout, zone, fan)
-  }
-}
-
-fn after_report(before: audit.Hall, subject: Subject, event: Event) -> audit.Hall {
-  var after = copy before
-  match (subject, event) {
-    (:zone(zone), :failure) => _ = after.failed.add(zone)
-    (:zone(zone), :repair) => _ = after.failed.swap_remove(zone)
-    (:fan(zone, fan), :failure) => _ = after.dead.add((zone, fan))
-    (:fan(zone, fan), :repair) => _ = after.dead.swap_remove((zone, fan))
-  }
-
-  after
-}
-
-// Sends `change`, and adds to `history` if the hall should now have a new revision.
-fn make_change(
-  admin: TestClient,
-  controller: TestClient,
-  hall: Str,
-  change: Change,
-  edit history: List<audit.Hall>,
-) {
-  before = copy history[history.size - 1]
-  reply = match change {
-    :layout(layout) => {
-      sent = admin.put("/halls/{hall}/layout", json.encode(layout))
-      lost = before.layout.zones
-        .map(zone => zone.name)
-        .filter(name => before.failed.has(name) and not has_zone(layout, name))
-      if lost.min() is some(first) {
-        expect is_refused_for(sent, :zone(first))
-        return
-      }
-
-      lost_fans = before.dead.keys().filter(((zone, fan)) => not has_fan(layout, zone, fan))
-      if lost_fans.min() is some((zone, fan)) {
-        expect is_refused_for(sent, :fan(zone, fan))
-        return
-      }
-
-      history.push(audit.Hall { ..copy before, layout })
-      sent
-    }
-    :report(subject, event) => {
-      sent = report(controller, subject, event, hall)
-      is_known = can_report(before, subject, event)
-      expect sent.status() == if is_known { 202 } else { 404 }
-      if not is_known { return }
-
-      after = after_report(before, subject, event)
-      if after != before { history.push(after) }
-      sent
-    }
-  }
-
-  expect reply.int_at("revision") == history.size - 1
 }
 
 test "every plan that's served is right, whatever the layouts and reports" (seed: sim.Seed) {
