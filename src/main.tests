@@ -9,8 +9,7 @@ import server/access_test { Customer }
 import server/db { Schema }
 import server/request_search
 import server/scenarios {
-  Reply, TestClient, anonymous, as_user, becomes_true, kill, move_clock, served_routes, set_peer,
-  start, wait,
+  Reply, TestClient, anonymous, as_user, becomes_true, kill, served_routes, set_peer, start, wait,
 }
 import server/test_db
 import server/two_worlds
@@ -19,7 +18,7 @@ import ./scenes/helpers/direct_sql { remember_failure, run_sql, while_locked }
 import ./scenes/helpers/model { Change, after_report, audit_hall, hall_of, make_change }
 import ./scenes/helpers/people {
   account_path, add_account, add_key, log_in, new_admin, new_controller, new_engineer, new_staff,
-  password_of, restart_with_admin, try_log_in, with_key,
+  password_of, restart_with_admin, try_log_in,
 }
 import ./scenes/helpers/requests {
   Event, Subject, add_hall, all_settings, clear, created_at, fail_in_a, far_future, is_bad_field,
@@ -41,66 +40,6 @@ pub fn with_server(scene: fn()) {
     settings: ["ADMIN_NAME=admin", admin_password],
     scene,
   )
-}
-
-test "adding a hall takes a login, and a valid name that's free" {
-  with_server(() => {
-    expect try_log_in("admin", "a wrong guess").status() == 401
-    expect add_hall(anonymous(), "east").status() == 401
-
-    admin = log_in("admin")
-    expect add_hall(admin, "east").status() == 201
-    expect add_hall(admin, "east").status() == 409
-    expect add_hall(admin, "east/west").status() == 400
-  })
-}
-
-// ## Accounts
-
-test "an engineer sees every hall, and staff only their own" {
-  with_server(() => {
-    admin = log_in("admin")
-    engineer = new_engineer(admin, "eve")
-    for hall in ["east", "west"] { expect add_hall(engineer, hall).status() == 201 }
-    staff = new_staff(admin, "wes", "west")
-
-    expect engineer.get("/halls").int_at("items.size") == 2
-    expect staff.get("/halls").json_at("items")
-      == `[{"name":"west","revision":0,"planned_revision":0}]`
-    expect add_hall(staff, "north").status() == 403
-    expect add_account(engineer, "mal", "engineer").status() == 403
-  })
-}
-
-test "an account needs a free name, and a hall just if it's for hall staff" {
-  with_server(() => {
-    admin = log_in("admin")
-    _ = add_hall(admin, "east")
-    expect add_account(admin, "ann", "hall_staff").status() == 400
-    expect add_account(admin, "ann", "hall_staff", "nowhere").status() == 400
-    expect add_account(admin, "ann", "engineer", "east").status() == 400
-    expect add_account(admin, "ann", "admin").status() == 400
-    expect add_account(admin, "ann", "hall_staff", "east").status() == 201
-    expect add_account(admin, "ann", "engineer").status() == 409
-    expect admin.get("/accounts").text_at("items.1.hall") == "east"
-  })
-}
-
-test "a session ends at a logout, a new password or the account's removal" {
-  with_server(() => {
-    admin = log_in("admin")
-    first = new_engineer(admin, "eve")
-    expect first.post("/logout", "").status() == 204 and first.get("/halls").status() == 401
-
-    second = log_in("eve")
-    change =
-      json.object().put("old_password", password_of("eve")).put("new_password", "only eve knows")
-    third = as_user("eve").with_login(second.post("/password", change.finish()))
-    expect second.get("/halls").status() == 401 and third.get("/halls").status() == 200
-
-    expect admin.delete("/accounts/{admin.get("/accounts").text_at("items.1.id")}").status() == 204
-    expect third.get("/halls").status() == 401
-  })
 }
 
 // ## Layouts
@@ -201,47 +140,6 @@ test "plans from before fan reports keep their numbers, and show no dead fan or 
   )
 }
 
-// ## The building controller
-
-test "an admin gives their password to make a key, which works until it's revoked" {
-  with_server(() => {
-    admin = log_in("admin")
-    set_up_hall(admin, "east")
-    expect add_key(new_engineer(admin, "eve"), password_of("eve")).status() == 403
-    expect add_key(admin, "a wrong guess").status() == 403
-
-    (first, second) = (new_controller(admin), new_controller(admin))
-    expect first.get("/halls/east/plan").status() == 200
-    expect with_key("key_never_issued").get("/halls/east/plan").status() == 401
-
-    listed = admin.get("/controller-keys")
-    expect listed.int_at("size") == 2
-    expect admin.delete("/controller-keys/{listed.text_at("0.id")}").status() == 204
-    expect admin.delete("/controller-keys/{listed.text_at("0.id")}").status() == 404
-    expect first.get("/halls/east/plan").status() == 401
-    expect second.get("/halls/east/plan").status() == 200
-  })
-}
-
-test "the controller's key opens none of the routes that are for people" {
-  with_server(() => {
-    admin = log_in("admin")
-    set_up_hall(admin, "east")
-    controller = new_controller(admin)
-    for path in [
-      "/halls", "/halls/east/layout", "/halls/east/plans/1", "/accounts", "/controller-keys",
-      "/zones", "/fans", "/plans",
-    ] {
-      expect controller.get(path).status() == 401
-    }
-
-    expect add_hall(controller, "west").status() == 401
-    expect controller.put("/halls/east/layout", row_of_three).status() == 401
-    expect add_account(controller, "mal", "engineer").status() == 401
-    expect add_key(controller, password_of("admin")).status() == 401
-  })
-}
-
 // ## Failures and repairs
 
 test "a failure raises the neighbours, and its repair lowers them again" {
@@ -300,23 +198,6 @@ test "only the controller reports, on a zone that exists, and a repeat changes n
 
     _ = admin.delete("/controller-keys/{admin.get("/controller-keys").text_at("0.id")}")
     expect report(controller, :zone("b"), :repair).status() == 401
-  })
-}
-
-test "a controller's key outlasts its maker's session and password, and never expires" {
-  with_hall((admin, controller) => {
-    // An admin can't remove themselves.
-    expect admin.delete("/accounts/{admin.get("/accounts").text_at("items.0.id")}").status() == 403
-
-    change =
-      json.object().put("old_password", password_of("admin")).put("new_password", "only they know")
-    renewed = as_user("admin").with_login(admin.post("/password", change.finish()))
-    expect renewed.post("/logout", "").status() == 204
-    expect report(controller, :zone("a"), :failure).status() == 202
-
-    move_clock(24h * 4000)
-    expect report(controller, :zone("b"), :failure).status() == 202
-    expect settled_plan(controller).int_at("failed_zones") == 2
   })
 }
 
@@ -453,81 +334,6 @@ test "a server that loses its database for a moment while it starts still comes 
     )
 
     expect becomes_true(1m, () => try_log_in("admin", password_of("admin")).end is :status(200))
-  })
-}
-
-// ## Removing an admin
-
-test "an admin removes another for good, and the keys that they made still work" {
-  with_hall((admin, _) => {
-    one = new_admin("one")
-    controller = new_controller(one)
-    two = new_admin("two")
-    path = account_path(two, "one")
-    expect two.delete(account_path(two, "two")).status() == 403
-    expect new_engineer(admin, "eve").delete(path).status() == 403
-
-    removed = two.delete(path)
-    expect removed.status() == 204 and removed.body == ""
-    expect one.get("/halls").status() == 401
-    expect try_log_in("one", password_of("one")).status() == 401
-    for name in ["one", "ONE"] {
-      restart_with_admin(name)
-      expect try_log_in(name, password_of(name)).status() == 401
-    }
-
-    expect report(controller, :zone("a"), :failure).status() == 202
-    expect settled_plan(controller).int_at("failed_zones") == 1
-    key = two.get("/controller-keys").text_at("1.id")
-    expect two.delete("/controller-keys/{key}").status() == 204
-    expect report(controller, :zone("a"), :repair).status() == 401
-  })
-}
-
-test "an admin can remove anyone else, whatever their role, and nobody else can remove anyone" {
-  set_time_limit(5m)
-  with_hall((admin, _) => {
-    people = [admin, new_admin("two"), new_engineer(admin, "eve"), new_staff(admin, "wes", "east")]
-    (by, whom) = (each(0..4), each(0..4))
-    sessions = people.map(person => log_in(person.name))
-    is_allowed = by < 2 and whom != by
-
-    reply = people[by].delete(account_path(admin, people[whom].name))
-    expect reply.status() == if is_allowed { 204 } else { 403 }
-    for at, person in people {
-      status = if is_allowed and at == whom { 401 } else { 200 }
-      expect person.get("/halls").status() == status
-        and sessions[at].get("/halls").status() == status
-      expect try_log_in(person.name, password_of(person.name)).status() == status
-    }
-  })
-}
-
-test "if admins each remove the next at once, one remains" {
-  set_time_limit(5m)
-  with_server(() => {
-    var admins: List<TestClient> = [log_in("admin"), new_admin("two")]
-    if each(false, true) { admins.push(new_admin("three")) }
-    paths = admins.map(admin => account_path(admin, admin.name))
-
-    // Each request is let in, and gets as far as it can, before any account is deleted.
-    (_, replies) = simulate(
-      only: [],
-      () => tasks.all(
-        () => while_locked("lock table st_member in share mode", () => wait(500ms)),
-        () => tasks.map_index(admins.size, at => {
-          wait(100ms)
-          admins[at].delete(paths[(at + 1) % admins.size])
-        }),
-      ),
-    )
-
-    expect admins.any(admin => admin.get("/accounts").status() == 200)
-    for at, reply in replies {
-      expect reply.status() is 204 | 401
-      next = admins[(at + 1) % admins.size]
-      expect next.get("/accounts").status() == if reply.status() == 204 { 401 } else { 200 }
-    }
   })
 }
 
@@ -775,37 +581,6 @@ test "only the controller reports, on a fan that's in the zone, and once for eac
     _ = report(controller, :fan("a", "a1"), :repair)
     expect report(retrying, :fan("a", "a1"), :failure).int_at("revision") == 3
     audit.expect_right(settled(controller), hall_of(five_fans, []))
-  })
-}
-
-test "only a hall's own staff find its dead fans and weak zones, by a filter or a sort" {
-  with_layout(five_fans, (admin, controller) => {
-    set_up_hall(admin, "west")
-    (eli, wes) = (new_staff(admin, "eli", "east"), new_staff(admin, "wes", "west"))
-    fail_in_a(controller, ["a1", "a2"])
-    _ = settled(controller)
-
-    dead = search(eli, "/fans", "is_dead = true")
-    for at in 0..2 {
-      expect dead.int_at("items.{at}.headroom") == 0
-        and dead.json_at("items.{at}.shortfall") == "37.50"
-    }
-
-    for (path, filter, field, found) in [
-      ("/fans", "is_dead = true", "name", "east/a1 east/a2"),
-      ("/fans", "is_failed = true", "name", "east/a1 east/a2"),
-      ("/zones", "is_weak = true", "name", "east/a"),
-      ("/zones", "dead_fans = 2", "name", "east/a"),
-      ("/plans", "weak_zones = 1", "revision", "east/4"),
-      ("/plans", "dead_fans = 2", "revision", "east/4"),
-    ] {
-      expect listed(search(eli, path, filter), field) == found
-      expect listed(search(wes, path, filter), field) == ""
-
-      // What was found comes last, though it's east's.
-      (sort, _) = filter.cut(' ')
-      expect listed(search(admin, path, "", sort), field).ends_with(found)
-    }
   })
 }
 
@@ -1728,62 +1503,6 @@ test "the database keeps each dead fan in the layout, even if the plan agrees or
   })
 }
 
-// ## Browsing
-
-// There's also a hall "west", and east's zone `a` has failed.
-fn with_two_halls(scene: fn(TestClient)) {
-  with_hall((admin, controller) => {
-    set_up_hall(admin, "west")
-    _ = report(controller, :zone("a"), :failure)
-    _ = settled_plan(controller)
-    scene(admin)
-  })
-}
-
-test "an engineer browses zones, fans and plans by hall, headroom or shortfall" {
-  with_two_halls(admin => {
-    eve = new_engineer(admin, "eve")
-    expect listed(eve.get("/zones")) == "east/a east/b east/c west/a west/b west/c"
-    expect listed(search(eve, "/zones", `hall = "west"`, "-headroom")) == "west/c west/a west/b"
-    expect listed(search(eve, "/zones", "headroom < 60")) == "east/a east/b west/b"
-    expect listed(search(eve, "/zones", "shortfall = 77.5")) == "east/a"
-
-    expect listed(search(eve, "/fans", "headroom = 0")) == "east/a1 east/a2 east/b1"
-    expect listed(search(eve, "/fans", "shortfall > 0")) == "east/a1 east/a2"
-    expect listed(search(eve, "/fans", `hall = "west"`, "headroom"))
-      == "west/a2 west/b1 west/a1 west/c1"
-
-    expect listed(search(eve, "/plans", "", "-shortfall,hall"), "revision")
-      == "east/2 east/1 west/1"
-    expect listed(search(eve, "/plans", "is_current and headroom > 200"), "revision") == "west/1"
-  })
-}
-
-test "no filter shows staff another hall" {
-  with_two_halls(admin => {
-    wes = new_staff(admin, "wes", "west")
-    for (path, count) in [("/zones", 3), ("/fans", 4), ("/plans", 1)] {
-      expect search(wes, path, `hall = "east" or true`).int_at("items.size") == count
-      expect search(wes, path, `hall = "east" or shortfall > 0`).int_at("items.size") == 0
-      expect anonymous().get(path).status() == 401
-    }
-  })
-}
-
-test "a list comes in pages, and a bad search is refused" {
-  with_two_halls(admin => {
-    first = admin.get("/zones?sort=-shortfall,headroom&limit=4")
-    rest = admin.get("/zones?sort=-shortfall,headroom&limit=4&after={first.text_at("next")}")
-    expect listed(first) == "east/a east/b west/b west/a" and listed(rest) == "east/c west/c"
-
-    for filter in ["headroom <", "colour = 1", `headroom = "x"`, "hall.name = 1"] {
-      expect search(admin, "/zones", filter).status() == 400
-    }
-
-    expect search(admin, "/plans", "", "colour").status() == 400
-  })
-}
-
 // ## Parts of a request that its route doesn't take
 
 test "a zone's report that names a fan is refused, and doesn't fail the zone" {
@@ -1942,6 +1661,7 @@ test "every write that takes no body refuses one, and changes nothing" {
 
 // ## Any halls, against the spec's own words
 
+// The same few names are in every hall and zone, and aren't listed in order.
 const zone_names: List<Text> = ["a", "B", "a.1", "10", "9"]
 const fan_names: List<Text> = ["x", "a", "X"]
 

@@ -60,7 +60,6 @@ pub fn compact(text: Str) -> Text { text.replace("\n", "").replace(" ", "") }
 
 // ## Halls
 
-// The same few names are in every hall and zone, and aren't listed in order.
 pub const hall_names: List<Text> = ["east", "west"]
 
 pub fn set_up_hall(engineer: TestClient, hall: Str) {
