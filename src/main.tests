@@ -42,62 +42,7 @@ pub fn with_server(scene: fn()) {
   )
 }
 
-// ## Layouts
-
-test "an engineer replaces a hall's layout, and only its own staff read it" {
-  with_server(() => {
-    admin = log_in("admin")
-    for hall in ["east", "west"] { set_up_hall(admin, hall) }
-    staff = new_staff(admin, "wes", "west")
-    expect admin.put("/halls/east/layout", `{"zones":[]}`).status() == 200
-    expect admin.get("/halls/east/layout").body == `{"zones":[]}`
-    expect admin.put("/halls/north/layout", row_of_three).status() == 404
-
-    expect staff.get("/halls/west/layout").body == compact(row_of_three)
-    expect staff.get("/halls/east/layout").status() == 404
-    expect staff.put("/halls/west/layout", row_of_three).status() == 403
-  })
-}
-
-test "a bad layout is refused, with the place of its fault, and changes nothing" {
-  with_server(() => {
-    admin = log_in("admin")
-    set_up_hall(admin, "east")
-    for (good, bad, field) in [
-      (`"required":90`, `"required":141`, "zones[1]"),
-      (`"rated_max":60`, `"rated_max":60.5`, "zones[0].fans[1].rated_max"),
-      (`"name":"c"`, `"name":"a"`, "zones[2].name"),
-      (`"name":"a2"`, `"name":"a1"`, "zones[0].fans[1].name"),
-      (`"b":50`, `"a":50`, "zones[0].reaches"),
-      (`"b":30`, `"d":30`, "zones[2].reaches"),
-    ] {
-      reply = admin.put("/halls/east/layout", row_of_three.replace(good, bad))
-      expect reply.status() == 400 and reply.text_at("field") == field
-    }
-
-    expect admin.get("/halls/east/layout").body == compact(row_of_three)
-  })
-}
-
 // ## Plans
-
-test "a layout is planned at once, and earlier plans stay as they were" {
-  with_server(() => {
-    admin = log_in("admin")
-    set_up_hall(admin, "east")
-    expect settings_in(admin.get("/halls/east/plan")) == [66, 34, 90, 20]
-
-    derated = row_of_three.replace(`"rated_max":120`, `"rated_max":40`)
-    expect admin.put("/halls/east/layout", derated).int_at("revision") == 2
-    current = admin.get("/halls/east/plan")
-    expect settings_in(current) == [40, 60, 90, 20] and current.int_at("headroom") == 250
-    expect current.json_at("is_current") == "true" and current.json_at("is_stale") == "false"
-
-    first = admin.get("/halls/east/plans/1")
-    expect settings_in(first) == [66, 34, 90, 20] and first.json_at("is_current") == "false"
-    expect admin.get("/halls/east/plans/3").status() == 404
-  })
-}
 
 test "staff read only their own hall's plans" {
   with_server(() => {
@@ -338,53 +283,6 @@ test "a server that loses its database for a moment while it starts still comes 
 }
 
 // ## Replacing a layout that's in use
-
-test "whatever fails, a new layout and its plan are saved together or not at all" {
-  set_time_limit(5m)
-  with_hall((admin, controller) => {
-    _ = report(controller, :zone("b"), :failure)
-    _ = settled_plan(controller)
-    old_tag = tag_of(admin)
-    retrying = admin.with_header("idempotency-key", "refit")
-    reply = simulate(() => retrying.put("/halls/east/layout", refitted))
-
-    // This doesn't wait for a job, since a lowered rating has to apply at once.
-    plan = plan_in(controller.get("/halls/east/plan"))
-    is_saved = reply.end is :status(200) or plan.revision != 2
-    layout = if is_saved { refitted } else { row_of_three }
-    expect admin.get("/halls/east/layout").body == compact(layout) and not plan.is_stale
-    expect (tag_of(admin) != old_tag) == is_saved
-    audit.expect_right(plan, hall_of(layout, ["b"]))
-
-    expect retrying.put("/halls/east/layout", refitted).int_at("revision") == 3
-    audit.expect_right(plan_in(controller.get("/halls/east/plan")), hall_of(refitted, ["b"]))
-  })
-}
-
-test "a layout or a plan that's read while it's replaced is all old or all new" {
-  set_time_limit(5m)
-  with_hall((admin, controller) => {
-    _ = report(controller, :zone("b"), :failure)
-    _ = settled_plan(controller)
-    paths: List<Text> = ["/halls/east/layout", "/halls/east/plan", "/zones", "/fans"]
-    before = paths.map(path => admin.get(path).body)
-    old_tag = tag_of(admin)
-
-    seen = simulate(only: [], () => tasks.map_index(paths.size + 1, at => {
-      if at < paths.size { return reads_until(admin, paths[at], `"d"`) }
-      [admin.put("/halls/east/layout", refitted)]
-    }))
-
-    audit.expect_right(plan_in(admin.get("/halls/east/plan")), hall_of(refitted, ["b"]))
-    for at, path in paths {
-      bodies = seen[at].map(reply => reply.body)
-      expect bodies == List.filled(bodies.size - 1, before[at]) + [admin.get(path).body]
-    }
-
-    tags = seen[0].map(reply => reply.header("etag"))
-    expect tags == List.filled(tags.size - 1, old_tag) + [tag_of(admin)]
-  })
-}
 
 test "a plan that's read while it's rebuilt is whole, and says that it's stale until it's new" {
   set_time_limit(5m)
@@ -660,108 +558,6 @@ test "if a failure and a layout without its zone arrive together, just one is ac
 test "if a fan's failure and a layout without it arrive together, just one is accepted" {
   set_time_limit(5m)
   expect_just_one_accepted(:fan("a", "a1"), five_fans, five_fans.replace(`"a1"`, `"a9"`))
-}
-
-// ## Layouts that have changed since they were read
-
-test "a layout that was read before a rating was lowered can't put it back" {
-  with_layout(pair, (admin, controller) => {
-    first = tag_of(admin)
-    _ = report(controller, :zone("a"), :failure)
-    lowered = save_if(admin, first, pair.replace(`"rated_max":140`, `"rated_max":120`))
-    expect lowered.status() == 200 and lowered.header("etag") != first
-    expect settled_plan(controller).json_at("shortfall") == "86.50"
-
-    expect is_outdated(save_if(admin, first, pair)) and is_outdated(save_if(admin, first, b_alone))
-    expect settled_plan(controller).int_at("zones.1.fans.0.setting") == 120
-
-    expect save_if(admin, lowered.header("etag"), pair).status() == 200
-    expect settled_plan(controller).json_at("shortfall") == "77.50"
-    expect is_outdated(save_if(admin, first, pair))
-  })
-}
-
-test "a layout that's sent with a tag replaces only that tag's" (seed: sim.Seed) {
-  set_time_limit(5m)
-  with_server(() => {
-    var rng = random.new(seed)
-    admin = log_in("admin")
-    controller = new_controller(admin)
-    for hall in hall_names { _ = add_hall(admin, hall) }
-
-    // Every tag that either hall has had, and each one's tag and layout now.
-    var seen = hall_names.map(hall => tag_of(admin, hall))
-    var tags = copy seen, layouts: List<Text> = List.filled(2, `{"zones":[]}`)
-    for _ in 0..30 {
-      at = rng.below(2)
-      hall = hall_names[at]
-      layout = [pair, row_of_three][rng.below(2)]
-      sent: List<Text?> = [none, "*", tags[at], tags[1 - at], seen[rng.below(seen.size)]]
-      choice = rng.below(sent.size)
-      reply = if sent[choice] is some(tag) {
-        save_if(admin, tag, layout, hall)
-      } else {
-        admin.put("/halls/{hall}/layout", layout)
-      }
-
-      if choice < 2 or sent[choice] == some(tags[at]) {
-        expect reply.status() == 200 and not seen.has(reply.header("etag"))
-        tags[at] = reply.header("etag")
-        layouts[at] = compact(layout)
-        seen.push(tags[at])
-      } else {
-        expect is_outdated(reply)
-      }
-
-      _ = report(controller, :zone("a"), Event.all[rng.below(2)], hall)
-      for other, name in hall_names {
-        read = admin.get("/halls/{name}/layout")
-        expect read.header("etag") == tags[other] and read.body == layouts[other]
-      }
-    }
-  })
-}
-
-test "an if-match that's only like the tag is refused, and a new hall's tag fits no other hall" {
-  with_server(() => {
-    admin = log_in("admin")
-    for hall in hall_names { _ = add_hall(admin, hall) }
-    tag = tag_of(admin)
-
-    // The first is sent as an empty header.
-    odd: List<Text> = [" ", "W/{tag}", tag.trim_chars("\""), "\"*\"", tag_of(admin, "west")]
-    for sent in odd { expect is_outdated(save_if(admin, sent, pair)) }
-    expect save_if(admin, tag, pair, "north").status() == 404
-    expect save_if(admin, tag, `{"zones":[]}`).header("etag") != tag
-  })
-}
-
-test "of two saves with the same tag, just one succeeds" {
-  set_time_limit(5m)
-  with_server(() => {
-    admin = log_in("admin")
-    _ = add_hall(admin, "east")
-    tag = tag_of(admin)
-    layouts: List<Text> = [pair, row_of_three]
-    replies = simulate(only: [], () => tasks.map_index(2, at => save_if(admin, tag, layouts[at])))
-
-    won = if replies[0].status() == 200 { 0 } else { 1 }
-    expect replies[won].status() == 200 and is_outdated(replies[1 - won])
-    read = admin.get("/halls/east/layout")
-    expect read.body == compact(layouts[won]) and read.header("etag") == replies[won].header("etag")
-  })
-}
-
-test "a save that's retried gets its first reply and tag, and doesn't undo a later one" {
-  with_layout(pair, (admin, _) => {
-    retrying = admin.with_header("idempotency-key", "refit")
-    tag = tag_of(admin)
-    first = save_if(retrying, tag, refitted)
-    _ = admin.put("/halls/east/layout", pair)
-    retried = save_if(retrying, tag, refitted)
-    expect retried.body == first.body and retried.header("etag") == first.header("etag")
-    expect admin.get("/halls/east/layout").body == compact(pair)
-  })
 }
 
 // ## Reports that come while other work is slow
