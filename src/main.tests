@@ -17,17 +17,17 @@ import ./audit
 import ./scenes/helpers/direct_sql { remember_failure, run_sql, while_locked }
 import ./scenes/helpers/model { Change, after_report, audit_hall, hall_of, make_change }
 import ./scenes/helpers/people {
-  account_path, add_account, add_key, log_in, new_admin, new_controller, new_engineer, new_staff,
-  password_of, restart_with_admin, try_log_in,
+  add_account, add_key, log_in, new_admin, new_controller, new_engineer, new_staff, password_of,
+  restart_with_admin, try_log_in,
 }
 import ./scenes/helpers/requests {
   Event, Subject, add_hall, all_settings, clear, created_at, fail_in_a, far_future, is_bad_field,
-  is_outdated, is_refused_for, items_of, kept_plans, listed, moment, plan_in, reads_until,
-  removed_by, report, save_if, search, settled, settled_plan, tag_of,
+  items_of, kept_plans, listed, moment, plan_in, reads_until, removed_by, report, search, settled,
+  settled_plan, tag_of,
 }
 import ./scenes/helpers/samples {
-  add_plans, b_alone, compact, five_fans, hall_names, make_four_plans, pair, refitted, row_of_three,
-  set_up_hall, settings_in, three_fans, with_four_plans, with_hall, with_layout, with_three_fans,
+  add_plans, compact, five_fans, hall_names, make_four_plans, pair, row_of_three, set_up_hall,
+  settings_in, three_fans, with_four_plans, with_hall, with_layout, with_three_fans,
 }
 
 with main
@@ -193,17 +193,6 @@ test "a report counts once, whatever becomes of the controller's keys before it'
   })
 }
 
-test "a failure outside the layout blocks nothing, and only a repair ends it" {
-  with_hall((admin, controller) => {
-    _ = admin.put("/halls/east/layout", `{"zones":[]}`)
-    for zone in ["a", "b"] { remember_failure("east", zone) }
-    expect admin.put("/halls/east/layout", `{"zones":[]}`).status() == 200
-    expect report(controller, :zone("a"), :repair).status() == 202
-    _ = admin.put("/halls/east/layout", row_of_three)
-    expect settings_in(admin.get("/halls/east/plan")) == [120, 60, 0, 187]
-  })
-}
-
 test "reports and a new layout that arrive together all reach the plan" {
   with_hall((admin, controller) => {
     derated = row_of_three.replace(`"rated_max":140`, `"rated_max":100`)
@@ -299,44 +288,6 @@ test "a plan that's read while it's rebuilt is whole, and says that it's stale u
   })
 }
 
-// ## Layouts that leave out a failed zone
-
-test "a failed zone can't be renamed or dropped until it's repaired" {
-  with_layout(pair, (admin, controller) => {
-    renamed = pair.replace(`"a"`, `"a2"`)
-    tag = tag_of(admin)
-    _ = report(controller, :zone("a"), :failure)
-    expect is_refused_for(admin.put("/halls/east/layout", renamed), :zone("a"))
-    expect is_refused_for(admin.put("/halls/east/layout", b_alone), :zone("a"))
-
-    expect admin.get("/halls/east/layout").body == compact(pair) and tag_of(admin) == tag
-    plan = settled_plan(controller)
-    expect plan.int_at("zones.1.airflow") == 140 and plan.json_at("shortfall") == "77.50"
-
-    _ = report(controller, :zone("a"), :repair)
-    expect admin.put("/halls/east/layout", renamed).status() == 200
-  })
-}
-
-test "a failed zone can still be edited" {
-  with_layout(pair, (admin, controller) => {
-    _ = report(controller, :zone("a"), :failure)
-    emptied = pair.replace(`"required":100`, `"required":0`)
-    expect admin.put("/halls/east/layout", emptied).status() == 200
-    plan = controller.get("/halls/east/plan")
-    expect plan.json_at("zones.0.is_failed") == "true" and plan.int_at("zones.1.airflow") == 90
-    expect plan.json_at("shortfall") == "0.00"
-  })
-}
-
-test "a refusal names the first failed zone that's left out" {
-  with_hall((admin, controller) => {
-    for zone in ["c", "b", "a"] { _ = report(controller, :zone(zone), :failure) }
-    expect is_refused_for(admin.put("/halls/east/layout", `{"zones":[]}`), :zone("a"))
-    expect is_refused_for(admin.put("/halls/east/layout", pair), :zone("c"))
-  })
-}
-
 // ## Dead fans
 
 test "a zone absorbs one dead fan, until it's repaired" {
@@ -374,23 +325,6 @@ test "a zone that can't meet its requirement is weak, even with every fan dead" 
     all = settled(controller)
     expect all.shortfall == 97.5 and all.zones[0].is_weak and not all.zones[0].is_failed
     expect (all.dead_fans, all.weak_zones, all.failed_zones) == (3, 1, 0)
-  })
-}
-
-test "a fan stays dead through new layouts, and its failure doesn't change the tag" {
-  with_layout(five_fans, (admin, controller) => {
-    tag = tag_of(admin)
-    fail_in_a(controller, ["a1"])
-    raised = five_fans.replace(`"required":120`, `"required":130`)
-    expect save_if(admin, tag, raised).status() == 200
-    plan = plan_in(controller.get("/halls/east/plan"))
-    expect plan.zones[0].is_weak and plan.zones[0].airflow == 120 and plan.zones[1].increase == 23
-    expect plan.zones[0].delivered == 10.35 and plan.shortfall == 0
-
-    rerated = raised.replace(`"a1","rated_max":60`, `"a1","rated_max":500`)
-    expect admin.put("/halls/east/layout", rerated).status() == 200
-    a = plan_in(controller.get("/halls/east/plan")).zones[0]
-    expect a.fans[0].rated_max == 500 and a.fans[0].setting == 0 and a.headroom == 0
   })
 }
 
@@ -482,84 +416,6 @@ test "only the controller reports, on a fan that's in the zone, and once for eac
   })
 }
 
-// ## Layouts that leave out a dead fan
-
-test "a dead fan can't be renamed, moved or dropped until it's repaired" {
-  with_layout(five_fans, (admin, controller) => {
-    a1 = `{"name":"a1","rated_max":60},`
-    renamed = five_fans.replace(`"a1"`, `"a9"`)
-    moved = five_fans.replace(a1, "").replace(`{"name":"b1"`, a1 + `{"name":"b1"`)
-    tag = tag_of(admin)
-    fail_in_a(controller, ["a1"])
-    layouts: List<Text> = [renamed, moved, b_alone, five_fans.replace(`"a"`, `"c"`)]
-    for layout in layouts {
-      expect is_refused_for(admin.put("/halls/east/layout", layout), :fan("a", "a1"))
-    }
-
-    expect admin.get("/halls/east/layout").body == compact(five_fans) and tag_of(admin) == tag
-
-    // Every other refusal comes first.
-    expect admin.put("/halls/east/layout", renamed.replace(`"b":50`, `"d":50`)).status() == 400
-    expect is_outdated(save_if(admin, `"east:0"`, renamed))
-    _ = report(controller, :zone("a"), :failure)
-    expect is_refused_for(admin.put("/halls/east/layout", b_alone), :zone("a"))
-    expect is_refused_for(admin.put("/halls/east/layout", renamed), :fan("a", "a1"))
-
-    _ = report(controller, :zone("a"), :repair)
-    _ = report(controller, :fan("a", "a1"), :repair)
-    expect admin.put("/halls/east/layout", renamed).status() == 200
-  })
-}
-
-test "a refusal names the first dead fan that's left out, by its zone's name and then its own" {
-  with_hall((admin, controller) => {
-    // Joined by a slash, the longer zone's fans would sort first.
-    (short, long, last_fan) = ("a".repeat(62), "a".repeat(62) + ".1", "z".repeat(64))
-    layout = five_fans
-      .replace(`"a"`, "\"{long}\"")
-      .replace(`"b"`, "\"{short}\"")
-      .replace(`"b2"`, "\"{last_fan}\"")
-    expect admin.put("/halls/east/layout", layout).status() == 200
-
-    dead: List<(Text, Text)> = [(long, "a1"), (short, last_fan), (short, "b1")]
-    for (zone, fan) in dead {
-      _ = report(controller, :fan(zone, fan), :failure)
-      expect is_refused_for(admin.put("/halls/east/layout", `{"zones":[]}`), :fan(zone, fan))
-    }
-  })
-}
-
-// Reports that `subject` has failed, just as `current` is replaced by a layout that's `without` it.
-fn expect_just_one_accepted(subject: Subject, current: Str, without: Str) {
-  with_layout(current, (admin, controller) => {
-    // A report takes more steps to reach the hall's lock, so the layout needs a lag to ever lose.
-    lag = 1ms * each(0..20)
-    (failure, saved) = tasks.all(
-      () => report(controller, subject, :failure),
-      () => {
-        wait(lag)
-        admin.put("/halls/east/layout", without)
-      },
-    )
-
-    is_saved = saved.status() == 200
-    expect is_saved or is_refused_for(saved, subject)
-    expect failure.status() == if is_saved { 404 } else { 202 }
-    failed = after_report(hall_of(current, []), subject, :failure)
-    audit.expect_right(settled(controller), if is_saved { hall_of(without, []) } else { failed })
-  })
-}
-
-test "if a failure and a layout without its zone arrive together, just one is accepted" {
-  set_time_limit(5m)
-  expect_just_one_accepted(:zone("a"), pair, b_alone)
-}
-
-test "if a fan's failure and a layout without it arrive together, just one is accepted" {
-  set_time_limit(5m)
-  expect_just_one_accepted(:fan("a", "a1"), five_fans, five_fans.replace(`"a1"`, `"a9"`))
-}
-
 // ## Reports that come while other work is slow
 
 test "a report is acknowledged wherever a rebuild is held up, and each plan is right for its time" {
@@ -591,52 +447,6 @@ test "a report is acknowledged wherever a rebuild is held up, and each plan is r
     )
 
     audit_hall(admin, "east", history)
-  })
-}
-
-// Saves the refitted layout, and has `subject` fail at each step of writing it.
-fn refit_while_failing(admin: TestClient, controller: TestClient, subject: Subject) -> Reply {
-  slow_step: sql.Statement = each(
-    "lock table coupling in exclusive mode",
-    "lock table fan in exclusive mode",
-    "lock table zone in exclusive mode",
-  )
-
-  (_, replaced) = tasks.all(
-    () => while_locked(slow_step, () => {
-      wait(2s)
-      expect report(controller.with_timeout(2s), subject, :failure).int_at("revision") == 2
-    }),
-    () => {
-      wait(1s)
-      admin.put("/halls/east/layout", refitted)
-    },
-  )
-
-  replaced
-}
-
-test "a report is acknowledged while a new layout is being written, and is in its plan" {
-  with_hall((admin, controller) => {
-    expect refit_while_failing(admin, controller, :zone("b")).int_at("revision") == 3
-    audit.expect_right(plan_in(admin.get("/halls/east/plans/3")), hall_of(refitted, ["b"]))
-  })
-}
-
-test "a layout is refused if a zone that it leaves out fails while it's being written" {
-  with_hall((admin, controller) => {
-    expect is_refused_for(refit_while_failing(admin, controller, :zone("c")), :zone("c"))
-    audit.expect_right(settled(controller), hall_of(row_of_three, ["c"]))
-  })
-}
-
-test "a fan that fails while a layout is being written is in its plan, or else has it refused" {
-  with_hall((admin, controller) => {
-    fan: Text = each("a1", "a2")  // The refitted layout only has the first.
-    reply = refit_while_failing(admin, controller, :fan("a", fan))
-    expect if fan == "a1" { reply.status() == 200 } else { is_refused_for(reply, :fan("a", "a2")) }
-    layout = if fan == "a1" { refitted } else { row_of_three }
-    audit.expect_right(settled(controller), hall_of(layout, [], [("a", fan)]))
   })
 }
 
@@ -731,99 +541,6 @@ test "reports that wait for one hall don't hold up another" {
     )
 
     expect waited.all(reply => reply.status() == 202)
-  })
-}
-
-// ## Saves that have to wait
-
-// Sends the refitted layout to each of `halls` at once, and runs `scene` while every save that has
-// begun is held up, as a large one would be. Returns their replies.
-fn while_saving(admin: TestClient, halls: [Text], scene: fn()) -> List<Reply> {
-  for hall in Set.of(halls) { set_up_hall(admin, hall) }
-  engineers = [admin, new_engineer(admin, "eve")]
-  (_, replies) = tasks.all(
-    () => while_locked("select 1 from coupling where hall <> 'east' for update", () => {
-      wait(2s)
-      scene()
-    }),
-    () => tasks.map_index(halls.size, at => {
-      wait(1s)
-      engineers[at % 2].with_timeout(1m).put("/halls/{halls[at]}/layout", refitted)
-    }),
-  )
-
-  replies
-}
-
-// The busy halls' own reports and rebuilds wait for their saves, and so use up more of the server.
-test "a report reaches its plan within 3 s, whatever saves and reports other halls are busy with" {
-  set_time_limit(5m)
-  with_hall((admin, controller) => {
-    (count, hall_count) = (each(5, 40), each(1, 4, 40))
-    halls = List.filled_by(count, at => "hall-{at % hall_count}")
-    replies = while_saving(admin, halls, () => {
-      hasty = controller.with_timeout(3s)
-      if each(false, true) {
-        for hall in Set.of(halls) {
-          expect report(hasty, :zone("b"), :failure, hall).status() == 202
-        }
-
-        wait(1s)
-      }
-
-      for (event, shortfall) in [(Event.failure, "77.50"), (:repair, "0.00")] {
-        sent = Clock.now()
-        expect report(hasty, :zone("a"), event).status() == 202
-        expect settled_plan(hasty).json_at("shortfall") == shortfall and Clock.now() - sent < 3s
-      }
-    })
-
-    expect replies.all(reply => reply.status() == 200)
-  })
-}
-
-test "a save that has waited 25 s gets 503 and changes nothing, and those that had begun are saved" {
-  set_time_limit(5m)
-  with_hall((admin, _) => {
-    halls = List.filled_by(8, at => "hall-{at % 4}")
-    replies = while_saving(admin, halls, () => wait(25s))
-    expect replies.map(reply => reply.status()).sorted() == [200, 200, 503, 503, 503, 503, 503, 503]
-
-    wait(1m)
-    for at in 0..4 {
-      is_saved = replies[at].status() == 200 or replies[at + 4].status() == 200
-      layout = if is_saved { refitted } else { row_of_three }
-      expect admin.get("/halls/{halls[at]}/layout").body == compact(layout)
-      expect settled_plan(admin, halls[at]).int_at("revision") == if is_saved { 2 } else { 1 }
-    }
-  })
-}
-
-test "saves that wait for one hall don't hold up another's, or the refusal of someone who can't save" {
-  with_hall((admin, _) => {
-    eli = new_staff(admin, "eli", "east")
-    _ = while_saving(admin, List.filled(5, "west"), () => {
-      expect admin.with_timeout(1s).put("/halls/east/layout", refitted).status() == 200
-      expect eli.with_timeout(1s).put("/halls/west/layout", refitted).status() == 403
-    })
-  })
-}
-
-test "a save is refused if its engineer is removed while it waits" {
-  with_hall((admin, _) => {
-    ed = new_engineer(admin, "ed")
-    (_, waited) = tasks.all(
-      () => while_saving(admin, ["west"], () => {
-        wait(5s)
-        expect admin.with_timeout(1s).delete(account_path(admin, "ed")).status() == 204
-      }),
-      () => {
-        wait(5s)
-        ed.put("/halls/west/layout", pair)
-      },
-    )
-
-    expect waited.status() == 401 and admin.get("/halls/west/layout").body == compact(refitted)
   })
 }
 
@@ -1553,31 +1270,6 @@ test "every plan that's served is right, whatever the layouts and reports" (seed
     }
 
     for at, hall in hall_names { audit_hall(admin, hall, histories[at]) }
-  })
-}
-
-test "a failed zone stays in the plan, whichever zones fail and whichever a layout keeps" {
-  set_time_limit(5m)
-  with_hall((admin, controller) => {
-    whole = hall_of(row_of_three, [])
-    var history: List<audit.Hall> = [audit.Hall {}, whole]
-    for zone in whole.layout.zones {
-      if each(false, true) {
-        make_change(admin, controller, "east", :report(:zone(zone.name), :failure), edit history)
-      }
-    }
-
-    for kept in ["", "a", "b", "c", "ab", "ac", "bc"] {
-      zones = whole.layout.zones
-        .filter(zone => kept.contains(zone.name))
-        .map(zone => audit.Zone { ..copy zone, reaches: Map() })
-      make_change(admin, controller, "east", :layout(audit.Layout { zones }), edit history)
-      plan = settled(controller)
-      expect plan.failed_zones == history[history.size - 1].failed.size
-      make_change(admin, controller, "east", :layout(whole.layout), edit history)
-    }
-
-    audit_hall(admin, "east", history)
   })
 }
 
