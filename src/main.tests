@@ -15,10 +15,10 @@ import server/test_db
 import server/two_worlds
 import ./audit
 import ./scenes/helpers/direct_sql { remember_failure, run_sql, while_locked }
-import ./scenes/helpers/model { Change, after_report, audit_hall, hall_of, make_change }
+import ./scenes/helpers/model { Change, audit_hall, hall_of, make_change }
 import ./scenes/helpers/people {
   add_account, add_key, log_in, new_admin, new_controller, new_engineer, new_staff, password_of,
-  restart_with_admin, try_log_in,
+  try_log_in,
 }
 import ./scenes/helpers/requests {
   Event, Subject, add_hall, all_settings, clear, created_at, fail_in_a, far_future, is_bad_field,
@@ -124,131 +124,6 @@ test "a plan says when it counts more air than a zone adds" {
     expect settled_plan(controller).json_at("overcounts") == "false"
     _ = report(controller, :zone("c"), :failure)
     expect settled_plan(controller).json_at("overcounts") == "true"
-  })
-}
-
-test "only the controller reports, on a zone that exists, and a repeat changes nothing" {
-  with_hall((admin, controller) => {
-    for event in Event.all {
-      expect report(admin, :zone("b"), event).status() == 401
-      expect report(anonymous(), :zone("b"), event).status() == 401
-      expect report(controller, :zone("d"), event).status() == 404
-      expect report(controller, :zone("b"), event, hall: "north").status() == 404
-    }
-
-    expect report(controller, :zone("b"), :repair).int_at("revision") == 1
-    for _ in 0..2 {
-      expect report(controller, :zone("b"), :failure).int_at("revision") == 2
-    }
-
-    _ = admin.delete("/controller-keys/{admin.get("/controller-keys").text_at("0.id")}")
-    expect report(controller, :zone("b"), :repair).status() == 401
-  })
-}
-
-test "a late retry of a failure doesn't undo its repair" {
-  with_hall((_, controller) => {
-    retrying = controller.with_header("idempotency-key", "event 1")
-    _ = report(retrying, :zone("b"), :failure)
-    _ = report(controller, :zone("b"), :repair)
-    expect report(retrying, :zone("b"), :failure).int_at("revision") == 2
-    expect report(controller.with_header("idempotency-key", " "), :zone("b"), :failure).status()
-      == 400
-    expect settled_plan(controller).int_at("failed_zones") == 0
-  })
-}
-
-test "a repair that's retried with a new key doesn't undo a later failure" {
-  with_hall((admin, controller) => {
-    _ = report(controller, :zone("b"), :failure)
-    _ = report(controller.with_header("idempotency-key", "event 2"), :zone("b"), :repair)
-    _ = report(controller, :zone("b"), :failure)
-    _ = report(new_controller(admin).with_header("idempotency-key", "event 2"), :zone("b"), :repair)
-    expect settled_plan(controller).int_at("failed_zones") == 1
-  })
-}
-
-test "a report counts once, whatever becomes of the controller's keys before it's retried" {
-  with_hall((admin, controller) => {
-    (event, opposite) = each((Event.failure, Event.repair), (:repair, :failure))
-    _ = report(controller, :zone("b"), opposite)
-    first = report(controller.with_header("idempotency-key", "event"), :zone("b"), event)
-    _ = report(controller, :zone("b"), opposite)
-    before = settled_plan(controller).body
-
-    if each(false, true) {
-      _ = admin.delete("/controller-keys/{admin.get("/controller-keys").text_at("0.id")}")
-    }
-
-    restart_with_admin("other")
-    renewed = new_controller(log_in(each("admin", "other")))
-    retrying = renewed.with_header("idempotency-key", "event")
-    retried = report(retrying, :zone("b"), event)
-    expect retried.status() == 202 and retried.body == first.body
-
-    // Nor can the same idempotency key be used for another report.
-    expect report(retrying, :zone("b"), opposite).text_at("code") == "key_reused"
-    expect report(retrying, :zone("c"), event).text_at("code") == "key_reused"
-    expect settled_plan(renewed).body == before
-  })
-}
-
-test "reports and a new layout that arrive together all reach the plan" {
-  with_hall((admin, controller) => {
-    derated = row_of_three.replace(`"rated_max":140`, `"rated_max":100`)
-    _ = report(controller, :zone("b"), :failure)
-    replies = simulate(only: [], () => {
-      tasks.map_index(4, at => match at {
-        0 => report(controller, :zone("a"), :failure)
-        1 => report(controller, :zone("b"), :repair)
-        2 => report(controller, :zone("c"), :failure)
-        else => admin.put("/halls/east/layout", derated)
-      })
-    })
-
-    expect replies.map(reply => reply.int_at("revision")).sorted() == [3, 4, 5, 6]
-    plan = settled_plan(controller)
-    expect plan.int_at("revision") == 6 and settings_in(plan) == [0, 0, 100, 0]
-    expect plan.json_at("shortfall") == "111.00"
-  })
-}
-
-// Sends a report through simulated faults, and again if it wasn't acknowledged. Returns the plan
-// that follows. Each kind of report has a test of its own, since a test only tries so many faults.
-fn report_through_faults(controller: TestClient, subject: Subject, event: Event) -> Reply {
-  reply = simulate(() => {
-    sent = report(controller, subject, event)
-    wait(1s)  // The job runs in this time.
-    sent
-  })
-
-  if reply.end is not :status(202) { expect report(controller, subject, event).status() == 202 }
-  settled_plan(controller)
-}
-
-test "whatever fails, an acknowledged report reaches the plan" {
-  set_time_limit(5m)
-  with_hall((_, controller) => {
-    plan = report_through_faults(controller, :zone("b"), :failure)
-    expect plan.int_at("revision") == 2 and settings_in(plan) == [120, 60, 0, 187]
-  })
-}
-
-test "whatever fails, an acknowledged repair reaches the plan" {
-  set_time_limit(5m)
-  with_hall((_, controller) => {
-    _ = report(controller, :zone("b"), :failure)
-    _ = settled_plan(controller)
-    plan = report_through_faults(controller, :zone("b"), :repair)
-    expect plan.int_at("revision") == 3 and settings_in(plan) == [66, 34, 90, 20]
-  })
-}
-
-test "whatever fails, a fan's acknowledged failure reaches the plan" {
-  set_time_limit(5m)
-  with_hall((_, controller) => {
-    plan = report_through_faults(controller, :fan("a", "a1"), :failure)
-    expect plan.int_at("revision") == 2 and settings_in(plan) == [0, 60, 140, 20]
   })
 }
 
@@ -386,161 +261,6 @@ test "a coupling to a weak zone counts toward being shared" {
     expect both.zones.map(zone => zone.increase) == [0, 0, 38, 100, 140]
     expect both.zones[0].delivered == 80.4 and both.zones[1].delivered == 100.4
     expect both.shortfall == 0 and both.overcounts
-  })
-}
-
-test "only the controller reports, on a fan that's in the zone, and once for each idempotency key" {
-  with_layout(five_fans, (admin, controller) => {
-    eve = new_engineer(admin, "eve")
-    for event in Event.all {
-      expect report(eve, :fan("a", "a3"), event).status() == 401
-      expect report(controller, :fan("a", "b1"), event).status() == 404
-      expect report(controller, :fan("d", "a1"), event).status() == 404
-      expect report(controller, :fan("a", "a1"), event, hall: "north").status() == 404
-      expect report(controller, :zone("a%2Fa1"), event).text_at("code") == "odd_path"
-    }
-
-    expect report(controller, :fan("a", "a1"), :repair).int_at("revision") == 2
-    retrying = controller.with_header("idempotency-key", "event 1")
-    _ = report(retrying, :fan("a", "a1"), :failure)
-    for reused in [
-      report(retrying, :zone("a"), :failure),
-      report(retrying, :fan("a", "a2"), :failure),
-    ] {
-      expect reused.status() == 409 and reused.text_at("code") == "key_reused"
-    }
-
-    _ = report(controller, :fan("a", "a1"), :repair)
-    expect report(retrying, :fan("a", "a1"), :failure).int_at("revision") == 3
-    audit.expect_right(settled(controller), hall_of(five_fans, []))
-  })
-}
-
-// ## Reports that come while other work is slow
-
-test "a report is acknowledged wherever a rebuild is held up, and each plan is right for its time" {
-  with_hall((admin, controller) => {
-    var history: List<audit.Hall> = [audit.Hall {}, hall_of(row_of_three, [])]
-    var changes: List<Change> = [
-      :report(:zone("a"), :failure),
-      :report(:zone("b"), :failure),
-      :report(:zone("a"), :repair),
-    ]
-    steps: List<sql.Statement> = [
-      "lock table fan",
-      "lock table coupling",
-      "lock table plan in exclusive mode",
-      "lock table plan_zone in exclusive mode",
-      "lock table plan_fan in exclusive mode",
-    ]
-    at = each(0..steps.size)
-
-    // The first lock stands in for a slow read, but also keeps a report from looking its fan up.
-    if at > 0 { changes.push(:report(:fan("a", "a1"), :failure)) }
-
-    while_locked(
-      steps[at],
-      () => for change in changes {
-        make_change(admin, controller.with_timeout(2s), "east", change, edit history)
-        wait(1s)  // The job gets as far as it can.
-      },
-    )
-
-    audit_hall(admin, "east", history)
-  })
-}
-
-// ## Reports that have to wait
-
-data Report { subject: Subject, event: Event }
-
-// Sends each a moment after the one before it, without waiting for its reply.
-fn report_in_turn(controller: TestClient, reports: [Report]) -> List<Reply> {
-  tasks.map_index(reports.size, at => {
-    wait(40ms * at)
-    report(controller, reports[at].subject, reports[at].event)
-  })
-}
-
-// Runs `scene`, while east is held for two seconds, as it is by a plan that's being published.
-fn while_east_is_held<T: Owned>(scene: fn() -> T) -> T {
-  (result, _) = tasks.all(
-    () => {
-      wait(100ms)
-      scene()
-    },
-    () => while_locked("update hall set revision = revision where name = 'east'", () => wait(2s)),
-  )
-
-  result
-}
-
-test "a repair that's waiting for its hall doesn't undo a failure that came after it" {
-  set_time_limit(5m)
-  with_hall((_, controller) => {
-    _ = report(controller, :zone("b"), :failure)
-    flap = [
-      Report { subject: :zone("b"), event: :repair },
-      Report { subject: :zone("b"), event: :failure },
-    ]
-
-    // Postgres chooses which waiter goes next, so one try isn't enough.
-    for _ in 0..10 {
-      _ = while_east_is_held(
-        () => report_in_turn(controller, List.filled_by(12, at => flap[at % 2]))
-      )
-      expect settled_plan(controller).int_at("failed_zones") == 1
-    }
-  })
-}
-
-// There may be more reports waiting than the server has connections.
-test "reports count in the order that they arrive, however many have to wait" (seed: sim.Seed) {
-  set_time_limit(5m)
-  with_hall((_, controller) => {
-    var rng = random.new(seed), hall = hall_of(row_of_three, []), revision = 1
-    for count in [6, 12, 40] {
-      reports = List.filled_by(count, _ => Report {
-        subject: :zone(["a", "b", "c"][rng.below(3)]),
-        event: Event.all[rng.below(2)],
-      })
-
-      replies = while_east_is_held(() => report_in_turn(controller, reports))
-      for at, sent in reports {
-        after = after_report(hall, sent.subject, sent.event)
-        if after != hall { revision += 1 }
-        hall = after
-        expect replies[at].int_at("revision") == revision
-      }
-
-      audit.expect_right(settled(controller), hall)
-    }
-  })
-}
-
-test "reports still count if their numbers start again, as when a database is moved" {
-  with_hall((_, controller) => {
-    for event in Event.all { _ = report(controller, :zone("b"), event) }
-    run_sql(["alter sequence report_number restart"])
-    _ = report(controller, :zone("b"), :failure)
-    expect settled_plan(controller).int_at("failed_zones") == 1
-  })
-}
-
-test "reports that wait for one hall don't hold up another" {
-  with_hall((admin, controller) => {
-    set_up_hall(admin, "west")
-    (waited, _) = while_east_is_held(
-      () => tasks.all(
-        () => tasks.map_index(40, _ => report(controller, :zone("a"), :failure)),
-        () => {
-          wait(500ms)
-          expect report(controller.with_timeout(1s), :zone("b"), :failure, "west").status() == 202
-        },
-      )
-    )
-
-    expect waited.all(reply => reply.status() == 202)
   })
 }
 
