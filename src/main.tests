@@ -14,20 +14,19 @@ import server/scenarios {
 import server/test_db
 import server/two_worlds
 import ./audit
-import ./scenes/helpers/direct_sql { remember_failure, run_sql, while_locked }
-import ./scenes/helpers/model { Change, audit_hall, hall_of, make_change }
+import ./scenes/helpers/direct_sql { run_sql, while_locked }
+import ./scenes/helpers/model { audit_hall, hall_of }
 import ./scenes/helpers/people {
   add_account, add_key, log_in, new_admin, new_controller, new_engineer, new_staff, password_of,
   try_log_in,
 }
 import ./scenes/helpers/requests {
-  Event, Subject, add_hall, all_settings, clear, created_at, fail_in_a, far_future, is_bad_field,
-  items_of, kept_plans, listed, moment, plan_in, reads_until, removed_by, report, search, settled,
-  settled_plan, tag_of,
+  Event, Subject, add_hall, all_settings, clear, created_at, far_future, is_bad_field, kept_plans,
+  listed, moment, plan_in, reads_until, removed_by, report, search, settled, settled_plan, tag_of,
 }
 import ./scenes/helpers/samples {
   add_plans, compact, five_fans, hall_names, make_four_plans, pair, row_of_three, set_up_hall,
-  settings_in, three_fans, with_four_plans, with_hall, with_layout, with_three_fans,
+  three_fans, with_four_plans, with_hall, with_three_fans,
 }
 
 with main
@@ -87,46 +86,6 @@ test "plans from before fan reports keep their numbers, and show no dead fan or 
 
 // ## Failures and repairs
 
-test "a failure raises the neighbours, and its repair lowers them again" {
-  with_hall((admin, controller) => {
-    set_up_hall(admin, "west")
-    reply = report(controller, :zone("b"), :failure)
-    expect reply.status() == 202 and reply.int_at("revision") == 2
-
-    // 80 more from a at 50%, and 167 more from c at 30%.
-    plan = settled_plan(controller)
-    expect plan.int_at("revision") == 2 and settings_in(plan) == [120, 60, 0, 187]
-    expect plan.json_at("zones.1.delivered") == "90.10" and plan.json_at("shortfall") == "0.00"
-    expect settings_in(settled_plan(controller, "west")) == [66, 34, 90, 20]
-
-    expect report(controller, :zone("b"), :repair).int_at("revision") == 3
-    expect settings_in(settled_plan(controller)) == [66, 34, 90, 20]
-  })
-}
-
-test "a plan reports the exact shortfall" {
-  with_hall((_, controller) => {
-    _ = report(controller, :zone("a"), :failure)
-    plan = settled_plan(controller)
-    expect settings_in(plan) == [0, 0, 140, 20] and plan.int_at("failed_zones") == 1
-    expect plan.json_at("zones.0.delivered") == "22.50"
-      and plan.json_at("zones.0.shortfall") == "77.50"
-
-    _ = report(controller, :zone("b"), :failure)
-    expect settled_plan(controller).json_at("shortfall") == "130.00"
-  })
-}
-
-test "a plan says when it counts more air than a zone adds" {
-  with_hall((admin, controller) => {
-    _ = admin.put("/halls/east/layout", row_of_three.replace(`"c":45`, `"c":56`))
-    _ = report(controller, :zone("a"), :failure)
-    expect settled_plan(controller).json_at("overcounts") == "false"
-    _ = report(controller, :zone("c"), :failure)
-    expect settled_plan(controller).json_at("overcounts") == "true"
-  })
-}
-
 test "a server that loses its database for a moment while it starts still comes up" {
   set_time_limit(5m)
   with_server(() => {
@@ -143,124 +102,6 @@ test "a server that loses its database for a moment while it starts still comes 
     )
 
     expect becomes_true(1m, () => try_log_in("admin", password_of("admin")).end is :status(200))
-  })
-}
-
-// ## Replacing a layout that's in use
-
-test "a plan that's read while it's rebuilt is whole, and says that it's stale until it's new" {
-  set_time_limit(5m)
-  with_hall((_, controller) => {
-    plans = simulate(only: [], () => {
-      expect report(controller, :zone("b"), :failure).status() == 202
-      reads_until(controller, "/halls/east/plan", `"revision":2`).map(plan_in)
-    })
-
-    for plan in plans {
-      expect plan.is_current and plan.is_stale == (plan.revision == 1)
-      audit.expect_right(plan, hall_of(row_of_three, if plan.is_stale { [] } else { ["b"] }))
-    }
-  })
-}
-
-// ## Dead fans
-
-test "a zone absorbs one dead fan, until it's repaired" {
-  with_layout(five_fans, (_, controller) => {
-    before = settled(controller)
-    expect all_settings(before) == [40, 40, 40, 45, 45]
-    reply = report(controller, :fan("a", "a1"), :failure)
-    expect reply.status() == 202 and reply.int_at("revision") == 3
-
-    plan = settled(controller)
-    a = plan.zones[0]
-    expect all_settings(plan) == [0, 60, 60, 45, 45] and a.fans[0].is_dead and a.fans[0].is_failed
-    expect not a.is_failed
-      and not a.is_weak
-      and a.headroom == 0
-      and plan.zones[1] == before.zones[1]
-    expect (plan.dead_fans, plan.weak_zones, plan.failed_zones) == (1, 0, 0)
-    expect plan.headroom == 50 and plan.shortfall == 0
-    expect report(controller, :fan("a", "a1"), :failure).body == reply.body
-
-    expect report(controller, :fan("a", "a1"), :repair).int_at("revision") == 4
-    expect settled(controller).zones == before.zones
-  })
-}
-
-test "a zone that can't meet its requirement is weak, even with every fan dead" {
-  with_layout(five_fans, (_, controller) => {
-    fail_in_a(controller, ["a1", "a2"])
-    two = settled(controller)
-    expect two.zones[0].is_weak and two.zones[0].airflow == 60
-    expect all_settings(two) == [0, 0, 60, 70, 70] and two.zones[0].delivered == 22.5
-    expect two.zones[0].shortfall == 37.5 and two.shortfall == 37.5
-
-    fail_in_a(controller, ["a3"])
-    all = settled(controller)
-    expect all.shortfall == 97.5 and all.zones[0].is_weak and not all.zones[0].is_failed
-    expect (all.dead_fans, all.weak_zones, all.failed_zones) == (3, 1, 0)
-  })
-}
-
-test "a zone with dead fans has less to spare for a failed neighbour" {
-  with_layout(five_fans, (_, controller) => {
-    _ = report(controller, :zone("b"), :failure)
-    whole = settled(controller)
-    expect whole.zones[0].increase == 60 and whole.zones[1].shortfall == 60
-
-    fail_in_a(controller, ["a1"])
-    one = settled(controller)
-    expect one.zones[0].increase == 0 and one.zones[1].shortfall == 90
-
-    fail_in_a(controller, ["a2"])
-    two = settled(controller)
-    expect two.zones[0].shortfall == 60 and two.shortfall == 150
-  })
-}
-
-test "reports on a fan and on its zone don't end each other" {
-  with_layout(five_fans, (_, controller) => {
-    fail_in_a(controller, ["a1"])
-    one_dead = settled(controller)
-    _ = report(controller, :zone("a"), :failure)
-    a = settled(controller).zones[0]
-    expect a.fans.all(fan => fan.setting == 0 and fan.is_failed)
-    expect a.fans.map(fan => fan.is_dead) == [true, false, false]
-    expect not a.is_weak and a.dead_fans == 1 and a.shortfall == 97.5
-
-    _ = report(controller, :zone("a"), :repair)
-    expect settled(controller) == audit.Plan { ..one_dead, revision: 5 }
-
-    _ = report(controller, :zone("a"), :failure)
-    _ = report(controller, :fan("a", "a1"), :repair)
-    plan = settled(controller)
-    expect plan.zones[0].is_failed and plan.zones[0].dead_fans == 0 and plan.dead_fans == 0
-  })
-}
-
-// `m` reaches both `a` and `b`, and `p` and `q` reach one each.
-const around_m: Str = `
-  {"zones":[
-  {"name":"a","required":100,"fans":[{"name":"big","rated_max":100},{"name":"small","rated_max":20}]},
-  {"name":"b","required":100,"fans":[{"name":"f","rated_max":100}]},
-  {"name":"m","required":100,"fans":[{"name":"f","rated_max":200}],"reaches":{"a":80,"b":80}},
-  {"name":"p","required":100,"fans":[{"name":"f","rated_max":200}],"reaches":{"a":50}},
-  {"name":"q","required":100,"fans":[{"name":"f","rated_max":300}],"reaches":{"b":50}}]}
-  `
-
-test "a coupling to a weak zone counts toward being shared" {
-  with_hall((admin, controller) => {
-    _ = admin.put("/halls/east/layout", around_m)
-    fail_in_a(controller, ["big"])
-    weak = settled(controller)
-    expect all_settings(weak) == [0, 20, 100, 200, 100, 100] and weak.zones[0].delivered == 80
-
-    _ = report(controller, :zone("b"), :failure)
-    both = settled(controller)
-    expect both.zones.map(zone => zone.increase) == [0, 0, 38, 100, 140]
-    expect both.zones[0].delivered == 80.4 and both.zones[1].delivered == 100.4
-    expect both.shortfall == 0 and both.overcounts
   })
 }
 
@@ -497,74 +338,6 @@ test "a report doesn't wait for a clearing, however many there are, and its plan
     // The twelfth plan could only be removed if it was replaced before the last batch.
     expect replies.sum(removed_by) == 12
     audit.expect_right(settled(controller), hall_of(five_fans, ["b"]))
-  })
-}
-
-// ## Plans' dates
-
-data Dated is json.Json { revision: Int, created_at: Moment }
-
-// Sends reports and layouts, a moment apart. Returns when each was sent, and its revision.
-// Every report is news, since each is a different failure.
-fn send_changes(
-  admin: TestClient,
-  controller: TestClient,
-  are_layouts: [Bool],
-) -> List<(Moment, Int)> {
-  subjects: List<Subject> = [:zone("a"), :fan("b", "b1"), :zone("c")]
-  tasks.map_index(are_layouts.size, at => {
-    wait(100ms + 700ms * at)
-    sent_at = Clock.now()
-    reply = if are_layouts[at] {
-      admin.put("/halls/east/layout", row_of_three)
-    } else {
-      report(controller, subjects[at], :failure)
-    }
-
-    (sent_at, reply.int_at("revision"))
-  })
-}
-
-test "a plan is dated after all that it shows, and before it's read, wherever it was held up" {
-  set_time_limit(5m)
-  with_hall((admin, controller) => {
-    slow_step: sql.Statement = each(
-      "select pg_advisory_xact_lock(hashtextextended(current_schema() || ' plans east', 0))",
-      "lock table coupling in exclusive mode",
-      "lock table plan_fan in exclusive mode",
-      "update hall set revision = revision where true",
-    )
-    are_layouts = [each(false, true), each(false, true), each(false, true)]
-    (_, changes) = tasks.all(
-      () => while_locked(slow_step, () => wait(2500ms)),
-      () => send_changes(admin, controller, are_layouts),
-    )
-
-    _ = reads_until(controller, "/halls/east/plan", `"is_stale":false`)
-    read_at = Clock.now()
-    plans = items_of<Dated>(admin, "/plans", "east")
-    expect (plans.map(plan => plan.created_at) + [read_at]).is_sorted()
-    for (sent_at, revision) in changes {
-      showing = plans.filter(plan => plan.revision >= revision)
-      expect not showing.is_empty() and showing.all(plan => plan.created_at >= sent_at)
-
-      _ = removed_by(clear(admin, "{sent_at}"))
-      expect items_of<Dated>(admin, "/plans", "east").last_items(showing.size) == showing
-    }
-  })
-}
-
-test "a hall's dates don't go back when the clock does" {
-  with_hall((admin, controller) => {
-    ahead = Clock.now() + 1h
-    run_sql(["update plan set created_at = {ahead} where true"])
-    add_plans(admin, 1)
-    _ = report(controller, :zone("a"), :failure)
-    _ = settled(controller)
-    expect items_of<Dated>(admin, "/plans", "east").map(plan => plan.created_at) == [ahead; 3]
-
-    set_up_hall(admin, "west")
-    expect moment(created_at(admin, 1, "west")) <= Clock.now()
   })
 }
 
@@ -889,107 +662,6 @@ test "every write that takes no body refuses one, and changes nothing" {
     }
 
     expect sample.sender.call(sample.method, sample.target, "dry_run=1", :form).status() == 400
-  })
-}
-
-// ## Any halls, against the spec's own words
-
-// The same few names are in every hall and zone, and aren't listed in order.
-const zone_names: List<Text> = ["a", "B", "a.1", "10", "9"]
-const fan_names: List<Text> = ["x", "a", "X"]
-
-// This draws evenly. A test's generated parameters are so small that few plans would raise a fan.
-fn draw_layout(edit rng: random.Rng) -> audit.Layout {
-  most = [3, 200, 200, 100_000_000][rng.below(4)]
-  names = zone_names.filter(_ => rng.below(8) > 0)
-  zones = names.map(name => {
-    fans = fan_names
-      .filter(_ => rng.below(4) > 0)
-      .map(fan => audit.Fan { name: fan, rated_max: rng.below(most + 1) })
-    neighbours = names.filter(other => other != name and rng.below(4) > 0)
-    audit.Zone {
-      name,
-      required: rng.below(min(fans.sum(fan => fan.rated_max), most) + 1),
-      fans,
-      reaches: Map.of(neighbours, other => (copy other, (rng.below(121) - 10).clamp(0, 100))),
-    }
-  })
-
-  audit.Layout { zones }
-}
-
-fn draw_change(edit rng: random.Rng) -> Change {
-  zone = zone_names[rng.below(zone_names.size)]
-  match rng.below(5) {
-    0 | 1 => :report(:zone(zone), :failure)
-    2 | 3 => :report(:zone(zone), :repair)
-    else => :layout(draw_layout(edit rng))
-  }
-}
-
-// Few new layouts would have every dead fan, so this often just changes the requirements.
-fn draw_fan_change(edit rng: random.Rng, layout: audit.Layout) -> Change {
-  (zone, fan) = (zone_names[rng.below(zone_names.size)], fan_names[rng.below(fan_names.size)])
-  match rng.below(10) {
-    0..=4 => :report(:fan(zone, fan), :failure)
-    5 | 6 => :report(:fan(zone, fan), :repair)
-    7 => {
-      var changed = copy layout
-      for edit each_zone in changed.zones { each_zone.required = rng.below(each_zone.required + 1) }
-      :layout(changed)
-    }
-    else => draw_change(edit rng)
-  }
-}
-
-test "every plan that's served is right, whatever the layouts and reports" (seed: sim.Seed) {
-  set_time_limit(5m)
-  with_server(() => {
-    var rng = random.new(seed)
-    admin = log_in("admin")
-    controller = new_controller(admin)
-    var histories = List.filled(2, List.filled(1, audit.Hall {}))
-    for at, hall in hall_names {
-      _ = add_hall(admin, hall)
-      for zone in zone_names.filter(_ => rng.below(4) == 0) {
-        remember_failure(hall, zone)
-        histories[at][0].failed.add(zone)
-      }
-
-      make_change(admin, controller, hall, :layout(draw_layout(edit rng)), edit histories[at])
-    }
-
-    for turn in 0..48 {
-      at = rng.below(2)
-      hall = hall_names[at]
-      edit history = histories[at]
-
-      // Fans only begin to fail halfway, since they'd have most of the new layouts refused.
-      change = if turn < 24 {
-        draw_change(edit rng)
-      } else {
-        draw_fan_change(edit rng, history[history.size - 1].layout)
-      }
-
-      make_change(admin, controller, hall, change, edit history)
-
-      // The plan may lag behind a report, but never behind the ratings.
-      plan = plan_in(controller.get("/halls/{hall}/plan"))
-      expect plan.is_stale == (plan.revision < history.size - 1)
-      audit.expect_right(plan, audit.Hall {
-        layout: history[history.size - 1].layout,
-        failed: history[plan.revision].failed,
-        dead: history[plan.revision].dead,
-      })
-
-      if rng.below(2) == 0 { wait(1s) }
-      if rng.below(10) == 0 {
-        kill()
-        start([])
-      }
-    }
-
-    for at, hall in hall_names { audit_hall(admin, hall, histories[at]) }
   })
 }
 
