@@ -1,6 +1,6 @@
 // A request is refused if it has a parameter or a body that its route doesn't take.
 import json
-import server/scenarios { TestClient, anonymous, served_routes }
+import server/scenarios { TestClient, anonymous, as_user, served_routes }
 import /src/main
 import ./helpers/people { add_account, add_key, log_in, new_staff, password_of }
 import ./helpers/requests {
@@ -52,6 +52,32 @@ test "an unknown parameter is refused, in the same words whether or not the hall
     eli = new_staff(admin, "eli", "east")
     (west, nowhere) = (eli.get("/halls/west/plan?x=1"), eli.get("/halls/nowhere/plan?x=1"))
     expect is_bad_field(west, "x") and is_bad_field(nowhere, "x") and west.body == nowhere.body
+  })
+}
+
+test "a report's empty object may be padded with spaces, up to 64 KiB" {
+  with_three_fans((_, controller) => {
+    path = "/halls/east/zones/a/failure"
+    expect controller.post(path, ` { }`.pad_end(65_537)).status() == 413
+    expect settled(controller).revision == 1
+
+    reply = controller.post(path, ` { }`.pad_end(65_536))
+    expect reply.status() == 202 and reply.int_at("revision") == 2
+    expect settled(controller).shortfall == 77.5
+  })
+}
+
+test "a read's body and a login's unknown field are ignored, and a logout takes an empty object" {
+  with_three_fans((admin, controller) => {
+    _ = report(controller, :zone("a"), :failure)
+    _ = settled(controller)
+    expect admin.call("GET", "/halls/east/plan", `{"revision": 1}`).int_at("revision") == 2
+
+    login = json.object().put("name", "admin").put("password", password_of("admin"))
+    reply = anonymous().post("/login", login.put("remember", true).finish())
+    remembered = as_user("admin").with_login(reply)
+    expect remembered.post("/logout", `{}`).status() == 204
+    expect remembered.get("/halls").status() == 401
   })
 }
 

@@ -1,11 +1,16 @@
 // Saving and reading a layout, which is published together with its plan.
 import tasks
+import server/scenarios { anonymous }
 import /src/audit
 import /src/main { with_server }
 import ../helpers/model { hall_of }
 import ../helpers/people { log_in, new_staff }
-import ../helpers/requests { plan_in, reads_until, report, settled_plan, tag_of }
-import ../helpers/samples { compact, refitted, row_of_three, set_up_hall, settings_in, with_hall }
+import ../helpers/requests {
+  is_bad_field, is_outdated, plan_in, reads_until, report, save_if, settled, settled_plan, tag_of,
+}
+import ../helpers/samples {
+  compact, refitted, row_of_three, set_up_hall, settings_in, three_fans, with_hall, with_three_fans,
+}
 
 with main
 
@@ -41,6 +46,21 @@ test "a bad layout is refused, with the place of its fault, and changes nothing"
     }
 
     expect admin.get("/halls/east/layout").body == compact(row_of_three)
+  })
+}
+
+test "a save is judged by its caller, its parameters, its layout, its hall and then its tag" {
+  with_three_fans((admin, _) => {
+    bad = three_fans.replace(`"b":50`, `"c":50`)
+    expect anonymous().put("/halls/nowhere/layout?x=1", bad).status() == 401
+    expect new_staff(admin, "eli", "east").put("/halls/nowhere/layout?x=1", bad).status() == 403
+    expect is_bad_field(admin.put("/halls/nowhere/layout?x=1", bad), "x")
+    expect is_bad_field(admin.put("/halls/nowhere/layout", bad), "zones[0].reaches")
+
+    tag = tag_of(admin)
+    expect save_if(admin, tag, three_fans, "nowhere").status() == 404
+    expect is_outdated(save_if(admin, "{tag}, {tag}", three_fans))
+    expect settled(admin).revision == 1
   })
 }
 

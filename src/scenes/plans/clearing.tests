@@ -11,11 +11,12 @@ import ../helpers/direct_sql { run_sql, while_locked }
 import ../helpers/model { hall_of }
 import ../helpers/people { log_in, new_controller, new_engineer, new_staff }
 import ../helpers/requests {
-  add_hall, all_settings, clear, created_at, far_future, kept_plans, listed, moment, plan_in,
+  Event, add_hall, all_settings, clear, created_at, far_future, kept_plans, listed, moment, plan_in,
   reads_until, removed_by, report, settled, tag_of,
 }
 import ../helpers/samples {
   add_plans, compact, five_fans, hall_names, make_four_plans, set_up_hall, with_four_plans,
+  with_three_fans,
 }
 
 with main
@@ -50,6 +51,25 @@ test "a plan is only cleared if it's earlier than the time, by as little as a mi
 
     expect removed_by(clear(admin, "{moment(first) + 1us}")) == 1
     expect kept_plans(admin) == plans[1..]
+  })
+}
+
+test "a clearing's time may have an offset, and its idempotency key is ignored" {
+  with_three_fans((admin, controller) => {
+    for event in Event.all {
+      _ = report(controller, :zone("a"), event)
+      _ = settled(controller)
+    }
+
+    plans = kept_plans(admin)
+    second = "{moment(created_at(admin, 2)) + 1h}".replace("Z", "+01:00")
+    path = "/halls/east/plans?before={second.percent_encode()}"
+    retrying = admin.with_header("idempotency-key", "clearing 1")
+    for removed in [1, 0] {
+      expect removed_by(retrying.call("DELETE", path, `{}`)) == removed
+    }
+
+    expect plans.size == 3 and kept_plans(admin) == plans[1..]
   })
 }
 

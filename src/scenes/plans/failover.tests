@@ -1,4 +1,5 @@
 // What the published plan says as zones and fans fail and are repaired.
+import json
 import /src/audit
 import /src/main
 import ../helpers/model { hall_of }
@@ -50,6 +51,36 @@ test "a plan says when it counts more air than a zone adds" {
     expect settled_plan(controller).json_at("overcounts") == "false"
     _ = report(controller, :zone("c"), :failure)
     expect settled_plan(controller).json_at("overcounts") == "true"
+  })
+}
+
+// `p` and `q` are alike in all but their names.
+const tied: Str = `
+  {"zones":[
+  {"name":"p","required":100,"reaches":{"x":50},
+    "fans":[{"name":"p1","rated_max":50},{"name":"p2","rated_max":50},{"name":"p3","rated_max":50}]},
+  {"name":"q","required":100,"reaches":{"x":50},
+    "fans":[{"name":"q1","rated_max":50},{"name":"q2","rated_max":50},{"name":"q3","rated_max":50}]},
+  {"name":"x","required":30,"fans":[{"name":"x1","rated_max":30}]}]}
+  `
+
+fn in_reverse(layout: Str) -> Text {
+  var reversed = json.decode<audit.Layout>(layout)
+  reversed.zones.reverse()
+  for edit zone in reversed.zones { zone.fans.reverse() }
+  json.encode(reversed)
+}
+
+test "ties between zones and between fans go by name, however the layout lists them" {
+  layout: Text = each(tied, in_reverse(tied))
+  with_layout(layout, (_, controller) => {
+    expect all_settings(settled(controller)) == [33, 33, 34, 33, 33, 34, 30]
+
+    _ = report(controller, :zone("x"), :failure)
+    plan = settled(controller)
+    expect plan.zones.map(zone => zone.increase) == [10, 50, 0]
+    expect all_settings(plan) == [36, 36, 38, 50, 50, 50, 0]
+    expect plan.zones[2].delivered == 30 and plan.shortfall == 0
   })
 }
 
