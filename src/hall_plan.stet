@@ -5,6 +5,7 @@ import ./layout { Layout, Zone }
 import ./planner {
   CoupledAirflow, ZonePlan, lacking, measured, percent_counted, shared_air, unshared_air,
 }
+import ./sharing { is_shared, percent_to_needy }
 
 pub data Totals {
   failed_zones: Int,
@@ -86,22 +87,25 @@ fn overcounts(zones: [Zone], plans: [ZonePlan]) -> Bool {
     plans[at].increase > 0 and percent_counted(zone, plans) > 100
   }
 
+  needy = needy_names(plans)
   for at, zone in zones {
-    if plans[at].increase > 0 and percent_to_needy(zone, plans) > 100 { return true }
+    if plans[at].increase > 0 and is_shared(percent_to_needy(zone, needy)) { return true }
   }
 
   false
 }
 
-fn percent_to_needy(source: Zone, plans: [ZonePlan]) -> Int {
-  claim result == percent_counted(source, plans)
-
-  var total = 0
-  for target in plans {
-    if target.is_needy() { total += source.coupling_to(target.name) }
+fn needy_names(plans: [ZonePlan]) -> List<Text> {
+  claim every source: Zone {
+    result.sum(target => measured(source, target)) == percent_counted(source, plans)
   }
 
-  total
+  var names = List<Text>()
+  for plan in plans {
+    if plan.is_needy() { names.push(plan.name) }
+  }
+
+  names
 }
 
 // What the first `count` zones deliver to `target`, in hundredths.

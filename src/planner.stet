@@ -8,6 +8,7 @@ import sql { Row }
 import ./fan_settings
 import ./faults { Faults, flat_out, was_reported }
 import ./layout { Percent, Zone, max_airflow, max_capacity, max_fans_per_zone, max_zones }
+import ./sharing
 
 // Airflow that has passed through a coupling.
 pub type CoupledAirflow = Decimal(2)
@@ -426,11 +427,17 @@ fn choose_increases(zones: [Zone], faults: Faults) -> List<Int> {
   var surpluses =
     needy.map(zone => hundredths_reaching(zone.name, zones, increases) - 100 * faults.need(zone))
 
-  ranks = zones.map(zone => usefulness(zone, needy))
-  order = List.filled_by(zones.size, at => at).sorted_by(at => (ranks[at] <= 100, ranks[at]))
+  needy_names: List<Text> = needy.map(zone => zone.name)
+  to_needy = zones.map(zone => sharing.percent_to_needy(zone, needy_names))
+  order = List
+    .filled_by(zones.size, at => at)
+    .sorted_by(at => (not sharing.is_shared(to_needy[at]), to_needy[at]))
   prove every at in 0..zones.size { order.has(at) }
-  prove every at, zone in zones { (ranks[at] > 100) == is_shared(zone, zones, faults) }
-  prove every turn in 1..order.size { ranks[order[turn]] <= 100 or ranks[order[turn - 1]] > 100 }
+  prove every at, zone in zones { (to_needy[at] > 100) == is_shared(zone, zones, faults) }
+  prove every turn in 1..order.size {
+    to_needy[order[turn]] <= 100 or to_needy[order[turn - 1]] > 100
+  }
+
   for turn, at in order {
     invariant increases.size == zones.size and surpluses.size == needy.size
     invariant every other, zone in zones { 0 <= increases[other] <= faults.spare(zone) }
@@ -448,15 +455,15 @@ fn choose_increases(zones: [Zone], faults: Faults) -> List<Int> {
         or any nth, zone in needy { needs_last_unit(zones[done], zone.name, surpluses[nth]) }
     }
 
-    invariant if turn < order.size and ranks[order[turn]] > 100 {
+    invariant if turn < order.size and to_needy[order[turn]] > 100 {
       every other, zone in zones {
-        ranks[other] > 100 or increases[other] == flat_out(zone, faults)
+        to_needy[other] > 100 or increases[other] == flat_out(zone, faults)
       }
     }
 
     invariant every done in order[..turn] {
       increases[done] == 0
-        or ranks[done] <= 100
+        or to_needy[done] <= 100
         or is_last_resort(zones[done], zones, faults, increases)
     }
 
@@ -480,7 +487,7 @@ fn choose_increases(zones: [Zone], faults: Faults) -> List<Int> {
     }
 
     prove every zone in needy {
-      ranks[at] <= 100
+      to_needy[at] <= 100
         or reaching_at_best(zone.name, zones, faults, increases)
           == reaching(zone.name, zones, increases)
     } by {
@@ -496,7 +503,7 @@ fn choose_increases(zones: [Zone], faults: Faults) -> List<Int> {
     }
 
     prove increases[at] == 0
-      or ranks[at] <= 100
+      or to_needy[at] <= 100
       or is_last_resort(zones[at], zones, faults, increases)
   }
 
@@ -693,13 +700,4 @@ proof fn cut_lowers_reach(
     other => after[other] * measured(zones[other], target),
     other => before[other] * measured(zones[other], target),
   )
-}
-
-// The total of a zone's couplings to the needy zones. It's shared if that's over 100.
-fn usefulness(zone: Zone, needy: [Zone]) -> Int {
-  claim result == needy.sum(target => measured(zone, target.name))
-
-  var total = 0
-  for target in needy { total += zone.coupling_to(target.name) }
-  total
 }
