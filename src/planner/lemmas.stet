@@ -1,0 +1,173 @@
+// The lemmas and terms that only the planner's proofs use. Nothing here runs, or is promised to a
+// caller.
+part of planner
+
+// ## For choosing the increases
+
+spec fn reaching(target: Str, zones: [Zone], increases: [Int]) -> Int {
+  range_list(0, zones.size).sum(at => increases[at] * measured(zones[at], target))
+}
+
+// A needy zone is either covered, or has every neighbour that reaches it flat out.
+spec fn is_best_served(needy: Zone, zones: [Zone], faults: Faults, increases: [Int]) -> Bool {
+  reaching(needy.name, zones, increases) >= 100 * faults.need(needy) or every at, zone in zones {
+    measured(zone, needy.name) == 0 or increases[at] == faults.spare(zone)
+  }
+}
+
+spec fn is_shared(source: Zone, zones: [Zone], faults: Faults) -> Bool {
+  zones.filter(zone => faults.is_needy(zone)).sum(target => measured(source, target.name)) > 100
+}
+
+// What one zone would deliver to `target`, if every unshared zone were flat out.
+spec fn best_from(at: Int, target: Str, zones: [Zone], faults: Faults, increases: [Int]) -> Int {
+  require 0 <= at < zones.size and increases.size == zones.size
+
+  increase = if is_shared(zones[at], zones, faults) {
+    increases[at]
+  } else {
+    flat_out(zones[at], faults)
+  }
+
+  increase * measured(zones[at], target)
+}
+
+spec fn reaching_at_best(target: Str, zones: [Zone], faults: Faults, increases: [Int]) -> Int {
+  require increases.size == zones.size
+
+  range_list(0, zones.size).sum(at => best_from(at, target, zones, faults, increases))
+}
+
+// One unit less would hurt a needy zone, even with every unshared zone flat out.
+spec fn is_last_resort(raised: Zone, zones: [Zone], faults: Faults, increases: [Int]) -> Bool {
+  require increases.size == zones.size
+
+  any zone in zones {
+    faults.is_needy(zone)
+      and needs_last_unit(
+        raised,
+        zone.name,
+        reaching_at_best(zone.name, zones, faults, increases) - 100 * faults.need(zone),
+      )
+  }
+}
+
+proof fn cut_lowers_reach(
+  target: Str,
+  zones: [Zone],
+  before: [Int],
+  after: [Int],
+  at: Int,
+  cut: Int,
+) {
+  require 0 <= at < zones.size and before.size == zones.size
+  require after == before.with_item_at(at, before[at] - cut)
+  claim reaching(target, zones, after)
+    == reaching(target, zones, before) - cut * measured(zones[at], target)
+
+  sum_differs_at(
+    range_list(0, zones.size),
+    at,
+    other => after[other] * measured(zones[other], target),
+    other => before[other] * measured(zones[other], target),
+  )
+}
+
+// So a shared zone that's needed at its own turn is still needed after the later ones.
+proof fn cut_never_helps(target: Str, zones: [Zone], faults: Faults, before: [Int], after: [Int]) {
+  require before.size == zones.size and after.size == zones.size
+  require every at, increase in after { increase <= before[at] }
+  claim reaching_at_best(target, zones, faults, after)
+    <= reaching_at_best(target, zones, faults, before)
+}
+
+// This applies at each shared zone's turn, since no unshared zone has had its own yet.
+proof fn already_at_best(target: Str, zones: [Zone], faults: Faults, increases: [Int]) {
+  require increases.size == zones.size
+
+  spec is_flat_out = every at, zone in zones {
+    is_shared(zone, zones, faults) or increases[at] == flat_out(zone, faults)
+  }
+
+  claim if is_flat_out {
+    reaching_at_best(target, zones, faults, increases) == reaching(target, zones, increases)
+  }
+}
+
+// ## For reporting them
+
+spec fn has_safe_settings(zone: ZonePlan) -> Bool {
+  every fan in zone.fans {
+    0 <= fan.setting <= fan.rated_max
+      and fan.is_failed == (fan.is_dead or zone.is_failed)
+      and if fan.is_failed {
+        fan.setting == 0
+      } else {
+        not zone.is_needy() or fan.setting == fan.rated_max
+      }
+  }
+}
+
+proof fn counted_from_zones(source: Zone, zones: [Zone], faults: Faults, plans: [ZonePlan]) {
+  require plans.size == zones.size
+  require every at, zone in zones {
+    plans[at].name == zone.name and plans[at].is_needy() == faults.is_needy(zone)
+  }
+
+  claim percent_counted(source, plans)
+    == zones.filter(zone => faults.is_needy(zone)).sum(target => measured(source, target.name))
+}
+
+// The plans say the same of shared zones as the increases that they were made from.
+proof fn plans_at_best(
+  target: Str,
+  zones: [Zone],
+  faults: Faults,
+  increases: [Int],
+  plans: [ZonePlan],
+) {
+  require increases.size == zones.size and plans.size == zones.size
+  require every at, zone in zones {
+    plans[at].increase == increases[at]
+      and plans[at].increase + plans[at].headroom == flat_out(zone, faults)
+      and (percent_counted(zone, plans) > 100) == is_shared(zone, zones, faults)
+  }
+
+  claim reaching_at_best(target, zones, faults, increases)
+    == unshared_air(target, zones, plans) + shared_air(target, zones, plans)
+}
+
+// So the zone for which a shared one is the last resort can be found among the plans.
+proof fn last_resort_in_plans(
+  raised: Zone,
+  zones: [Zone],
+  faults: Faults,
+  increases: [Int],
+  plans: [ZonePlan],
+) {
+  require increases.size == zones.size and plans.size == zones.size
+  require every at, zone in zones {
+    plans[at].name == zone.name
+      and if faults.is_needy(zone) {
+        plans[at].is_needy() and lacking(plans[at]) == faults.need(zone)
+      }
+  }
+
+  require every zone in zones {
+    reaching_at_best(zone.name, zones, faults, increases)
+      == unshared_air(zone.name, zones, plans) + shared_air(zone.name, zones, plans)
+  }
+
+  claim if is_last_resort(raised, zones, faults, increases) {
+    any needy in plans {
+      needy.is_needy()
+        and needs_last_unit(
+          raised,
+          needy.name,
+          unshared_air(needy.name, zones, plans)
+            + shared_air(needy.name, zones, plans)
+            - 100 * lacking(needy),
+        )
+    }
+  }
+}
