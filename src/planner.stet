@@ -116,94 +116,7 @@ pub fn plan(zones: [Zone], faults: Faults) -> List<ZonePlan> {
   }
 
   increases = choose_increases(zones, faults)
-  var plans = List<ZonePlan>()
-  for at, zone in zones {
-    invariant plans.size == at
-    invariant every done, planned in plans { is_plan_of(planned, zones[done], faults) }
-    invariant every planned in plans { reports_its_fans(planned) and has_safe_settings(planned) }
-    invariant every planned in plans {
-      planned.shortfall.units == max(100 * lacking(planned) - planned.delivered.units, 0)
-        and 0 <= planned.shortfall.units <= 100 * max_airflow
-        and (planned.is_needy() or planned.delivered.units == 0)
-    }
-
-    invariant every planned in plans {
-      planned.is_weak == (not planned.is_failed and working_ratings(planned) < planned.required)
-    }
-
-    invariant every done, planned in plans {
-      planned.is_needy() == faults.is_needy(zones[done])
-        and if planned.is_needy() {
-          lacking(planned) == faults.need(zones[done])
-        } else {
-          lacking(planned) <= 0
-        }
-    }
-
-    invariant every done, planned in plans {
-      planned.increase == increases[done]
-        and if planned.is_needy() {
-          planned.delivered.units == reaching(planned.name, zones, increases)
-        }
-    }
-
-    invariant every done, planned in plans {
-      if increases[done] == faults.spare(zones[done]) { planned.headroom == 0 }
-    }
-
-    invariant every done, planned in plans {
-      planned.increase + planned.headroom == flat_out(zones[done], faults)
-    }
-
-    plans.push(
-      if faults.is_needy(zone) {
-        needy_zone(zone, faults, hundredths_reaching(zone.name, zones, increases))
-      } else {
-        surviving_zone(zone, faults, increases[at])
-      }
-    )
-  }
-
-  prove every zone in plans {
-    reaching(zone.name, zones, increases)
-      == range_list(0, zones.size).sum(at => plans[at].increase * measured(zones[at], zone.name))
-  } by {
-    sum_same(
-      range_list(0, zones.size),
-      at => increases[at] * measured(zones[at], zone.name),
-      at => plans[at].increase * measured(zones[at], zone.name),
-    )
-  }
-
-  prove every zone in zones {
-    (percent_counted(zone, plans) > 100) == is_shared(zone, zones, faults)
-  } by {
-    counted_from_zones(zone, zones, faults, plans)
-  }
-
-  prove every zone in zones {
-    reaching_at_best(zone.name, zones, faults, increases)
-      == unshared_air(zone.name, zones, plans) + shared_air(zone.name, zones, plans)
-  } by {
-    plans_at_best(zone.name, zones, faults, increases, plans)
-  }
-
-  prove every raised in zones {
-    if is_last_resort(raised, zones, faults, increases) {
-      any needy in plans {
-        needy.is_needy()
-          and needs_last_unit(
-            raised,
-            needy.name,
-            unshared_air(needy.name, zones, plans)
-              + shared_air(needy.name, zones, plans)
-              - 100 * lacking(needy),
-          )
-      }
-    }
-  } by {
-    last_resort_in_plans(raised, zones, faults, increases, plans)
-  }
-
+  plans = List.filled_by(zones.size, at => zone_plan(at, zones, faults, increases))
+  proof plans_agree(zones, faults, increases, plans)
   plans
 }

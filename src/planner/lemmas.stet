@@ -108,6 +108,83 @@ spec fn has_safe_settings(zone: ZonePlan) -> Bool {
   }
 }
 
+// A zone's numbers agree with each other, and with its fans.
+spec fn is_consistent(zone: ZonePlan) -> Bool {
+  reports_its_fans(zone)
+    and has_safe_settings(zone)
+    and zone.is_weak == (not zone.is_failed and working_ratings(zone) < zone.required)
+    and zone.shortfall.units == max(100 * lacking(zone) - zone.delivered.units, 0)
+    and zone.shortfall.units <= 100 * max_airflow
+}
+
+// `planned` says what the increases ask of the zone at `at`, and what they deliver to it.
+spec fn shows_increases(
+  planned: ZonePlan,
+  at: Int,
+  zones: [Zone],
+  faults: Faults,
+  increases: [Int],
+) -> Bool {
+  require 0 <= at < zones.size and increases.size == zones.size
+
+  planned.name == zones[at].name
+    and planned.is_needy() == faults.is_needy(zones[at])
+    and planned.increase == increases[at]
+    and planned.increase + planned.headroom == flat_out(zones[at], faults)
+    and if planned.is_needy() {
+      lacking(planned) == faults.need(zones[at])
+        and planned.delivered.units == reaching(planned.name, zones, increases)
+    } else {
+      lacking(planned) <= 0 and planned.delivered.units == 0
+    }
+}
+
+// Restates what's known of the increases in terms of the plans that show them.
+proof fn plans_agree(zones: [Zone], faults: Faults, increases: [Int], plans: [ZonePlan]) {
+  require increases.size == zones.size and plans.size == zones.size
+  require every at, planned in plans { shows_increases(planned, at, zones, faults, increases) }
+  claim every zone in plans {
+    reaching(zone.name, zones, increases)
+      == range_list(0, zones.size).sum(at => plans[at].increase * measured(zones[at], zone.name))
+  } by {
+    sum_same(
+      range_list(0, zones.size),
+      at => increases[at] * measured(zones[at], zone.name),
+      at => plans[at].increase * measured(zones[at], zone.name),
+    )
+  }
+
+  claim every zone in zones {
+    (percent_counted(zone, plans) > 100) == is_shared(zone, zones, faults)
+  } by {
+    counted_from_zones(zone, zones, faults, plans)
+  }
+
+  claim every zone in zones {
+    reaching_at_best(zone.name, zones, faults, increases)
+      == unshared_air(zone.name, zones, plans) + shared_air(zone.name, zones, plans)
+  } by {
+    plans_at_best(zone.name, zones, faults, increases, plans)
+  }
+
+  claim every raised in zones {
+    if is_last_resort(raised, zones, faults, increases) {
+      any needy in plans {
+        needy.is_needy()
+          and needs_last_unit(
+            raised,
+            needy.name,
+            unshared_air(needy.name, zones, plans)
+              + shared_air(needy.name, zones, plans)
+              - 100 * lacking(needy),
+          )
+      }
+    }
+  } by {
+    last_resort_in_plans(raised, zones, faults, increases, plans)
+  }
+}
+
 proof fn counted_from_zones(source: Zone, zones: [Zone], faults: Faults, plans: [ZonePlan]) {
   require plans.size == zones.size
   require every at, zone in zones {

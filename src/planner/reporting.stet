@@ -1,6 +1,20 @@
 // The planner's second step, which sets each zone's fans, and reports what the increases achieve.
 part of planner
 
+fn zone_plan(at: Int, zones: [Zone], faults: Faults, increases: [Int]) -> ZonePlan {
+  require 0 <= at < zones.size and increases.size == zones.size
+  proved require 0 <= increases[at] <= faults.spare(zones[at])
+  claim is_plan_of(result, zones[at], faults) and is_consistent(result)
+  claim shows_increases(result, at, zones, faults, increases)
+
+  zone = zones[at]
+  if faults.is_needy(zone) {
+    needy_zone(zone, faults, hundredths_reaching(zone.name, zones, increases))
+  } else {
+    surviving_zone(zone, faults, increases[at])
+  }
+}
+
 fn surviving_zone(zone: Zone, faults: Faults, increase: Int) -> ZonePlan {
   require not faults.is_needy(zone) and 0 <= increase <= faults.spare(zone)
   claim never panics
