@@ -2,8 +2,7 @@
 part of planner
 
 // Starts with every surviving zone flat out, which is the best that any needy zone can get. Then
-// turns each down as far as the needy zones can bear. The shared zones go first, while the others
-// are still flat out. Within each group, it begins with the one that helps the needy zones least.
+// turns each down as far as the needy zones can bear.
 fn choose_increases(zones: [Zone], faults: Faults) -> List<Int> {
   require zones.size <= max_zones
   claim never panics
@@ -37,17 +36,13 @@ fn choose_increases(zones: [Zone], faults: Faults) -> List<Int> {
   var surpluses =
     needy.map(zone => hundredths_reaching(zone.name, zones, increases) - 100 * faults.need(zone))
 
-  needy_names: List<Text> = needy.map(zone => zone.name)
-  to_needy = zones.map(zone => sharing.percent_to_needy(zone, needy_names))
-  order = List
-    .filled_by(zones.size, at => at)
-    .sorted_by(at => (not sharing.is_shared(to_needy[at]), to_needy[at]))
-  prove every at in 0..zones.size { order.has(at) }
-  prove every at, zone in zones { (to_needy[at] > 100) == is_shared(zone, zones, faults) }
-  prove every turn in 1..order.size {
-    to_needy[order[turn]] <= 100 or to_needy[order[turn - 1]] > 100
+  names: List<Text> = needy.map(zone => zone.name)
+  percents_to_needy = zones.map(zone => sharing.percent_to_needy(zone, names))
+  prove every at, zone in zones {
+    (percents_to_needy[at] > 100) == is_shared(zone, zones, faults)
   }
 
+  order = turn_down_order(percents_to_needy)
   for turn, at in order {
     invariant increases.size == zones.size and surpluses.size == needy.size
     invariant every other, zone in zones { 0 <= increases[other] <= faults.spare(zone) }
@@ -65,45 +60,23 @@ fn choose_increases(zones: [Zone], faults: Faults) -> List<Int> {
         or any nth, zone in needy { needs_last_unit(zones[done], zone.name, surpluses[nth]) }
     }
 
-    invariant if turn < order.size and to_needy[order[turn]] > 100 {
-      every other, zone in zones {
-        to_needy[other] > 100 or increases[other] == flat_out(zone, faults)
-      }
+    invariant if turn < order.size and is_shared(zones[order[turn]], zones, faults) {
+      are_unshared_flat_out(zones, faults, increases)
     }
 
     invariant every done in order[..turn] {
       increases[done] == 0
-        or to_needy[done] <= 100
+        or not is_shared(zones[done], zones, faults)
         or is_last_resort(zones[done], zones, faults, increases)
     }
 
-    percents = needy.map(zone => zones[at].coupling_to(zone.name))
-    cut = bearable_cut(increases[at], percents, surpluses)
+    couplings = needy.map(zone => zones[at].coupling_to(zone.name))
+    cut = bearable_cut(increases[at], couplings, surpluses)
     spec before = increases
     increases[at] -= cut
-    surpluses = List.filled_by(needy.size, nth => surpluses[nth] - cut * percents[nth])
-    prove every zone in needy {
-      reaching(zone.name, zones, increases)
-        == reaching(zone.name, zones, before) - cut * measured(zones[at], zone.name)
-    } by {
-      cut_lowers_reach(zone.name, zones, before, increases, at, cut)
-    }
+    surpluses = List.filled_by(needy.size, nth => surpluses[nth] - cut * couplings[nth])
 
-    prove every zone in zones {
-      reaching_at_best(zone.name, zones, faults, increases)
-        <= reaching_at_best(zone.name, zones, faults, before)
-    } by {
-      cut_never_helps(zone.name, zones, faults, before, increases)
-    }
-
-    prove every zone in needy {
-      to_needy[at] <= 100
-        or reaching_at_best(zone.name, zones, faults, increases)
-          == reaching(zone.name, zones, increases)
-    } by {
-      already_at_best(zone.name, zones, faults, increases)
-    }
-
+    proof effects_of_cut(zones, faults, before, increases, at, cut)
     prove increases[at] == 0 or any zone in needy {
       needs_last_unit(
         zones[at],
@@ -113,28 +86,41 @@ fn choose_increases(zones: [Zone], faults: Faults) -> List<Int> {
     }
 
     prove increases[at] == 0
-      or to_needy[at] <= 100
+      or not is_shared(zones[at], zones, faults)
       or is_last_resort(zones[at], zones, faults, increases)
   }
 
   increases
 }
 
+// Returns the zones' positions. The shared zones go first, while the others are still flat out.
+// Within each group, it begins with the one that helps the needy zones least.
+fn turn_down_order(percents_to_needy: [Int]) -> List<Int> {
+  claim every at in result { 0 <= at < percents_to_needy.size }
+  claim every at in 0..percents_to_needy.size { result.has(at) }
+  claim every turn in 1..result.size {
+    if percents_to_needy[result[turn]] > 100 { percents_to_needy[result[turn - 1]] > 100 }
+  }
+
+  positions = List.filled_by(percents_to_needy.size, at => at)
+  positions.sorted_by(at => (not sharing.is_shared(percents_to_needy[at]), percents_to_needy[at]))
+}
+
 // How much of a zone's increase can go, without any needy zone becoming short, or shorter. The
 // lists have its coupling to each of those, and their surpluses.
-fn bearable_cut(increase: Int, percents: [Percent], surpluses: [Int]) -> Int {
-  require increase >= 0 and percents.size == surpluses.size
+fn bearable_cut(increase: Int, couplings: [Percent], surpluses: [Int]) -> Int {
+  require increase >= 0 and couplings.size == surpluses.size
   claim 0 <= result <= increase
-  claim every nth, percent in percents {
+  claim every nth, percent in couplings {
     result * percent <= max(surpluses[nth], 0)
       and (result == 0 or percent == 0 or surpluses[nth] > 0)
   }
 
   claim result == increase
-    or any nth, percent in percents { percent > max(surpluses[nth] - result * percent, 0) }
+    or any nth, percent in couplings { percent > max(surpluses[nth] - result * percent, 0) }
 
   var cut = increase
-  for nth, percent in percents {
+  for nth, percent in couplings {
     if percent > 0 { cut = min(cut, max(surpluses[nth], 0) / percent) }
   }
 

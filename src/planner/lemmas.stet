@@ -19,6 +19,14 @@ spec fn is_shared(source: Zone, zones: [Zone], faults: Faults) -> Bool {
   zones.filter(zone => faults.is_needy(zone)).sum(target => measured(source, target.name)) > 100
 }
 
+spec fn are_unshared_flat_out(zones: [Zone], faults: Faults, increases: [Int]) -> Bool {
+  require increases.size == zones.size
+
+  every at, zone in zones {
+    is_shared(zone, zones, faults) or increases[at] == flat_out(zone, faults)
+  }
+}
+
 // What one zone would deliver to `target`, if every unshared zone were flat out.
 spec fn best_from(at: Int, target: Str, zones: [Zone], faults: Faults, increases: [Int]) -> Int {
   require 0 <= at < zones.size and increases.size == zones.size
@@ -49,6 +57,40 @@ spec fn is_last_resort(raised: Zone, zones: [Zone], faults: Faults, increases: [
         zone.name,
         reaching_at_best(zone.name, zones, faults, increases) - 100 * faults.need(zone),
       )
+  }
+}
+
+// What becomes of the air that reaches each zone, when the one at `at` is turned down by `cut`.
+proof fn effects_of_cut(
+  zones: [Zone],
+  faults: Faults,
+  before: [Int],
+  after: [Int],
+  at: Int,
+  cut: Int,
+) {
+  require 0 <= at < zones.size and before.size == zones.size and cut >= 0
+  require after == before.with_item_at(at, before[at] - cut)
+  claim every zone in zones {
+    reaching(zone.name, zones, after)
+      == reaching(zone.name, zones, before) - cut * measured(zones[at], zone.name)
+  } by {
+    cut_lowers_reach(zone.name, zones, before, after, at, cut)
+  }
+
+  claim every zone in zones {
+    reaching_at_best(zone.name, zones, faults, after)
+      <= reaching_at_best(zone.name, zones, faults, before)
+  } by {
+    cut_never_helps(zone.name, zones, faults, before, after)
+  }
+
+  claim every zone in zones {
+    if are_unshared_flat_out(zones, faults, after) {
+      reaching_at_best(zone.name, zones, faults, after) == reaching(zone.name, zones, after)
+    }
+  } by {
+    already_at_best(zone.name, zones, faults, after)
   }
 }
 
@@ -84,12 +126,7 @@ proof fn cut_never_helps(target: Str, zones: [Zone], faults: Faults, before: [In
 // This applies at each shared zone's turn, since no unshared zone has had its own yet.
 proof fn already_at_best(target: Str, zones: [Zone], faults: Faults, increases: [Int]) {
   require increases.size == zones.size
-
-  spec is_flat_out = every at, zone in zones {
-    is_shared(zone, zones, faults) or increases[at] == flat_out(zone, faults)
-  }
-
-  claim if is_flat_out {
+  claim if are_unshared_flat_out(zones, faults, increases) {
     reaching_at_best(target, zones, faults, increases) == reaching(target, zones, increases)
   }
 }
