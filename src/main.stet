@@ -20,6 +20,8 @@ import ./clearing
 import ./controller_keys
 import ./database
 import ./halls
+import ./layout_routes
+import ./layout_saving
 import ./plans
 import ./publishing
 import ./reports
@@ -27,7 +29,7 @@ import ./strict { Strict }
 
 // Only these two make a hall's plan stale. Each claims that it then rebuilds the plan, or has
 // queued the job that will.
-claim never uses publishing.next_revision except [halls.replace_layout, reports.acknowledge]
+claim never uses publishing.next_revision except [layout_saving.replace_layout, reports.acknowledge]
 
 // A client's own search can be as slow as they like, so each has to wait for one of a few slots.
 // Otherwise searches could hold every connection, and keep out reports and rebuilds.
@@ -40,6 +42,7 @@ fn add_routes(edit router: http.Router<Text>) {
   clearing.add_routes(edit router)
   controller_keys.add_routes(edit router)
   halls.add_routes(edit router)
+  layout_routes.add_routes(edit router)
   plans.add_routes(edit router)
   reports.add_routes(edit router)
   router.health("/healthz", () => true)
