@@ -18,10 +18,26 @@ pub fn check_names(new: Layout) {
   fail error.with_field(error.bad_request(reason), field)
 }
 
-pub fn check_none_failed(edit tx: Tx, locked: LockedHall, zones: [Text]) {
-  first = tx.one<Text>(
-    "select zone from {locked.failures()} where zone = any({zones}) order by zone limit 1"
-  ) else return
+// ## A layout keeps what's broken
+// Both queries take the new layout's rows away from the hall's faults, and name the first that's
+// left. They have `except` and not a join, which Postgres might run as nested loops, since it has
+// no statistics on those rows yet.
+
+// Call this once the new layout is written. `old_zones` names the zones of the one that it
+// replaced.
+pub fn check_faults_kept(edit tx: Tx, locked: LockedHall, old_zones: [Text]) {
+  check_failed_zones_kept(edit tx, locked, old_zones)
+  check_dead_fans_kept(edit tx, locked)
+}
+
+// Earlier builds let a layout drop a failed zone. Such a failure blocks nothing, so only those of
+// `old_zones` count. No build has let one drop a dead fan.
+fn check_failed_zones_kept(edit tx: Tx, locked: LockedHall, old_zones: [Text]) {
+  first = tx.one<Text>("""
+    select zone from {locked.failures()} where zone = any({old_zones})
+    except select name from {locked.hall.zones()} order by zone limit 1
+    """)
+    else return
 
   reason: error.Sentence = "this zone has failed, and has to stay in the layout until it's repaired"
   fail error.with_field(error.conflict(reason, code: "zone_failed"), first)
@@ -29,12 +45,10 @@ pub fn check_none_failed(edit tx: Tx, locked: LockedHall, zones: [Text]) {
 
 data DeadFan is Row { zone: Text, fan: Text }
 
-// Call this once the new layout is written. It has `except` and not a join, which Postgres might
-// run as nested loops, since it has no statistics on those rows yet.
-pub fn check_dead_fans_kept(edit tx: Tx, locked: LockedHall) {
+fn check_dead_fans_kept(edit tx: Tx, locked: LockedHall) {
   first = tx.one<DeadFan>("""
-    select zone, fan from {locked.dead_fans()} except select zone, name from {locked.hall.fans()}
-    order by zone, fan limit 1
+    select zone, fan from {locked.dead_fans()}
+    except select zone, name from {locked.hall.fans()} order by zone, fan limit 1
     """)
     else return
 

@@ -34,13 +34,8 @@ pub fn load(edit tx: Tx, hall: Hall) -> Layout {
   Layout { zones }
 }
 
-// The names of the stored zones that `new` doesn't have.
-pub fn left_out_of(edit tx: Tx, locked: LockedPlans, new: Layout) -> List<Text> {
-  kept: List<Text> = new.zones.map(zone => zone.name)
-  tx.all<Text>("select name from {locked.zones()} where name <> all({kept})")
-}
-
-pub fn replace(edit tx: Tx, locked: LockedPlans, new: Layout) {
+// Returns the names of the zones that the hall had before.
+pub fn replace(edit tx: Tx, locked: LockedPlans, new: Layout) -> List<Text> {
   hall = locked.hall.name
   var zones = List<ZoneRow>(), fans = List<FanRow>(), couplings = List<CouplingRow>()
   for zone in new.zones {
@@ -56,8 +51,9 @@ pub fn replace(edit tx: Tx, locked: LockedPlans, new: Layout) {
 
   tx.execute("delete from {locked.couplings()} where true")
   tx.execute("delete from {locked.fans()} where true")
-  tx.execute("delete from {locked.zones()} where true")
+  old_zones = tx.execute_all<Text>("delete from {locked.zones()} where true returning name")
   _ = tx.insert_all(locked.zones(), zones)
   _ = tx.insert_all(locked.fans(), fans)
   _ = tx.insert_all(locked.couplings(), couplings)
+  old_zones
 }

@@ -29,13 +29,11 @@ pub fn replace_layout(
   layout_refusals.check_names(new)
   locked = access.lock_for_engineer(engineer, edit tx, hall)
   layout_tags.check_if_match(edit tx, locked, request)
-  dropped = layout_rows.left_out_of(edit tx, locked, new)
-  layout_rows.replace(edit tx, locked, new)
+  old_zones = layout_rows.replace(edit tx, locked, new)
 
   // A failure is either saved before this lock is taken, or sees the new layout after the commit.
   locked_hall = locked.lock_hall(edit tx)
-  layout_refusals.check_none_failed(edit tx, locked_hall, dropped)
-  layout_refusals.check_dead_fans_kept(edit tx, locked_hall)
+  layout_refusals.check_faults_kept(edit tx, locked_hall, old_zones)
   revision = publishing.next_revision(edit tx, locked_hall)
   publishing.bring_up_to_date(edit tx, locked)
   Tagged { body: revision, tag: layout_tags.renew(edit tx, locked_hall) }
