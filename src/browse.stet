@@ -11,6 +11,7 @@ import server/owned
 import server/slots
 import server/verbs { Verbs }
 import ./access { Viewer }
+import ./connections
 import ./planner { CoupledAirflow }
 import ./plans { Summary }
 
@@ -42,13 +43,12 @@ fn Search.query(self, name: Str, table: fn() -> Table) -> Query {
   db_query.build(name, filter, filters.parse_sort(@sort), _ => table())
 }
 
-// Searches get four of the server's 16 connections, and one person gets half of those.
 fn page_in_turn<R: Row + Owned>(query: Query, paging: Paging) -> Page<R> {
   slots.run_when_free(
     "searches",
-    () => 4,
+    () => connections.searches,
     5s,
-    max_per_tenant: 2,
+    max_per_tenant: connections.searches_per_person,
     () => page_by_index<R>(query, paging),
   ) else fail error.unavailable("too many searches are running")
 }

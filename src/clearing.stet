@@ -6,6 +6,7 @@ import server/http
 import server/slots
 import server/verbs { Verbs }
 import ./access { Engineer, LockedPlans }
+import ./connections
 import ./name { Name }
 
 pub fn add_routes(edit router: http.Router<Text>) {
@@ -25,7 +26,7 @@ fn clear_plans(engineer: Engineer, hall: Name, cutoff: Cutoff) -> Cleared {
   var removed = 0
   loop {
     // Batches take turns here, or those that wait for a hall's lock could hold every connection.
-    count = slots.run_when_free("clearing", () => 1, forever, () => {
+    count = slots.run_when_free("clearing", () => connections.clearing_batches, forever, () => {
       db.transaction(tx => {
         remove_batch(edit tx, access.lock_for_engineer(engineer, edit tx, hall), cutoff.before)
       })

@@ -6,6 +6,7 @@ import server/repeats
 import server/slots
 import server/verbs { Caller, Verbs }
 import ./access { Engineer, Viewer }
+import ./connections
 import ./layout { Layout }
 import ./layout_rows
 import ./layout_saving { replace_layout }
@@ -43,14 +44,14 @@ const save_route = http.plan<http.Writes, Text, SignedIn<Text>>(
 // How long a save may wait for its turn.
 const max_wait = 25s
 
-// A save holds a connection, and can keep its hall's report and rebuild waiting with two more. Two
-// saves and a clearing still leave connections, and one of the four rebuilds, for other halls.
 fn save_in_turn(call: http.Call<SignedIn<Text>>) -> http.Response {
   deadline = Clock.monotonic() + max_wait
 
-  // A hall's saves queue first, so that one busy hall takes only one of the two turns.
-  slots.run_when_free("saves of {call.sent().param("hall")}", () => 1, max_wait, () => {
-    slots.run_when_free("saves", () => 2, deadline - Clock.monotonic(), () => save_once(call))
+  // A hall's saves queue first, so that one busy hall can't take every turn.
+  own_queue = "saves of {call.sent().param("hall")}"
+  slots.run_when_free(own_queue, () => connections.saves_per_hall, max_wait, () => {
+    time_left = deadline - Clock.monotonic()
+    slots.run_when_free("saves", () => connections.saves, time_left, () => save_once(call))
       else fail error.unavailable("too many layouts are being saved")
   }) else fail error.unavailable("too many of a hall's layouts are being saved")
 }

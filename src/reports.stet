@@ -9,6 +9,7 @@ import server/row
 import server/slots
 import server/verbs { Verbs }
 import ./access { Controller, LockedHall }
+import ./connections
 import ./name { Name }
 import ./publishing { Revision }
 
@@ -77,7 +78,8 @@ fn receive(controller: Controller, request: Request, report: Report) -> Accepted
 
   // A hall's reports queue here, in order. If they all waited for its lock, each would hold a
   // connection, and Postgres would wake them in any order.
-  outcome = slots.run_when_free("reports of {report.hall}", () => 1, 25s, () => {
+  queue = "reports of {report.hall}"
+  outcome = slots.run_when_free(queue, () => connections.reports_per_hall, 25s, () => {
     db.transaction(tx => tx.once(key, same => save(controller, edit same, report, number)))
   }) else fail error.unavailable("a hall's reports have waited too long")
 
@@ -203,8 +205,8 @@ fn run_rebuilds() {
   options = jobs.Options {
     waits: [1s, 2s, 5s],
     give_up: :not_ever,
-    max_concurrent: 4,
-    max_concurrent_per_owner: 1,
+    max_concurrent: connections.rebuilds,
+    max_concurrent_per_owner: connections.rebuilds_per_hall,
   }
 
   Rebuilds {}.run_calls(:exact, rebuild, options)
