@@ -13,6 +13,7 @@ import server/verbs { Verbs }
 import ./access { Admin, Role }
 import ./database { accounts }
 import ./name { Name }
+import ./strict { Inputs }
 
 pub fn add_routes(edit router: http.Router<Text>) {
   router.with(members.slow, group => {
@@ -25,6 +26,14 @@ pub fn add_routes(edit router: http.Router<Text>) {
   router.query("GET /accounts", list_accounts)
   router.change("DELETE /accounts/:id", remove_account)
 }
+
+// A route refuses any query parameter, and a write any body, that isn't listed here.
+pub const inputs: List<Inputs> = [
+  Inputs { route: "POST /login", has_body: true },
+  Inputs { route: "POST /password", has_body: true },
+  Inputs { route: "POST /accounts", has_body: true },
+  Inputs { route: "GET /accounts", parameters: strict.paging_parameters },
+]
 
 // The library slows down anyone who guesses passwords.
 fn log_in(_: Anyone<NoLimit>, request: Request) -> http.Response {

@@ -14,6 +14,7 @@ import ./access { Viewer }
 import ./connections
 import ./planner { CoupledAirflow }
 import ./plans { Summary }
+import ./strict { Inputs }
 
 pub fn add_routes(edit router: http.Router<Text>) {
   router.with(http.Options { time_limit: 10s }, group => {
@@ -23,8 +24,16 @@ pub fn add_routes(edit router: http.Router<Text>) {
   })
 }
 
+// A route refuses any query parameter, and a write any body, that isn't listed here.
+pub const inputs: List<Inputs> = [
+  Inputs { route: "GET /zones", parameters: search_parameters },
+  Inputs { route: "GET /fans", parameters: search_parameters },
+  Inputs { route: "GET /plans", parameters: search_parameters },
+]
+
 data Search is http.Query { filter: Text = "", sort: Text = "" }
 type Paging = owned.Wanted<500>
+const search_parameters: List<Text> = ["filter", "sort"] + strict.paging_parameters
 
 fn list_zones(viewer: Viewer, search: Search, paging: Paging) -> Page<ListedZone> {
   page_in_turn<ListedZone>(search.query("zones", () => zone_table(viewer)), paging)

@@ -8,6 +8,7 @@ import server/verbs { Verbs }
 import ./access { Engineer, LockedPlans }
 import ./connections
 import ./name { Name }
+import ./strict { Inputs }
 
 pub fn add_routes(edit router: http.Router<Text>) {
   // Nothing limits how many plans a hall has.
@@ -15,6 +16,11 @@ pub fn add_routes(edit router: http.Router<Text>) {
     group.write("DELETE /halls/:hall/plans", clear_plans)
   })
 }
+
+// A route refuses any query parameter, and a write any body, that isn't listed here.
+pub const inputs: List<Inputs> = [
+  Inputs { route: "DELETE /halls/:hall/plans", parameters: ["before"] },
+]
 
 data Cutoff is http.Query { before: Moment }
 data Cleared is Json { removed: Int }

@@ -11,6 +11,7 @@ import server/members
 import server/verbs { Verbs }
 import ./access { Admin }
 import ./database { accounts }
+import ./strict { Inputs }
 
 const device: Str = "building-controller"
 
@@ -23,6 +24,9 @@ pub fn add_routes(edit router: http.Router<Text>) {
   router.read("GET /controller-keys", list_keys)
   router.change_after("DELETE /controller-keys/:id", find_key, revoke_key)
 }
+
+// A route refuses any query parameter, and a write any body, that isn't listed here.
+pub const inputs: List<Inputs> = [Inputs { route: "POST /controller-keys", has_body: true }]
 
 data NewKey is Json { label: Text, password: account.Password }
 

@@ -8,11 +8,18 @@ import server/owned
 import server/verbs { Verbs }
 import ./access { Engineer, Viewer }
 import ./name { Name }
+import ./strict { Inputs }
 
 pub fn add_routes(edit router: http.Router<Text>) {
   router.change("POST /halls", add_hall)
   router.query("GET /halls", list_halls)
 }
+
+// A route refuses any query parameter, and a write any body, that isn't listed here.
+pub const inputs: List<Inputs> = [
+  Inputs { route: "POST /halls", has_body: true },
+  Inputs { route: "GET /halls", parameters: strict.paging_parameters },
+]
 
 data Hall is Json, Row { name: Text, revision: Int, planned_revision: Int }
 

@@ -13,6 +13,7 @@ import ./layout_saving { replace_layout }
 import ./layout_tags { Tagged }
 import ./name { Name }
 import ./publishing { Revision }
+import ./strict { Inputs }
 
 pub fn add_routes(edit router: http.Router<Text>) {
   // The largest layout that the quotas allow is about 6 MB.
@@ -25,6 +26,9 @@ pub fn add_routes(edit router: http.Router<Text>) {
     group.query("GET /halls/:hall/layout", show_layout)
   })
 }
+
+// A route refuses any query parameter, and a write any body, that isn't listed here.
+pub const inputs: List<Inputs> = [Inputs { route: save_route.text(), has_body: true }]
 
 fn show_layout(viewer: Viewer, edit tx: Tx, hall: Name) -> Tagged<Layout> {
   found = viewer.hall(edit tx, hall)

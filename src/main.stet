@@ -25,7 +25,7 @@ import ./layout_saving
 import ./plans
 import ./publishing
 import ./reports
-import ./strict { Strict }
+import ./strict { Inputs, Strict }
 
 // Only these two make a hall's plan stale. Each claims that it then rebuilds the plan, or has
 // queued the job that will.
@@ -48,12 +48,25 @@ fn add_routes(edit router: http.Router<Text>) {
   router.health("/healthz", () => true)
 }
 
+// A route's query parameters and its body are refused until its module's list of them is here.
+const inputs: List<Inputs> = accounts.inputs
+  + browse.inputs
+  + clearing.inputs
+  + controller_keys.inputs
+  + halls.inputs
+  + layout_routes.inputs
+  + plans.inputs
+  + reports.inputs
+
+// For any route that doesn't set its own.
+const max_body = 65_536
+
 fn main() {
   system.private_file_modes()
   session.bearer_only()
   host = settings.host("HOST") else "127.0.0.1"
   port = settings.port("PORT") else 8080
-  http_config = http.Config { max_body: strict.max_body, staff_role: Int(Role.admin) }
+  http_config = http.Config { max_body, staff_role: Int(Role.admin) }
 
   // Check the settings first, since a migration can't be undone.
   http_config.validate(host)
@@ -79,7 +92,7 @@ fn main() {
         access.sign_in,
         http.json_errors,
         add_routes,
-        order: Strict {},
+        order: Strict { inputs, max_body },
       )
     }
   })

@@ -9,6 +9,7 @@ import server/verbs { Verbs }
 import ./access { Viewer }
 import ./name { Name }
 import ./planner { CoupledAirflow, FanPlan, ZonePlan }
+import ./strict { Inputs }
 
 pub fn add_routes(edit router: http.Router<Text>) {
   router.with(http.Options { cpu: 5s }, group => {
@@ -19,6 +20,9 @@ pub fn add_routes(edit router: http.Router<Text>) {
     group.query("GET /halls/:hall/plans/:revision", show_revision)
   })
 }
+
+// A route refuses any query parameter, and a write any body, that isn't listed here.
+pub const inputs: List<Inputs> = []
 
 pub data Summary {
   hall: Text,

@@ -12,6 +12,7 @@ import ./access { Controller, LockedHall }
 import ./connections
 import ./name { Name }
 import ./publishing { Revision }
+import ./strict { Inputs }
 
 pub fn add_routes(edit router: http.Router<Text>) {
   router.with(access.controller_only, group => {
@@ -23,6 +24,9 @@ pub fn add_routes(edit router: http.Router<Text>) {
 
   router.background(run_rebuilds)
 }
+
+// A route refuses any query parameter, and a write any body, that isn't listed here.
+pub const inputs: List<Inputs> = []
 
 type Event = failure | repair
 

@@ -5,9 +5,16 @@ import json
 import url
 import server/http
 
-// Every request but a health check comes here, so a new route takes nothing until it's listed
-// below. This reads no rows, so a refusal says nothing of which halls there are.
-pub data Strict {}
+// The query parameters that a route takes, and whether it takes a body. The library can't tell us
+// what a handler reads, so each module lists these beside its routes.
+pub data Inputs { route: Text, parameters: List<Text> = [], has_body: Bool = false }
+
+// The parameters of a handler's `owned.Wanted`.
+pub const paging_parameters: List<Text> = ["limit", "after"]
+
+// Every request but a health check comes here, and a route that isn't in `inputs` takes nothing.
+// This reads no rows, so a refusal says nothing of which halls there are.
+pub data Strict { inputs: List<Inputs>, max_body: Size }
 
 pub Strict is http.Order<Text> {
   fn answer(self, edit arrived: http.Arrived<Text>, steps: http.OrderSteps<Text>) -> http.Response {
@@ -17,9 +24,10 @@ pub Strict is http.Order<Text> {
 
     method: Str = if found.method == "HEAD" { "GET" } else { found.method }
     route = "{method} {arrived.pattern(found)}"
-    check_query(arrived.request().target(), route)
-    if found.writes and not takes_body(route) {
-      arrived.read_body(steps, max_body)
+    taken = @inputs.first_where(listed => listed.route == route) else Inputs { route }
+    check_query(arrived.request().target(), taken.parameters)
+    if found.writes and not taken.has_body {
+      arrived.read_body(steps, @max_body)
       check_empty(arrived.body())
     }
 
@@ -27,28 +35,10 @@ pub Strict is http.Order<Text> {
   }
 }
 
-// For any route that doesn't set its own.
-pub const max_body = 65_536
-
-fn takes_parameter(route: Str, name: Str) -> Bool {
-  match route {
-    "GET /zones" | "GET /fans" | "GET /plans" => name is "filter" | "sort" | "limit" | "after"
-    "GET /halls" | "GET /accounts" => name is "limit" | "after"
-    "DELETE /halls/:hall/plans" => name == "before"
-    else => false
-  }
-}
-
-table takes_body(route: Str) -> Bool {
-  "POST /login" or "POST /password" or "POST /accounts" or "POST /controller-keys" => true
-  "POST /halls" or "PUT /halls/:hall/layout" => true
-  else                                       => false
-}
-
-fn check_query(target: Str, route: Str) {
+fn check_query(target: Str, parameters: [Text]) {
   (_, query) = target.cut('?')
   for sent in url.parse_query(query else return) {
-    if not takes_parameter(route, sent.name) {
+    if not parameters.has(sent.name) {
       fail error.with_field(error.bad_request("this route takes no such parameter"), sent.name)
     }
   }
