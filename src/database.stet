@@ -8,6 +8,7 @@ import server/members
 import server/members_sql
 import server/session_sql
 import ./plan_rules
+import ./replaced_rules
 
 pub const accounts = members_sql.Accounts { options: members.Options { token_transport: :bearer } }
 
@@ -119,7 +120,7 @@ pub Migrations is db.Schema {
         """,
     ),
     // Earlier builds keep these rules too, so a deploy can still go back to one.
-    plan_rules.create_plan_fault.ignorable(),
+    replaced_rules.create_plan_fault.ignorable(),
     plan_rules.check_current_plans.ignorable(),
     plan_rules.fresh_plan_has_every_report.ignorable(),
     // Reports are numbered as they arrive, and each zone keeps the highest that it's had. So does

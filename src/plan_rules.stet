@@ -1,30 +1,33 @@
 // What the database checks of a hall's current plan before each commit, whichever route, job or
-// program wrote it. These are migrations, so to change one, add a step that replaces it.
+// program wrote it. These are migrations, so to change one, add a step that replaces it, and move
+// the old one to src/replaced_rules.stet. All that's here is in force.
 //
 // The airflow rules have triggers of their own, which run once for each statement. Those of
 // server/db_rules run for each row, which about doubles the time that a large hall is locked.
 import server/db
 import server/db_rules
 
-// Returns the first rule that a hall's plan breaks, or null. A hall's rows are often newer than the
-// statistics, so Postgres is kept from nested loops, which would then take minutes.
-pub const create_plan_fault = db.step(
-  "create_plan_fault",
+// The function plan_fault returns the first rule that a hall's plan breaks, or null. A zone's
+// `ratings` are those of its working fans. A hall's rows are often newer than the statistics, so
+// Postgres is kept from nested loops, which would then take minutes.
+pub const plan_fault_with_dead_fans = db.step(
+  "plan_fault_with_dead_fans",
   """
-    create function plan_fault(text, bigint) returns text language sql stable
+    create or replace function plan_fault(text, bigint) returns text language sql stable
     set enable_nestloop = off set enable_seqscan = off set jit = off
     as $$
       with
         zones as (select * from plan_zone where hall = $1 and revision = $2),
         fans as (select * from plan_fan where hall = $1 and revision = $2),
         moved as (
-          select zone as name, sum(setting) as settings, sum(rated_max) as ratings
+          select zone as name, sum(setting) as settings, count(*) filter (where is_dead) as dead,
+            sum(rated_max) filter (where not is_dead) as ratings
           from fans group by zone),
         flows as (
           select zone, neighbour, percent, source.increase, source.headroom, target.shortfall
           from coupling
           join zones source on source.name = coupling.zone
-          join zones target on target.name = coupling.neighbour and target.is_failed
+          join zones target on target.name = coupling.neighbour and (target.is_failed or target.is_weak)
           where coupling.hall = $1),
         reaching as (
           select neighbour as name, sum(increase * percent) as hundredths
@@ -42,10 +45,14 @@ pub const create_plan_fault = db.step(
 
         when exists (
           select from zones left join moved using (name)
-          where airflow <> coalesce(settings, 0) or case
+          where airflow <> coalesce(settings, 0) or dead_fans <> coalesce(dead, 0) or case
             when is_failed then (airflow, increase, headroom) <> (0, 0, 0)
+            when is_weak then (airflow, increase, headroom) <> (coalesce(ratings, 0), 0, 0)
             else (increase, headroom) <> (airflow - required, coalesce(ratings, 0) - airflow) end)
         then 'zone_reports_its_fans'
+
+        when exists (select from zones where is_weak <> (not is_failed and airflow < required))
+        then 'weak_zone_lacks_air'
 
         when exists (
           select from zones left join reaching using (name)
@@ -59,6 +66,8 @@ pub const create_plan_fault = db.step(
           select from plan
           where hall = $1 and revision = $2
             and failed_zones = (select count(*) from zones where is_failed)
+            and weak_zones = (select count(*) from zones where is_weak)
+            and dead_fans = (select count(*) from fans where is_dead)
             and headroom = (select coalesce(sum(headroom), 0) from zones)
             and shortfall = (select coalesce(sum(shortfall), 0) from zones)
             and overcounts = exists (
@@ -143,76 +152,6 @@ pub const failed_zone_stays = db_rules.on_delete(
   """
     not exists (select 1 from failure where failure.hall = old.hall and failure.zone = old.name)
       or exists (select 1 from zone kept where kept.hall = old.hall and kept.name = old.name)
-    """,
-)
-
-// The rules of plan_fault as they are now, with dead fans and weak zones. A zone's `ratings` are
-// those of its working fans.
-pub const plan_fault_with_dead_fans = db.step(
-  "plan_fault_with_dead_fans",
-  """
-    create or replace function plan_fault(text, bigint) returns text language sql stable
-    set enable_nestloop = off set enable_seqscan = off set jit = off
-    as $$
-      with
-        zones as (select * from plan_zone where hall = $1 and revision = $2),
-        fans as (select * from plan_fan where hall = $1 and revision = $2),
-        moved as (
-          select zone as name, sum(setting) as settings, count(*) filter (where is_dead) as dead,
-            sum(rated_max) filter (where not is_dead) as ratings
-          from fans group by zone),
-        flows as (
-          select zone, neighbour, percent, source.increase, source.headroom, target.shortfall
-          from coupling
-          join zones source on source.name = coupling.zone
-          join zones target on target.name = coupling.neighbour and (target.is_failed or target.is_weak)
-          where coupling.hall = $1),
-        reaching as (
-          select neighbour as name, sum(increase * percent) as hundredths
-          from flows group by neighbour)
-      select case
-        when exists (
-          select from zones full join (select * from zone where hall = $1) layout using (name)
-          where zones.required is distinct from layout.required)
-        then 'zones_are_the_layouts'
-
-        when exists (
-          select from fans full join (select * from fan where hall = $1) layout using (zone, name)
-          where fans.rated_max is distinct from layout.rated_max)
-        then 'ratings_are_the_layouts'
-
-        when exists (
-          select from zones left join moved using (name)
-          where airflow <> coalesce(settings, 0) or dead_fans <> coalesce(dead, 0) or case
-            when is_failed then (airflow, increase, headroom) <> (0, 0, 0)
-            when is_weak then (airflow, increase, headroom) <> (coalesce(ratings, 0), 0, 0)
-            else (increase, headroom) <> (airflow - required, coalesce(ratings, 0) - airflow) end)
-        then 'zone_reports_its_fans'
-
-        when exists (select from zones where is_weak <> (not is_failed and airflow < required))
-        then 'weak_zone_lacks_air'
-
-        when exists (
-          select from zones left join reaching using (name)
-          where delivered * 100 <> coalesce(hundredths, 0))
-        then 'delivered_is_exact'
-
-        when exists (select from flows where shortfall > 0 and percent > 0 and headroom > 0)
-        then 'no_needless_shortfall'
-
-        when $2 > 0 and not exists (
-          select from plan
-          where hall = $1 and revision = $2
-            and failed_zones = (select count(*) from zones where is_failed)
-            and weak_zones = (select count(*) from zones where is_weak)
-            and dead_fans = (select count(*) from fans where is_dead)
-            and headroom = (select coalesce(sum(headroom), 0) from zones)
-            and shortfall = (select coalesce(sum(shortfall), 0) from zones)
-            and overcounts = exists (
-              select from flows where increase > 0 group by zone having sum(percent) > 100))
-        then 'totals_are_exact'
-      end
-    $$
     """,
 )
 
