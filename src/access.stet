@@ -86,6 +86,7 @@ Failures is tables.Shared { name = "failure" }
 pub type DeadFans {}
 DeadFans is tables.Shared { name = "dead_fan" }
 
+// Its `zone` column has a report's subject, which for a fan is `zone/fan`.
 pub type LastReports {}
 LastReports is tables.Shared { name = "last_report" }
 

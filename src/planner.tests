@@ -20,12 +20,12 @@ test "with no failure, each zone moves just what it requires" {
 test "the best-coupled neighbour is raised first, and a zone that isn't one is left alone" {
   plans = plan_for(
     [
-      zone("dead", 100, 150, [("far", 90)]),
-      zone("weak", 50, 500, [("dead", 25)]),
-      zone("strong", 50, 150, [("dead", 80)]),
-      zone("far", 50, 500, [("weak", 90), ("dead", 0)]),
+      zone("failed", 100, 150, [("far", 90)]),
+      zone("loose", 50, 500, [("failed", 25)]),
+      zone("tight", 50, 150, [("failed", 80)]),
+      zone("far", 50, 500, [("loose", 90), ("failed", 0)]),
     ],
-    ["dead"],
+    ["failed"],
   )
 
   expect airflows(plans) == [0, 130, 150, 50]
@@ -33,16 +33,16 @@ test "the best-coupled neighbour is raised first, and a zone that isn't one is l
 }
 
 test "a shortfall is exact, down to a fraction of a unit" {
-  plans = plan_for([zone("dead", 2, 2), zone("b", 10, 15, [("dead", 33)])], ["dead"])
+  plans = plan_for([zone("failed", 2, 2), zone("b", 10, 15, [("failed", 33)])], ["failed"])
   expect plans[0].delivered == 1.65 and plans[0].shortfall == 0.35
 }
 
 test "an increase is rounded up to cover the loss" {
-  plans = plan_for([zone("dead", 10, 10), zone("b", 0, 99, [("dead", 30)])], ["dead"])
+  plans = plan_for([zone("failed", 10, 10), zone("b", 0, 99, [("failed", 30)])], ["failed"])
   expect plans[1].increase == 34 and plans[0].delivered == 10.2 and plans[0].shortfall == 0
 }
 
-test "a dead neighbour gives nothing" {
+test "a failed neighbour gives nothing" {
   plans = plan_for([zone("a", 10, 99, [("b", 90)]), zone("b", 20, 99, [("a", 90)])], ["a", "b"])
   expect airflows(plans) == [0, 0] and plans[0].shortfall == 10 and plans[1].shortfall == 20
 }

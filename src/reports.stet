@@ -33,7 +33,7 @@ type Event = failure | repair
 // With no fan, it's about the whole zone.
 data Report { hall: Name, zone: Name, fan: Name? = none, event: Event }
 
-// No name has a slash, so a fan's subject is never a zone's.
+// What it's about, as `zone` or `zone/fan`. No name has a slash, so the two can't be confused.
 fn Report.subject(self) -> Text {
   if @fan is some(fan) { "{@zone}/{fan}" } else { @zone }
 }
@@ -125,11 +125,14 @@ fn save(controller: Controller, edit tx: Tx, report: Report, number: Int) -> Rev
 }
 
 // Returns false if a later report on the subject got here first, as it can from another copy.
+//
+// The table has a row for each subject. Its column is called `zone` because it's older than fans'
+// reports, and renaming it would break the copies that are still running during a deploy.
 fn mark_as_last(edit tx: Tx, locked: LockedHall, subject: Str, number: Int) -> Bool {
   // A number that's ahead of the sequence isn't a later report's. The sequence has been set back.
   later = tx.one<Int>("""
-    select number from {locked.last_reports()}
-    where zone = {subject} and number > {number} and number <= (select last_value from report_number)
+    select number from (select zone as subject, number from {locked.last_reports()}) latest
+    where subject = {subject} and number > {number} and number <= (select last_value from report_number)
     """)
   if later is not none { return false }
 
