@@ -1,8 +1,9 @@
 """Lists the fans of a hall that has just been added beside one with 81 plans."""
 import time
 
-from copies import with_two_copies
-from large_halls import add_large_hall, pages
+from helpers.client import pages
+from helpers.halls import add_large_hall
+from helpers.servers import with_two_copies
 
 
 def run(_servers, admin, key):

@@ -1,6 +1,8 @@
 """Lists the fans of a building's only hall to the last page, once it has 161 plans."""
-from copies import sql, with_two_copies
-from large_halls import FANS, ZONES, add_large_hall, pages
+from helpers.client import pages
+from helpers.database import sql
+from helpers.halls import FANS, ZONES, add_large_hall
+from helpers.servers import with_two_copies
 
 
 def check(admin, staff):

@@ -6,8 +6,9 @@ import urllib.error
 from concurrent.futures import ThreadPoolExecutor
 from decimal import Decimal
 
-from copies import call, wait_until, with_two_copies
-from large_halls import large_layout, planned_revision
+from helpers.client import call, listed_hall, wait_for_plan
+from helpers.halls import large_layout
+from helpers.servers import with_two_copies
 
 LARGE = json.dumps(large_layout(neighbours=64)).encode()
 SMALL = b"""{"zones": [
@@ -31,9 +32,10 @@ def run(_servers, admin, key):
         event, shortfall = next(events)
         began = time.monotonic()
         revision = call("POST", f"/halls/east/zones/a/{event}", key)["revision"]
-        wait_until(lambda: call("GET", "/halls/east/plan", key)["revision"] == revision)
+        wait_for_plan(admin, "east")
+        plan = call("GET", "/halls/east/plan", key)
         took = time.monotonic() - began
-        assert call("GET", "/halls/east/plan", key)["shortfall"] == shortfall
+        assert (plan["revision"], plan["shortfall"]) == (revision, shortfall)
         return took
 
     def save_at_once(halls):
@@ -51,7 +53,7 @@ def run(_servers, admin, key):
         print(f"{len(saved)} of {len(halls)} were saved in {time.monotonic() - began:.1f} s", flush=True)
         print(f"the slowest report reached its plan in {slowest:.2f} s", flush=True)
         assert slowest < 3
-        assert all(planned_revision(admin, hall) == saved.count(hall) for hall in halls)
+        assert all(listed_hall(admin, hall)["planned_revision"] == saved.count(hall) for hall in halls)
         return len(saved)
 
     call("POST", "/halls", admin, {"name": "east"})

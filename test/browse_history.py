@@ -6,8 +6,9 @@ It counts the rows that Postgres reads, so small halls show what would take a la
 import itertools
 import random
 
-from copies import PORTS, call, is_up, sql, start, wait_until, with_two_copies
-from large_halls import add_staff, pages
+from helpers.client import add_staff, call, pages, wait_until
+from helpers.database import sql
+from helpers.servers import start, stop, with_two_copies
 
 TABLES = ["hall", "plan", "plan_zone", "plan_fan"]
 SORTS = ["", "-hall", "name", "-shortfall,headroom"]
@@ -16,17 +17,13 @@ FILTERS = ["", 'hall = "{hall}"', 'hall = "{hall}" and headroom < 5000', "not is
 
 def rows_read(servers):
     """A connection reports its count as it ends, so this restarts the servers."""
-    for server in servers:
-        server.terminate()
-    for server in servers:
-        server.wait()
+    stop(servers)
     others = "datname = current_database() and backend_type = 'client backend' and pid <> pg_backend_pid()"
     wait_until(lambda: sql(f"select count(*) from pg_stat_activity where {others}") == "0")
     count = sql("""
         select (select sum(seq_tup_read) from pg_stat_user_tables where relname like 'plan%')
           + (select sum(idx_tup_read) from pg_stat_user_indexes where relname like 'plan%')""")
-    servers[:] = [start(port) for port in PORTS]
-    wait_until(lambda: is_up(0) and is_up(1))
+    start(servers)
     return int(count)
 
 
@@ -49,7 +46,7 @@ def check_building(servers, admin, rng, hall_count):
         ratings = [{"name": f"f{fan}", "rated_max": 100} for fan in range(fans)]
         layout = {"zones": [{"name": f"z{zone}", "required": 60, "fans": ratings} for zone in range(zones)]}
         call("POST", "/halls", admin, {"name": hall})
-        staff = add_staff(admin, hall)
+        staff = add_staff(admin, hall, f"{hall}-staff")
 
         # Statistics may be taken while it has one zone, part of the way through, at the end or never.
         analyzed_at = rng.choice([0, rng.randrange(plans), plans - 1, None])

@@ -4,10 +4,13 @@ import time
 import urllib.error
 from concurrent.futures import ThreadPoolExecutor
 
-from copies import call, wait_until, with_two_copies
-from largest_hall import HALL, check_plan, largest_layout, name
+from helpers.client import call, wait_for_plan, wait_until
+from helpers.halls import largest_layout, long_name
+from helpers.model import check_plan
+from helpers.servers import with_two_copies
 
 OLD_PLANS = 20
+HALL = "h" * 64
 PATH = f"/halls/{HALL}"
 
 
@@ -18,11 +21,8 @@ def run(_servers, admin, key):
     failed = []
 
     def fail_next_zone():
-        failed.append(name(len(failed)))
+        failed.append(long_name(len(failed)))
         call("POST", f"{PATH}/zones/{failed[-1]}/failure", key, copy=len(failed) % 2)
-
-    def is_planned():
-        return call("GET", "/halls", admin)["items"][0]["planned_revision"] == 1 + len(failed)
 
     def is_removed(revision):
         """Until it is, it has to be whole."""
@@ -36,7 +36,7 @@ def run(_servers, admin, key):
 
     for _ in range(OLD_PLANS):
         fail_next_zone()
-        wait_until(is_planned)
+        assert wait_for_plan(admin, HALL) == 1 + len(failed)
     before = call("GET", f"{PATH}/plan", admin)["created_at"]
 
     asked = time.monotonic()
@@ -56,7 +56,7 @@ def run(_servers, admin, key):
     print(f"it took {took:.2f} s, and the slowest of {len(waits)} reports took {max(waits):.2f} s")
     assert max(waits) < took / 2, "a report waited for the clearing"
 
-    wait_until(is_planned)
+    assert wait_for_plan(admin, HALL) == 1 + len(failed)
     check_plan(call("GET", f"{PATH}/plan", key), layout, set(failed))
     revisions = [plan["revision"] for plan in call("GET", "/plans", admin)["items"]]
     assert revisions[0] == OLD_PLANS + 1

@@ -3,7 +3,8 @@
 import urllib.error
 from concurrent.futures import ThreadPoolExecutor
 
-from copies import call, send, with_two_copies
+from helpers.client import call, send
+from helpers.servers import with_two_copies
 
 PATH = "/halls/east/layout"
 

@@ -5,8 +5,9 @@ import time
 from concurrent.futures import ThreadPoolExecutor
 from datetime import datetime, timezone
 
-from copies import call, wait_until, with_two_copies
-from large_halls import large_layout, planned_revision
+from helpers.client import call, wait_for_plan
+from helpers.halls import large_layout
+from helpers.servers import with_two_copies
 
 LARGE = json.dumps(large_layout()).encode()
 
@@ -29,9 +30,9 @@ def run(_servers, admin, key):
             failed = call("POST", "/halls/east/zones/z0/failure", key)["revision"]
         for sent in saves:
             sent.result()
-        wait_until(lambda: planned_revision(admin, "east") >= failed)
+        assert wait_for_plan(admin, "east") >= failed
         repaired = call("POST", "/halls/east/zones/z0/repair", key)["revision"]
-        wait_until(lambda: planned_revision(admin, "east") == repaired)
+        assert wait_for_plan(admin, "east") == repaired
 
         search = f"filter=failed_zones=1+and+revision>={failed}"
         showing = dates(search)

@@ -1,13 +1,12 @@
 #!/usr/bin/env python3
 """Checks that a zone or a fan ends up as its last report says, whichever copies its reports wait at."""
 import itertools
-import os
-import subprocess
 import time
 from concurrent.futures import ThreadPoolExecutor
-from contextlib import contextmanager
 
-from copies import call, wait_until, with_two_copies
+from helpers.client import call, wait_for_plan
+from helpers.database import halls_held
+from helpers.servers import with_two_copies
 
 EVENTS = ["failure", "repair"]
 
@@ -17,17 +16,6 @@ EVENTS = ["failure", "repair"]
 CASES = {
     "-".join(map(str, case)): case for case in itertools.product(EVENTS, EVENTS, [0, 1], [0, 1])
 }
-
-
-@contextmanager
-def halls_held():
-    """Holds each hall's lock, as a plan that's being published does."""
-    command = ["psql", "-XqAt", "-v", "ON_ERROR_STOP=1", os.environ["DATABASE_URL"]]
-    with subprocess.Popen(command, stdin=subprocess.PIPE, stdout=subprocess.PIPE, text=True) as psql:
-        print("begin; update hall set revision = revision; select 'held';", file=psql.stdin, flush=True)
-        assert psql.stdout.readline() == "held\n"
-        yield
-        print("commit;", file=psql.stdin, flush=True)
 
 
 def run(_servers, admin, key):
@@ -60,7 +48,7 @@ def run(_servers, admin, key):
         time.sleep(1)
 
     revision = max(reply.result()["revision"] for reply in sent)
-    wait_until(lambda: call("GET", "/halls/east/plan", key)["revision"] == revision)
+    assert wait_for_plan(admin, "east") == revision
     planned = call("GET", "/halls/east/plan", key)["zones"]
     failed = {zone["name"] for zone in planned if zone["is_failed"]}
     expected = {zone for zone, (_, last, _, _) in CASES.items() if last == "failure"}

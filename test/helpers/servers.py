@@ -1,0 +1,42 @@
+"""Starts two real copies of the server on one database."""
+import os
+import subprocess
+import urllib.request
+
+from .client import PASSWORD, PORTS, call, wait_until
+
+
+def is_up(copy):
+    try:
+        urllib.request.urlopen(f"http://127.0.0.1:{PORTS[copy]}/healthz", timeout=5).close()
+        return True
+    except OSError:
+        return False
+
+
+def start(servers):
+    """Starts both copies, and waits until they answer. Their processes replace those in `servers`."""
+    settings = {**os.environ, "ADMIN_NAME": "admin", "ADMIN_PASSWORD": PASSWORD}
+    servers[:] = [subprocess.Popen([os.environ["PROGRAM"]], env={**settings, "PORT": str(port)}) for port in PORTS]
+    wait_until(lambda: is_up(0) and is_up(1))
+
+
+def stop(servers):
+    for server in servers:
+        server.terminate()
+    for server in servers:
+        server.wait()
+
+
+def with_two_copies(run):
+    """Calls `run` with the two processes, an admin's token and the controller's key."""
+    servers = []
+    try:
+        start(servers)
+        admin = call("POST", "/login", body={"name": "admin", "password": PASSWORD})["token"]
+        key = call("POST", "/controller-keys", admin, {"label": "test", "password": PASSWORD})["key"]
+        run(servers, admin, key)
+    finally:
+        for server in servers:
+            server.kill()
+            server.wait()
