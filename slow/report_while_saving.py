@@ -7,14 +7,10 @@ from concurrent.futures import ThreadPoolExecutor
 from decimal import Decimal
 
 from helpers.client import call, listed_hall, wait_for_plan
-from helpers.halls import large_layout
+from helpers.halls import SMALL_LAYOUT, large_layout
 from helpers.servers import with_two_copies
 
 LARGE = json.dumps(large_layout(neighbours=64)).encode()
-SMALL = b"""{"zones": [
-  {"name": "a", "required": 100, "fans": [{"name": "a1", "rated_max": 180}], "reaches": {"b": 50}},
-  {"name": "b", "required": 90, "reaches": {"a": 45},
-   "fans": [{"name": "b1", "rated_max": 70}, {"name": "b2", "rated_max": 70}]}]}"""
 
 
 def run(_servers, admin, key):
@@ -57,7 +53,7 @@ def run(_servers, admin, key):
         return len(saved)
 
     call("POST", "/halls", admin, {"name": "east"})
-    call("PUT", "/halls/east/layout", admin, SMALL)
+    call("PUT", "/halls/east/layout", admin, SMALL_LAYOUT)
     assert save_at_once([f"few-{number}" for number in range(5)]) == 5
     assert save_at_once(["west"] * 40) >= 5
     assert save_at_once([f"many-{number}" for number in range(40)]) >= 5

@@ -1,6 +1,6 @@
 #!/bin/sh
-# Runs the scripts that are too slow for every test run, or those that are named, each on a new
-# database. Run it from the project's top, after `stet build`.
+# Runs the scripts that take too long for every test run or need two builds, or those that are named,
+# each on a new database. Run it from the project's top, after `stet build`.
 set -eu
 [ $# -gt 0 ] || set -- slow/*.py
 export PROGRAM="${PROGRAM:-$PWD/tmp/main}" PORT="${PORT:-8090}" PYTHONPATH="$PWD/test"

@@ -1,7 +1,12 @@
-"""Halls of 500 zones with 64 fans each, which is all that the quotas allow."""
+"""A small hall, and large ones of 500 zones with 64 fans each, which is all that the quotas allow."""
 from .client import add_staff, call, wait_for_plan
 
 ZONES, FANS, NEIGHBOURS, MOST_AIRFLOW = 500, 64, 64, 100_000_000
+
+SMALL_LAYOUT = b"""{"zones": [
+  {"name": "a", "required": 100, "fans": [{"name": "a1", "rated_max": 180}], "reaches": {"b": 50}},
+  {"name": "b", "required": 90, "reaches": {"a": 45},
+   "fans": [{"name": "b1", "rated_max": 70}, {"name": "b2", "rated_max": 70}]}]}"""
 
 
 def large_layout(neighbours=8):

@@ -5,6 +5,8 @@ import urllib.request
 
 from .client import PASSWORD, PORTS, call, wait_until
 
+PROGRAM = os.environ["PROGRAM"]
+
 
 def is_up(copy):
     try:
@@ -14,10 +16,10 @@ def is_up(copy):
         return False
 
 
-def start(servers):
+def start(servers, program=PROGRAM):
     """Starts both copies, and waits until they answer. Their processes replace those in `servers`."""
     settings = {**os.environ, "ADMIN_NAME": "admin", "ADMIN_PASSWORD": PASSWORD}
-    servers[:] = [subprocess.Popen([os.environ["PROGRAM"]], env={**settings, "PORT": str(port)}) for port in PORTS]
+    servers[:] = [subprocess.Popen([program], env={**settings, "PORT": str(port)}) for port in PORTS]
     wait_until(lambda: is_up(0) and is_up(1))
 
 
@@ -28,11 +30,11 @@ def stop(servers):
         server.wait()
 
 
-def with_two_copies(run):
+def with_two_copies(run, program=PROGRAM):
     """Calls `run` with the two processes, an admin's token and the controller's key."""
     servers = []
     try:
-        start(servers)
+        start(servers, program)
         admin = call("POST", "/login", body={"name": "admin", "password": PASSWORD})["token"]
         key = call("POST", "/controller-keys", admin, {"label": "test", "password": PASSWORD})["key"]
         run(servers, admin, key)
