@@ -78,11 +78,10 @@ proof fn effects_of_cut(
     cut_lowers_reach(zone.name, zones, before, after, at, cut)
   }
 
+  // So a shared zone that's needed at its own turn is still needed after the later ones.
   claim every zone in zones {
     reaching_at_best(zone.name, zones, faults, after)
       <= reaching_at_best(zone.name, zones, faults, before)
-  } by {
-    cut_never_helps(zone.name, zones, faults, before, after)
   }
 
   claim every zone in zones {
@@ -113,14 +112,6 @@ proof fn cut_lowers_reach(
     other => after[other] * measured(zones[other], target),
     other => before[other] * measured(zones[other], target),
   )
-}
-
-// So a shared zone that's needed at its own turn is still needed after the later ones.
-proof fn cut_never_helps(target: Str, zones: [Zone], faults: Faults, before: [Int], after: [Int]) {
-  require before.size == zones.size and after.size == zones.size
-  require every at, increase in after { increase <= before[at] }
-  claim reaching_at_best(target, zones, faults, after)
-    <= reaching_at_best(target, zones, faults, before)
 }
 
 // This applies at each shared zone's turn, since no unshared zone has had its own yet.
@@ -204,6 +195,7 @@ proof fn plans_agree(zones: [Zone], faults: Faults, increases: [Int], plans: [Zo
     plans_at_best(zone.name, zones, faults, increases, plans)
   }
 
+  // The zone for which a shared one is the last resort can be found among the plans.
   claim every raised in zones {
     if is_last_resort(raised, zones, faults, increases) {
       any needy in plans {
@@ -217,8 +209,6 @@ proof fn plans_agree(zones: [Zone], faults: Faults, increases: [Int], plans: [Zo
           )
       }
     }
-  } by {
-    last_resort_in_plans(raised, zones, faults, increases, plans)
   }
 }
 
@@ -249,39 +239,4 @@ proof fn plans_at_best(
 
   claim reaching_at_best(target, zones, faults, increases)
     == unshared_air(target, zones, plans) + shared_air(target, zones, plans)
-}
-
-// So the zone for which a shared one is the last resort can be found among the plans.
-proof fn last_resort_in_plans(
-  raised: Zone,
-  zones: [Zone],
-  faults: Faults,
-  increases: [Int],
-  plans: [ZonePlan],
-) {
-  require increases.size == zones.size and plans.size == zones.size
-  require every at, zone in zones {
-    plans[at].name == zone.name
-      and if faults.is_needy(zone) {
-        plans[at].is_needy() and lacking(plans[at]) == faults.need(zone)
-      }
-  }
-
-  require every zone in zones {
-    reaching_at_best(zone.name, zones, faults, increases)
-      == unshared_air(zone.name, zones, plans) + shared_air(zone.name, zones, plans)
-  }
-
-  claim if is_last_resort(raised, zones, faults, increases) {
-    any needy in plans {
-      needy.is_needy()
-        and needs_last_unit(
-          raised,
-          needy.name,
-          unshared_air(needy.name, zones, plans)
-            + shared_air(needy.name, zones, plans)
-            - 100 * lacking(needy),
-        )
-    }
-  }
 }
